@@ -1,0 +1,45 @@
+// The plain is a honeycomb of pastures, in five rows of seven and eight by turns.
+
+pub const pasture_count = 37
+
+// Columns are half a pasture wide, so each row uses every other one.
+const column_count = 15
+
+// A pasture's number, counted along each row from the north-west corner.
+pub type Place = Int where 0 <= it < pasture_count
+
+pub const places: List<Place> = List.filled_by(pasture_count, place => place)
+
+fn row_of(place: Place) -> Int { (2 * place + 1) / column_count }
+fn column_of(place: Place) -> Int { (2 * place + 1) % column_count }
+
+pub fn steps_between(from: Place, to: Place) -> Int {
+  rows = (row_of(from) - row_of(to)).abs()
+  columns = (column_of(from) - column_of(to)).abs()
+  rows + max(columns - rows, 0) / 2
+}
+
+// Whether a herd can get there in one turn, which includes staying where it is.
+pub fn is_nearby(from: Place, to: Place) -> Bool { steps_between(from, to) <= 1 }
+
+// The compass direction from a pasture to one of its neighbors.
+pub fn heading(from: Place, to: Place) -> Text {
+  side = if column_of(to) > column_of(from) { "east" } else { "west" }
+  if row_of(to) == row_of(from) { return side }
+  if row_of(to) < row_of(from) { "north-{side}" } else { "south-{side}" }
+}
+
+// Any point on the plain, measured east and south in pasture widths.
+pub data Spot { x: F64, y: F64 }
+
+pub const row_spacing = 0.866
+
+pub fn center_of(place: Place) -> Spot {
+  Spot { x: F64(column_of(place)) / 2.0, y: F64(row_of(place)) * row_spacing }
+}
+
+pub fn Spot.distance_to(self, other: Spot) -> F64 { (other.x - @x).hypot(other.y - @y) }
+
+pub fn Spot.toward(self, other: Spot, share: F64) -> Spot {
+  Spot { x: @x + (other.x - @x) * share, y: @y + (other.y - @y) * share }
+}

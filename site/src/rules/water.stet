@@ -1,0 +1,45 @@
+// The water points, which are all that the ranger controls.
+import ./plain { Place, Spot }
+
+pub const pump_count = 2
+
+// Each lies where three pastures meet. The first eight go clockwise round the plain.
+pub table WaterPoint | title: Str   | banks: [Place; 3] {
+  baobab             | "Baobab"     | [23, 30, 31]
+  fig_tree           | "Fig Tree"   | [7, 8, 15]
+  lion_rock          | "Lion Rock"  | [1, 2, 9]
+  crane_pool         | "Crane Pool" | [3, 4, 11]
+  salt_lick          | "Salt Lick"  | [5, 6, 13]
+  red_bank           | "Red Bank"   | [21, 28, 29]
+  reed_bed           | "Reed Bed"   | [27, 34, 35]
+  hippo_pan          | "Hippo Pan"  | [25, 32, 33]
+  old_well           | "Old Well"   | [10, 17, 18]
+}
+
+pub fn WaterPoint.spot(self) -> Spot {
+  corners = @banks.map(plain.center_of)
+  Spot { x: corners.sum(spot => spot.x) / 3.0, y: corners.sum(spot => spot.y) / 3.0 }
+}
+
+fn WaterPoint.walk_from(self, place: Place) -> Int {
+  @banks.map(bank => plain.steps_between(place, bank)).min() else panic("it has three banks")
+}
+
+// The points that are open, in the order in which they were opened.
+pub data Water { open: List<WaterPoint> } where open.size <= pump_count
+
+// Opens or closes a point. If no pump is free, the point that's been open longest gives up its own.
+pub fn Water.toggled(self, point: WaterPoint) -> Water {
+  claim result.open.has(point) != @open.has(point)
+
+  if @open.has(point) { return Water { open: @open.filter(other => other != point) } }
+  var open = copy @open
+  if open.size == pump_count { _ = open.remove(0) }
+  open.push(point)
+  Water { open }
+}
+
+// The steps to the nearest open water, which are 0 on its banks. It's none if all are closed.
+pub fn Water.walk_from(self, place: Place) -> Int? {
+  @open.map(point => point.walk_from(place)).min()
+}
