@@ -1,0 +1,40 @@
+// Every herd here stands on pasture 18, in the middle, between 17 and 19.
+fn choice_of(herd: Herd, patches: [(Place, Pasture)], open: List<water.WaterPoint> = []) -> Place {
+  var pastures = List.filled(plain.pasture_count, Pasture { lawn: 60 })
+  for (place, grass) in patches { pastures[place] = grass }
+  choose(herd, pastures, Water { open })
+}
+
+const zebras = Herd(:zebra, 18)
+const dry_hay = Pasture { tall: 60 }
+const lush_hay = Pasture { tall: 60, moisture: 8 }
+
+test "each family goes to the grass that its own mouth can use" {
+  patches: List<(Place, Pasture)> = [
+    (17, dry_hay),
+    (19, Pasture { leafy: 60 }),
+    (26, Pasture { shoots: 60 }),
+  ]
+  expect choice_of(zebras, patches) == 17
+  expect choice_of(Herd(:wildebeest, 18), patches) == 19
+  expect choice_of(Herd(:gazelle, 18), patches) == 26
+}
+
+test "a herd stays unless something nearby is better" {
+  expect choice_of(zebras, [(20, lush_hay)]) == 18
+  expect choice_of(zebras, [(17, dry_hay), (18, dry_hay), (19, dry_hay)]) == 18
+}
+
+test "open water decides between two like pastures" {
+  expect choice_of(zebras, [(17, lush_hay), (19, lush_hay)], open: [:fig_tree]) == 17
+  expect choice_of(zebras, [(17, lush_hay), (19, lush_hay)], open: [:red_bank]) == 19
+}
+
+test "lush grass is worth one more step than dry grass, but not two" {
+  expect choice_of(zebras, [(17, dry_hay), (19, lush_hay)], open: [:old_well]) == 19
+  expect choice_of(zebras, [(17, dry_hay), (19, lush_hay)], open: [:fig_tree]) == 17
+}
+
+test "a dry meal for all beats a lush one for a few" {
+  expect choice_of(zebras, [(17, Pasture { tall: 9, leafy: 51, moisture: 8 }), (19, dry_hay)]) == 19
+}
