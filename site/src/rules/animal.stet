@@ -2,6 +2,10 @@
 import ./pasture { Richness }
 
 pub const full_strength = 12
+pub const strength_to_calve = 7
+
+// The eldest of each family never leave, so that a herd can always be built up again.
+pub const elder_count = 3
 
 // An animal loses this much more in a turn that it spends too far from water.
 const cost_of_thirst = 3
@@ -17,6 +21,11 @@ pub data Adult { id: Id, strength: Strength, calf: Id? = none }
 pub fn Adult.head_count(self) -> Int {
   if @calf is none { 1 } else { 2 }
 }
+
+// Two in every three are female.
+pub fn Adult.is_female(self) -> Bool { @id % 3 != 2 }
+pub fn Adult.can_calve(self) -> Bool { @is_female() and @strength >= strength_to_calve }
+pub fn Adult.is_leaving(self) -> Bool { @strength == 0 and @id >= elder_count }
 
 // What a meal adds to an animal's strength. The meal is none if nothing was left for it.
 pub table nourishment(meal: Richness?, is_nursing: Bool) -> Int {

@@ -1,7 +1,7 @@
 // How a herd picks its next pasture.
 import ./herd { Herd }
 import ./pasture { Pasture }
-import ./plain { Place }
+import ./plain { Place, Steps }
 import ./water { Water }
 
 // A lush meal for the whole herd is worth 100, and each step from water takes off this much.
@@ -13,7 +13,7 @@ const longest_walk = 1
 pub type Pastures = List<Pasture> where it.size == plain.pasture_count
 
 // What a pasture holds out to one herd. `walk` is none if no water is open.
-pub data Prospect { grass: Pasture, walk: Int? }
+pub data Prospect { grass: Pasture, walk: Steps? }
 
 pub fn prospect_at(place: Place, pastures: Pastures, water: Water) -> Prospect {
   Prospect { grass: pastures[place], walk: water.walk_from(place) }

@@ -3,7 +3,13 @@ import ./animal { Adult, Id }
 import ./calendar { Turn }
 import ./pasture { Pasture, Richness }
 import ./plain { Place }
+import ./register { Entry }
 import ./species { Species }
+
+pub const founding_count = 10
+
+// A yearling starts out with its mother's strength, or with this if she has less.
+const least_yearling_strength = 4
 
 const founders: List<Adult> = [
   Adult { id: 0, strength: 8, calf: 7 },
@@ -19,13 +25,27 @@ pub type Herd {
   pub readonly species: Species,
   pub readonly place: Place,
   pub readonly adults: List<Adult>,
+  pub readonly entries: List<Entry>,
 }
+  // The head count always matches the recorded births and departures.
+  claim heads(@adults) == founding_count + register.births(@entries) - register.departures(@entries)
+  // Every calf is with the mother who bore it.
+  claim every adult in @adults { has_own_calf(adult, @entries) }
+
+fn has_own_calf(adult: Adult, entries: [Entry]) -> Bool {
+  calf = adult.calf else return true
+  founders.any(founder => founder.id == adult.id and founder.calf == calf)
+    or entries.any(entry => entry.event == :birth and entry.id == calf and entry.mother == adult.id)
+}
+
+fn heads(adults: [Adult]) -> Int { adults.sum(adult => adult.head_count()) }
+pub fn mothers_to_be(adults: [Adult]) -> Int { adults.count(adult => adult.can_calve()) }
 
 pub fn Herd.new(species: Species, place: Place) -> Herd {
-  Herd { species, place, adults: founders }
+  Herd { species, place, adults: founders, entries: [] }
 }
 
-pub fn Herd.head_count(self) -> Int { @adults.sum(adult => adult.head_count()) }
+pub fn Herd.head_count(self) -> Int { heads(@adults) }
 pub fn Herd.calf_count(self) -> Int { @adults.count(adult => adult.calf is not none) }
 
 // How many of the adults a pasture can feed. Calves live on milk.
@@ -52,4 +72,72 @@ pub fn Herd.graze(edit self, edit grass: Pasture, turn: Turn, is_thirsty: Bool) 
     meal: Richness? = if grass.serve(@species) { grass.richness() } else { none }
     adult = adult.after_meal(meal, @species.is_nursing(turn), is_thirsty)
   }
+}
+
+// Those who have no strength left walk out of the reserve, to look for grass elsewhere.
+pub fn Herd.see_off_the_weak(edit self, turn: Turn) {
+  claim @species == old @species and @place == old @place
+  claim @adults == (old @adults).filter(adult => not adult.is_leaving())
+
+  // A mother who goes takes her calf, and both are recorded on the same turn.
+  claim every adult in old @adults {
+    if adult.is_leaving() { records_leaving(@entries, adult, turn) }
+  }
+
+  spec before = self
+  for at, adult in @adults {
+    invariant @entries.starts_with(before.entries)
+    invariant register.births(@entries) == register.births(before.entries)
+    invariant register.departures(@entries) - register.departures(before.entries)
+      == heads(@adults[..at]) - heads(@adults[..at].filter(seen => not seen.is_leaving()))
+    invariant every seen in @adults[..at] {
+      if seen.is_leaving() { records_leaving(@entries, seen, turn) }
+    }
+
+    if not adult.is_leaving() { continue }
+    @entries.push(Entry { turn, event: :departure, id: adult.id })
+    if adult.calf is some(calf) {
+      @entries.push(Entry { turn, event: :departure, id: calf, mother: adult.id })
+    }
+  }
+
+  @adults.retain(adult => not adult.is_leaving())
+}
+
+pub spec fn records_leaving(entries: [Entry], adult: Adult, turn: Turn) -> Bool {
+  entries.has(Entry { turn, event: :departure, id: adult.id }) and match adult.calf {
+    some(calf) => entries.has(Entry { turn, event: :departure, id: calf, mother: adult.id })
+    none => true
+  }
+}
+
+// Last year's calves join the adults, and every female who is strong enough has a new one.
+pub fn Herd.calve(edit self, turn: Turn) {
+  claim @species == old @species and @place == old @place
+  claim @head_count() == old @head_count() + mothers_to_be(old @adults)
+
+  var parents = List<Adult>(), yearlings = List<Adult>()
+  spec before = self
+  for at, adult in @adults {
+    invariant register.departures(@entries) == register.departures(before.entries)
+    invariant register.births(@entries)
+      == register.births(before.entries) + mothers_to_be(@adults[..at])
+    invariant heads(parents) + heads(yearlings)
+      == heads(@adults[..at]) + mothers_to_be(@adults[..at])
+    invariant every parent in parents { has_own_calf(parent, @entries) }
+    invariant every yearling in yearlings { yearling.calf is none }
+
+    if adult.calf is some(id) {
+      yearlings.push(Adult { id, strength: max(adult.strength, least_yearling_strength) })
+    }
+
+    calf: Id? = if adult.can_calve() { founding_count + register.births(@entries) } else { none }
+    if calf is some(id) {
+      @entries.push(Entry { turn, event: :birth, id, mother: adult.id })
+    }
+
+    parents.push(Adult { ..adult, calf })
+  }
+
+  @adults = parents + yearlings
 }

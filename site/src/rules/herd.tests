@@ -23,3 +23,37 @@ test "thirst costs more than the best meal gives" {
   gazelles.graze(edit grass, 0, true)
   expect strengths(gazelles) == [7, 7, 7, 7, 7, 7, 7]
 }
+
+// Feeds the first few gazelles well, and the rest not at all.
+fn feed(edit gazelles: Herd, mouths: Int, turns: Int) {
+  for _ in 0..turns {
+    var grass = Pasture { shoots: 2 * mouths, lawn: 60 - 2 * mouths, moisture: 8 }
+    gazelles.graze(edit grass, 0, false)
+  }
+}
+
+test "a mother who leaves takes her calf, and the elders stay with theirs" {
+  var gazelles = Herd(:gazelle, 0)
+  feed(edit gazelles, 0, 3)
+  gazelles.see_off_the_weak(2)
+  expect gazelles.head_count() == 10
+
+  feed(edit gazelles, 0, 1)
+  gazelles.see_off_the_weak(3)
+  expect gazelles.head_count() == 5 and gazelles.calf_count() == 2
+  expect gazelles.entries.map(entry => Int(entry.id)) == [3, 9, 4, 5, 6]
+  expect gazelles.entries[1] == Entry { turn: 3, event: :departure, id: 9, mother: 3 }
+}
+
+test "only strong females calve, and last year's calves grow up" {
+  var gazelles = Herd(:gazelle, 0)
+  feed(edit gazelles, 3, 1)
+  gazelles.calve(19)
+  expect gazelles.entries == [
+    Entry { turn: 19, event: :birth, id: 10, mother: 0 },
+    Entry { turn: 19, event: :birth, id: 11, mother: 1 },
+  ]
+  expect gazelles.adults[7..]
+    == [Adult { id: 7, strength: 10 }, Adult { id: 8, strength: 10 }, Adult { id: 9, strength: 6 }]
+  expect gazelles.head_count() == 12 and gazelles.calf_count() == 2
+}

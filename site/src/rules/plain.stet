@@ -8,12 +8,14 @@ const column_count = 15
 // A pasture's number, counted along each row from the north-west corner.
 pub type Place = Int where 0 <= it < pasture_count
 
+pub type Steps = Int where 0 <= it <= 8
+
 pub const places: List<Place> = List.filled_by(pasture_count, place => place)
 
 fn row_of(place: Place) -> Int { (2 * place + 1) / column_count }
 fn column_of(place: Place) -> Int { (2 * place + 1) % column_count }
 
-pub fn steps_between(from: Place, to: Place) -> Int {
+pub fn steps_between(from: Place, to: Place) -> Steps {
   rows = (row_of(from) - row_of(to)).abs()
   columns = (column_of(from) - column_of(to)).abs()
   rows + max(columns - rows, 0) / 2

@@ -1,5 +1,5 @@
 // The water points, which are all that the ranger controls.
-import ./plain { Place, Spot }
+import ./plain { Place, Spot, Steps }
 
 pub const pump_count = 2
 
@@ -21,7 +21,7 @@ pub fn WaterPoint.spot(self) -> Spot {
   Spot { x: corners.sum(spot => spot.x) / 3.0, y: corners.sum(spot => spot.y) / 3.0 }
 }
 
-fn WaterPoint.walk_from(self, place: Place) -> Int {
+fn WaterPoint.walk_from(self, place: Place) -> Steps {
   @banks.map(bank => plain.steps_between(place, bank)).min() else panic("it has three banks")
 }
 
@@ -40,6 +40,6 @@ pub fn Water.toggled(self, point: WaterPoint) -> Water {
 }
 
 // The steps to the nearest open water, which are 0 on its banks. It's none if all are closed.
-pub fn Water.walk_from(self, place: Place) -> Int? {
+pub fn Water.walk_from(self, place: Place) -> Steps? {
   @open.map(point => point.walk_from(place)).min()
 }

@@ -1,0 +1,11 @@
+// The record of births and departures, in which each entry is about one animal.
+import ./animal { Adult, Id }
+import ./calendar { Turn }
+
+pub type Event = birth | departure
+
+// `mother` is given if the animal was a calf at the time.
+pub data Entry { turn: Turn, event: Event, id: Id, mother: Id? = none }
+
+pub fn births(entries: [Entry]) -> Int { entries.count(entry => entry.event == :birth) }
+pub fn departures(entries: [Entry]) -> Int { entries.count(entry => entry.event == :departure) }
