@@ -48,6 +48,12 @@ pub fn Herd.new(species: Species, place: Place) -> Herd {
 pub fn Herd.head_count(self) -> Int { heads(@adults) }
 pub fn Herd.calf_count(self) -> Int { @adults.count(adult => adult.calf is not none) }
 
+pub fn Herd.walk_to(edit self, place: Place) {
+  require plain.is_nearby(@place, place)
+
+  @place = place
+}
+
 // How many of the adults a pasture can feed. Calves live on milk.
 pub fn Herd.fed_by(self, grass: Pasture) -> Int { min(@adults.size, grass.meals_for(@species)) }
 
@@ -74,34 +80,23 @@ pub fn Herd.graze(edit self, edit grass: Pasture, turn: Turn, is_thirsty: Bool) 
   }
 }
 
-// Those who have no strength left walk out of the reserve, to look for grass elsewhere.
+// An adult who has no strength left walks out of the reserve, to look for grass elsewhere. Only the
+// youngest such one goes in a turn, which leaves the ranger time to save the rest.
 pub fn Herd.see_off_the_weak(edit self, turn: Turn) {
   claim @species == old @species and @place == old @place
-  claim @adults == (old @adults).filter(adult => not adult.is_leaving())
+  claim every adult in @adults { (old @adults).has(adult) }
 
-  // A mother who goes takes her calf, and both are recorded on the same turn.
+  // A mother either stays with her calf, or both are recorded as leaving on the same turn.
   claim every adult in old @adults {
-    if adult.is_leaving() { records_leaving(@entries, adult, turn) }
+    @adults.has(adult) or (adult.is_leaving() and records_leaving(@entries, adult, turn))
   }
 
-  spec before = self
-  for at, adult in @adults {
-    invariant @entries.starts_with(before.entries)
-    invariant register.births(@entries) == register.births(before.entries)
-    invariant register.departures(@entries) - register.departures(before.entries)
-      == heads(@adults[..at]) - heads(@adults[..at].filter(seen => not seen.is_leaving()))
-    invariant every seen in @adults[..at] {
-      if seen.is_leaving() { records_leaving(@entries, seen, turn) }
-    }
-
-    if not adult.is_leaving() { continue }
-    @entries.push(Entry { turn, event: :departure, id: adult.id })
-    if adult.calf is some(calf) {
-      @entries.push(Entry { turn, event: :departure, id: calf, mother: adult.id })
-    }
+  position = @adults.find_last_where(adult => adult.is_leaving()) else return
+  leaver = @adults.remove(position)
+  @entries.push(Entry { turn, event: :departure, id: leaver.id })
+  if leaver.calf is some(calf) {
+    @entries.push(Entry { turn, event: :departure, id: calf, mother: leaver.id })
   }
-
-  @adults.retain(adult => not adult.is_leaving())
 }
 
 pub spec fn records_leaving(entries: [Entry], adult: Adult, turn: Turn) -> Bool {

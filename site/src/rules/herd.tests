@@ -40,9 +40,12 @@ test "a mother who leaves takes her calf, and the elders stay with theirs" {
 
   feed(edit gazelles, 0, 1)
   gazelles.see_off_the_weak(3)
+  expect gazelles.head_count() == 9
+
+  for turn in 4..10 { gazelles.see_off_the_weak(turn) }
   expect gazelles.head_count() == 5 and gazelles.calf_count() == 2
-  expect gazelles.entries.map(entry => Int(entry.id)) == [3, 9, 4, 5, 6]
-  expect gazelles.entries[1] == Entry { turn: 3, event: :departure, id: 9, mother: 3 }
+  expect gazelles.entries.map(entry => Int(entry.id)) == [6, 5, 4, 3, 9]
+  expect gazelles.entries[4] == Entry { turn: 6, event: :departure, id: 9, mother: 3 }
 }
 
 test "only strong females calve, and last year's calves grow up" {

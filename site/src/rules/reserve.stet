@@ -1,0 +1,104 @@
+// The whole reserve, and what happens on it in a turn.
+import random
+import ./calendar { Turn }
+import ./choice { Pastures, Prospect }
+import ./herd { Herd }
+import ./pasture { Pasture }
+import ./plain { Place }
+import ./species { Species }
+import ./water { Water, WaterPoint }
+import ./weather { Rain }
+
+pub type Reserve {
+  pub readonly seed: u32,
+  pub readonly turn: Turn,
+  pub readonly pastures: Pastures,
+  pub readonly water: Water,
+  pub readonly herds: List<Herd>,
+}
+  claim @herds.size == Species.all.size
+  claim every i, family in @herds { Int(family.species) == i }
+
+// The herds begin in single file in the south-west, where last December's rain has just been.
+pub fn Reserve.new(seed: u32) -> Reserve {
+  var rng = random.new(seed)
+  Reserve {
+    seed,
+    turn: 0,
+    pastures: plain.places.map(place => first_grass(place, weather.rain_on(seed, 0), rng.below(9))),
+    water: Water { open: [:baobab] },
+    herds: [Herd(:zebra, 23), Herd(:wildebeest, 31), Herd(:gazelle, 32)],
+  }
+}
+
+fn first_grass(place: Place, rain: Rain, extra_leaves: Int) -> Pasture {
+  if WaterPoint.hippo_pan.banks.has(place) {
+    return Pasture { tall: 12, leafy: 18, shoots: 30, moisture: 5 }
+  }
+
+  if WaterPoint.baobab.banks.has(place) {
+    return Pasture { tall: 20, leafy: 24, shoots: 16, moisture: 8 }
+  }
+
+  moisture = if rain.falls_on(place) {
+    5
+  } else if WaterPoint.reed_bed.banks.has(place) {
+    2
+  } else {
+    0
+  }
+
+  Pasture { tall: 54 - extra_leaves, leafy: 4 + extra_leaves, shoots: 2, moisture }
+}
+
+pub fn Reserve.herd(self, species: Species) -> read Herd { @herds[Int(species)] }
+pub fn Reserve.head_count(self) -> Int { @herds.sum(family => family.head_count()) }
+
+pub fn Reserve.rain(self, turns_ahead: Int = 0) -> Rain {
+  weather.rain_on(@seed, @turn + turns_ahead)
+}
+
+pub fn Reserve.prospect_at(self, place: Place) -> Prospect {
+  choice.prospect_at(place, @pastures, @water)
+}
+
+// Where a herd will graze this turn, if the water is left as it is.
+pub fn Reserve.destination(self, species: Species) -> Place {
+  choice.choose(@herd(species), @pastures, @water)
+}
+
+pub fn Reserve.toggle(edit self, point: WaterPoint) { @water = @water.toggled(point) }
+
+pub fn Reserve.advance(edit self) {
+  @move_herds()
+  @feed_herds()
+  @turn += 1
+  @grow_grass()
+  @welcome_calves()
+}
+
+fn Reserve.move_herds(edit self) {
+  claim every species: Species { @herd(species).place == (old self).destination(species) }
+
+  for edit family in @herds { family.walk_to(choice.choose(family, @pastures, @water)) }
+}
+
+fn Reserve.feed_herds(edit self) {
+  for edit family in @herds {
+    place = family.place
+    is_thirsty = choice.prospect_at(place, @pastures, @water).is_too_far_from_water()
+    family.graze(edit @pastures[place], @turn, is_thirsty)
+    family.see_off_the_weak(@turn)
+  }
+}
+
+fn Reserve.grow_grass(edit self) {
+  rain = @rain()
+  for place in plain.places { @pastures[place].grow(rain.falls_on(place)) }
+}
+
+fn Reserve.welcome_calves(edit self) {
+  for edit family in @herds {
+    if calendar.turn_of_year(@turn) == family.species.calving { family.calve(@turn) }
+  }
+}

@@ -1,0 +1,106 @@
+type Move = toggle(WaterPoint) | wait | follow_rain
+
+fn nearest_point(rain: Rain) -> WaterPoint {
+  WaterPoint.all.min_by(point => point.spot().distance_to(rain.center)) else panic("there are nine")
+}
+
+fn Reserve.play(edit self, move: Move) {
+  match move {
+    :toggle(point) => @toggle(point)
+    :wait => {}
+    :follow_rain => {
+      point = nearest_point(@rain())
+      if not @water.open.has(point) { @toggle(point) }
+    }
+  }
+}
+
+// Each move lasts three turns, so that a short list of them reaches calvings and departures.
+fn check_each_turn(seed: u32, moves: [Move], check: fn(Reserve, Reserve)) {
+  var reserve = Reserve(seed)
+  for move in moves {
+    reserve.play(move)
+    for _ in 0..3 {
+      before = copy reserve
+      reserve.advance()
+      check(before, reserve)
+    }
+  }
+}
+
+fn roll_call(family: Herd) -> List<Int> {
+  (
+    family.adults.map(adult => Int(adult.id))
+      + family.adults.filter_map(adult => adult.calf.map(id => Int(id)))
+  ).sorted()
+}
+
+test "the register names just the animals who are there" (seed: u32, moves: List<Move>) {
+  check_each_turn(seed, moves, (_, after) => {
+    for family in after.herds {
+      var expected = List.filled_by(10, id => Int(id))
+      for entry in family.entries {
+        expect expected.has(entry.id) == (entry.event == :departure)
+        if entry.event == :birth {
+          expected.push(entry.id)
+        } else {
+          expected.retain(id => id != entry.id)
+        }
+      }
+
+      expect roll_call(family) == expected
+    }
+  })
+}
+
+test "herds go where they were bound, and their meals are gone from there" (
+  seed: u32,
+  moves: List<Move>,
+) {
+  check_each_turn(seed, moves, (before, after) => {
+    var expected = copy before.pastures
+    for family in before.herds {
+      place = before.destination(family.species)
+      expect after.herd(family.species).place == place
+      for _ in family.adults { _ = expected[place].serve(family.species) }
+    }
+
+    for place in plain.places { expected[place].grow(after.rain().falls_on(place)) }
+    expect after.pastures == expected
+  })
+}
+
+test "a calf stays with its mother until the next calving" (seed: u32, moves: List<Move>) {
+  check_each_turn(seed, moves, (before, after) => {
+    for family in after.herds {
+      if after.turn % 24 == family.species.calving { continue }
+      for adult in family.adults {
+        expect before.herd(family.species).adults
+          .any(was => was.id == adult.id and was.calf == adult.calf)
+      }
+    }
+  })
+}
+
+test "with every point closed, the herds weaken on the best of grass" {
+  var reserve = Reserve(1)
+  reserve.toggle(:baobab)
+  reserve.advance()
+  expect reserve.herds.all(family => family.adults.all(adult => adult.strength == 7))
+}
+
+fn after_three_years(seed: u32, move: Move) -> Int {
+  var reserve = Reserve(seed)
+  for _ in 0..72 {
+    reserve.play(move)
+    reserve.advance()
+  }
+
+  reserve.head_count()
+}
+
+test "the herds grow for a ranger who follows the rain, and dwindle for one who doesn't" {
+  seed = u32(each(0..10))
+  expect after_three_years(seed, :follow_rain) > 45
+  expect after_three_years(seed, :wait) < 25
+}
