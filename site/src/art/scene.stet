@@ -1,0 +1,47 @@
+// Puts together each frame of the plain.
+import browser
+import ../rules/choice { Pastures }
+import ../rules/reserve { Reserve }
+import ./brush { Pen }
+import ./land
+import ./stage
+
+const seconds_to_fade = 1.2
+
+// The land has thousands of blades, so it's painted once a turn on a canvas of its own, and fades
+// in over the last turn's.
+pub type Scene {
+  pen: Pen,
+  new_land: Pen,
+  old_land: Pen,
+  painted: Pastures? = none,
+  fade: F64 = 1.0,
+}
+
+pub fn Scene.on(canvas: HTMLCanvasElement) -> Scene? {
+  Scene { pen: try brush.pen_for(canvas), new_land: try hidden_pen(), old_land: try hidden_pen() }
+}
+
+fn hidden_pen() -> Pen? { brush.pen_for(document.create_element("canvas")) }
+
+// `seconds` is the time since the last frame.
+pub fn Scene.draw(edit self, now: Reserve, seconds: F64) { @draw_land(now.pastures, seconds) }
+
+fn Scene.draw_land(edit self, pastures: Pastures, seconds: F64) {
+  if @painted != pastures {
+    lay(@new_land, @old_land, @fade)
+    land.draw(@new_land, pastures)
+    @fade = if @painted is none { 1.0 } else { 0.0 }
+    @painted = pastures
+  }
+
+  @fade = min(@fade + seconds / seconds_to_fade, 1.0)
+  if @fade < 1.0 { lay(@old_land, @pen, 1.0) }
+  lay(@new_land, @pen, @fade)
+}
+
+fn lay(layer: Pen, onto: Pen, opacity: F64) {
+  onto.global_alpha = opacity
+  onto.draw_image(layer.canvas, 0, 0, stage.width, stage.height)
+  onto.global_alpha = 1
+}
