@@ -12,7 +12,7 @@
   --trouble: #a8380f;
 }
 
-body, main { background: var(--sand); color: var(--ink); }
+html, body, main { background: var(--sand); color: var(--ink); }
 p { margin: 0; }
 
 /* The plain is as large as it can be while the whole game still fits the window. */

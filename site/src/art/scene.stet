@@ -3,9 +3,12 @@ import browser
 import ../rules/choice { Pastures }
 import ../rules/reserve { Reserve }
 import ./brush { Pen }
+import ./crowd { Crowd, Walker }
+import ./figures { Figures, Pose }
 import ./land
 import ./stage
 
+const animal_size = 0.44
 const seconds_to_fade = 1.2
 
 // The land has thousands of blades, so it's painted once a turn on a canvas of its own, and fades
@@ -16,16 +19,51 @@ pub type Scene {
   old_land: Pen,
   painted: Pastures? = none,
   fade: F64 = 1.0,
+  figures: Figures,
+  crowd: Crowd = Crowd(),
+  clock: F64 = 0.0,
 }
 
 pub fn Scene.on(canvas: HTMLCanvasElement) -> Scene? {
-  Scene { pen: try brush.pen_for(canvas), new_land: try hidden_pen(), old_land: try hidden_pen() }
+  Scene {
+    pen: try brush.pen_for(canvas),
+    new_land: try hidden_pen(),
+    old_land: try hidden_pen(),
+    figures: Figures(),
+  }
 }
 
 fn hidden_pen() -> Pen? { brush.pen_for(document.create_element("canvas")) }
 
 // `seconds` is the time since the last frame.
-pub fn Scene.draw(edit self, now: Reserve, seconds: F64) { @draw_land(now.pastures, seconds) }
+pub fn Scene.draw(edit self, now: Reserve, seconds: F64) {
+  @clock += seconds
+  @crowd.follow(now, seconds)
+
+  @draw_land(now.pastures, seconds)
+  for walker in @crowd.from_back_to_front() { @draw_walker(walker) }
+}
+
+fn Scene.draw_walker(self, walker: Walker) {
+  // An animal that's standing still grazes, and looks up now and then.
+  whim = (0.7 * @clock + 40.0 * stage.scatter(walker.id, Int(walker.species))).sin()
+  pose = Pose {
+    at: stage.project(walker.spot).plus(0, 12),
+    size: animal_size * stage.scale_at(walker.spot),
+    facing: walker.facing,
+    stoop: (3.0 * whim + 1.0).clamp(0.0, 1.0) * (1.0 - walker.pace),
+    pace: walker.pace,
+    stride: walker.stride,
+  }
+
+  @pen.global_alpha = walker.opacity
+  @figures.draw(@pen, walker.species, pose)
+  if walker.has_calf {
+    @figures.draw(@pen, walker.species, pose.of_calf(), is_calf: true)
+  }
+
+  @pen.global_alpha = 1
+}
 
 fn Scene.draw_land(edit self, pastures: Pastures, seconds: F64) {
   if @painted != pastures {

@@ -1,0 +1,23 @@
+test "once they've settled, the animals in the picture are those of the herds" {
+  var now = Reserve(1), crowd = Crowd()
+  for _ in 0..30 {
+    now.advance()
+    for _ in 0..20 { crowd.follow(now, 0.25) }
+    for family in now.herds {
+      drawn = crowd.from_back_to_front().filter(walker => walker.species == family.species)
+      expect drawn.size == family.adults.size
+      expect drawn.count(walker => walker.has_calf) == family.calf_count()
+      expect drawn.all(walker => walker.spot.distance_to(plain.center_of(family.place)) < 0.8)
+    }
+  }
+}
+
+test "an animal whose leaving is undone comes back into view" {
+  var now = Reserve(1), crowd = Crowd()
+  crowd.follow(now, 0.0)
+  for _ in 0..30 { now.advance() }
+  crowd.follow(now, 1.0)
+  expect crowd.from_back_to_front().any(walker => walker.opacity < 1.0)
+  crowd.follow(Reserve(1), seconds_to_vanish)
+  expect crowd.from_back_to_front().map(walker => walker.opacity) == List.filled(21, 1.0)
+}
