@@ -1,10 +1,24 @@
-import test_tabs { css, open_tab }
+import json
+import test_tabs
+import ./helpers { open_on, text_of }
+import ./rules/reserve { Reserve }
 
 with test_tabs
 
-test "a turn is half a month" {
-  tab = open_tab("/")
-  expect tab.texts(css("#date")) == ["Early January, year 1"]
+test "a turn is half a month, and is still there after a reload" {
+  tab = open_on(Reserve(1))
+  expect text_of(tab, "#date") == "Early January, year 1"
   tab.click("Next turn")
-  expect tab.texts(css("#date")) == ["Late January, year 1"]
+  tab.reload()
+  expect text_of(tab, "#date") == "Late January, year 1"
+}
+
+test "a save whose head count doesn't match its register isn't used" {
+  var saved = Reserve(1)
+  saved.advance()
+  tab = open_on(saved)
+  expect text_of(tab, "#date") == "Late January, year 1"
+  tab.store(:local, "reserve", json.encode(saved).replace(`,"calf":7`, ""))
+  tab.reload()
+  expect text_of(tab, "#date") == "Early January, year 1"
 }

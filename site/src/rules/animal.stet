@@ -1,4 +1,5 @@
 // One grown animal, and what a turn's meal does to it.
+import json { Json }
 import ./pasture { Richness }
 
 pub const full_strength = 12
@@ -17,6 +18,8 @@ pub type Id = Int where it >= 0
 
 // A calf is a part of its mother's record, so it has no way to be anywhere that she isn't.
 pub data Adult { id: Id, strength: Strength, calf: Id? = none }
+
+pub Adult is Json
 
 pub fn Adult.head_count(self) -> Int {
   if @calf is none { 1 } else { 2 }

@@ -1,4 +1,5 @@
 // A family, which walks and grazes as one.
+import json { Json }
 import ./animal { Adult, Id }
 import ./calendar { Turn }
 import ./pasture { Pasture, Richness }
@@ -31,6 +32,8 @@ pub type Herd {
   claim heads(@adults) == founding_count + register.births(@entries) - register.departures(@entries)
   // Every calf is with the mother who bore it.
   claim every adult in @adults { has_own_calf(adult, @entries) }
+
+pub Herd is Json
 
 fn has_own_calf(adult: Adult, entries: [Entry]) -> Bool {
   calf = adult.calf else return true

@@ -3,6 +3,7 @@
 //     tall --zebras--> stubble --rain--> leafy --wildebeest--> lawn --rain--> shoots
 //
 // Gazelles nibble shoots back to lawn. Left alone, shoots turn leafy and leaves turn tall.
+import json { Json }
 import ./species { Species }
 
 pub const tufts_in_pasture = 60
@@ -34,6 +35,8 @@ pub data Pasture {
   shoots: Tufts = 0,
   moisture: Moisture = 0,
 } where tall + stubble + leafy + lawn + shoots == tufts_in_pasture
+
+pub Pasture is Json
 
 pub fn Pasture.richness(self) -> Richness { richness_at(@moisture) }
 

@@ -1,4 +1,5 @@
 // The whole reserve, and what happens on it in a turn.
+import json { Json }
 import random
 import ./calendar { Turn }
 import ./choice { Pastures, Prospect }
@@ -18,6 +19,8 @@ pub type Reserve {
 }
   claim @herds.size == Species.all.size
   claim every i, family in @herds { Int(family.species) == i }
+
+pub Reserve is Json
 
 // The herds begin in single file in the south-west, where last December's rain has just been.
 pub fn Reserve.new(seed: u32) -> Reserve {

@@ -1,3 +1,4 @@
+import json { Json }
 import ./calendar { Turn }
 
 // The three families, in the order in which they best follow one another over a pasture.
@@ -9,6 +10,8 @@ pub table Species | one: Str     | many: Str    | title: Str   | food: Str     |
   wildebeest      | "wildebeest" | "wildebeest" | "Wildebeest" | "leafy grass" | 2             | 8
   gazelle         | "gazelle"    | "gazelles"   | "Gazelles"   | "new shoots"  | 2             | 19
 }
+
+pub Species is Json
 
 pub const nursing_turns = 4
 

@@ -1,4 +1,5 @@
 // The water points, which are all that the ranger controls.
+import json { Json }
 import ./plain { Place, Spot, Steps }
 
 pub const pump_count = 2
@@ -16,6 +17,8 @@ pub table WaterPoint | title: Str   | banks: [Place; 3] {
   old_well           | "Old Well"   | [10, 17, 18]
 }
 
+pub WaterPoint is Json
+
 pub fn WaterPoint.spot(self) -> Spot {
   corners = @banks.map(plain.center_of)
   Spot { x: corners.sum(spot => spot.x) / 3.0, y: corners.sum(spot => spot.y) / 3.0 }
@@ -27,6 +30,8 @@ fn WaterPoint.walk_from(self, place: Place) -> Steps {
 
 // The points that are open, in the order in which they were opened.
 pub data Water { open: List<WaterPoint> } where open.size <= pump_count
+
+pub Water is Json
 
 // Opens or closes a point. If no pump is free, the point that's been open longest gives up its own.
 pub fn Water.toggled(self, point: WaterPoint) -> Water {
