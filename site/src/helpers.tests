@@ -1,5 +1,6 @@
 import json
-import test_tabs { BrowserTab, css, open_blank_tab }
+import test_tabs { BrowserTab, TestColor, css, open_blank_tab }
+import ./art/stage { Point }
 import ./rules/reserve { Reserve }
 
 // Opens the page on a saved reserve. Frames are slow to draw in a test, so there are few of them.
@@ -12,3 +13,11 @@ pub fn open_on(saved: Reserve) -> BrowserTab {
 }
 
 pub fn text_of(tab: BrowserTab, selector: Str) -> Text { tab.texts(css(selector)).join(" | ") }
+
+pub fn open_points(tab: BrowserTab) -> Text { text_of(tab, ".pool[aria-pressed=true]") }
+
+// This takes a point in the stage's units.
+pub fn color_at(tab: BrowserTab, point: Point, canvas: Str = "#plain") -> TestColor {
+  scale = tab.bounding_box(css(canvas)).width / 1200.0
+  tab.color_at(css(canvas), point.x * scale, point.y * scale)
+}

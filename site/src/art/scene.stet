@@ -2,10 +2,13 @@
 import browser
 import ../rules/choice { Pastures }
 import ../rules/reserve { Reserve }
+import ../rules/water { Water, WaterPoint }
 import ./brush { Pen }
 import ./crowd { Crowd, Walker }
 import ./figures { Figures, Pose }
 import ./land
+import ./markings
+import ./pools
 import ./stage
 
 const animal_size = 0.44
@@ -21,6 +24,7 @@ pub type Scene {
   fade: F64 = 1.0,
   figures: Figures,
   crowd: Crowd = Crowd(),
+  pool_levels: List<F64> = List.filled(WaterPoint.all.size, 0.0),
   clock: F64 = 0.0,
 }
 
@@ -41,7 +45,17 @@ pub fn Scene.draw(edit self, now: Reserve, seconds: F64) {
   @crowd.follow(now, seconds)
 
   @draw_land(now.pastures, seconds)
+  @draw_pools(now.water, seconds)
   for walker in @crowd.from_back_to_front() { @draw_walker(walker) }
+  markings.draw_intentions(@pen, now)
+}
+
+fn Scene.draw_pools(edit self, supply: Water, seconds: F64) {
+  for i, point in WaterPoint.all {
+    flow = if supply.open.has(point) { 3.0 } else { -3.0 }
+    @pool_levels[i] = (@pool_levels[i] + flow * seconds).clamp(0.0, 1.0)
+    pools.draw(@pen, point, @pool_levels[i], @clock)
+  }
 }
 
 fn Scene.draw_walker(self, walker: Walker) {

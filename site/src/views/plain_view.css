@@ -7,3 +7,34 @@
 }
 
 canvas { display: block; width: 100%; aspect-ratio: 3 / 2; }
+
+.pool {
+  position: absolute;
+  width: max(7cqw, 40px);
+  height: max(4.4cqw, 32px);
+  min-height: 0;
+  padding: 0;
+  translate: -50% -50%;
+  border-radius: 50%;
+  background: none;
+  cursor: pointer;
+}
+
+.pool:hover { box-shadow: 0 0 0 2px white; }
+
+.pool span {
+  position: absolute;
+  left: 50%;
+  top: calc(50% + 1.3cqw);
+  translate: -50% 0;
+  padding: 0 0.55em;
+  border-radius: 1em;
+  background: rgb(255 250 240 / 0.88);
+  color: var(--ink);
+  font-size: max(1.25cqw, 8px);
+  font-weight: 600;
+  line-height: 1.5;
+  white-space: nowrap;
+}
+
+.pool[aria-pressed="true"] span { background: var(--water); color: white; }

@@ -1,7 +1,9 @@
 // The picture of the plain.
 import browser
 import ../art/scene { Scene }
+import ../art/stage
 import ../game
+import ../rules/water { WaterPoint }
 
 fn animate(canvas: HTMLCanvasElement) {
   var picture = Scene.on(canvas) else return
@@ -19,5 +21,21 @@ fn animate(canvas: HTMLCanvasElement) {
 pub view PlainView() {
   <div class="stage">
     <canvas id="plain" role="img" aria-label="The plain" on.mount={await animate(element)}></canvas>
+    for point in WaterPoint.all { <WaterButton point={point}/> }
   </div>
+}
+
+// A real button lies over each pool, so that a keyboard or a screen reader can work it too.
+view WaterButton(point: WaterPoint) {
+  center = stage.project(point.spot())
+
+  <button
+    class="plain pool"
+    style.left="{100.0 * center.x / stage.width}%"
+    style.top="{100.0 * center.y / stage.height}%"
+    aria-pressed={game.now.water.open.has(point)}
+    on.click={game.toggle(point)}
+  >
+    <span>{point.title}</span>
+  </button>
 }

@@ -1,0 +1,38 @@
+// What's drawn over the plain to help the ranger plan.
+import browser
+import ../rules/reserve { Reserve }
+import ../rules/species { Species }
+import ./brush { Pen }
+import ./stage
+
+// It points east, from the middle of its length.
+const arrow = "M-24-2.5 6-5.5 4-14 26 0 4 14 6 5.5-24 2.5Z"
+
+// Each family's fill and edge.
+table arrow_colors(species: Species) -> (Str, Str) {
+  :zebra      => ("#ffffff", "#23201e")
+  :wildebeest => ("#3f4259", "#ffffff")
+  :gazelle    => ("#d9620f", "#ffffff")
+}
+
+// An arrow shows where each herd will go next, unless it's staying.
+pub fn draw_intentions(pen: Pen, now: Reserve) {
+  for family in now.herds {
+    destination = now.destination(family.species)
+    if destination == family.place { continue }
+    (from, to) = (stage.center_of(family.place), stage.center_of(destination))
+    middle = from.toward(to, 0.68)
+    (fill, edge) = arrow_colors(family.species)
+    pen.save()
+    pen.translate(middle.x, middle.y)
+    pen.rotate((to.y - from.y).atan2(to.x - from.x))
+
+    // Each has a lane of its own, in case two go the same way.
+    pen.translate(0, 18 * (Int(family.species) - 1))
+    pen.stroke_style = edge
+    pen.line_width = 4
+    pen.stroke(Path2D(arrow))
+    brush.shape(pen, arrow, fill)
+    pen.restore()
+  }
+}

@@ -1,0 +1,36 @@
+import test_tabs { BrowserTab, TestColor, wait }
+import ../helpers { color_at, open_on, open_points }
+import ../rules/reserve { Reserve }
+
+with test_tabs
+
+fn full_pools(tab: BrowserTab) -> List<WaterPoint> {
+  WaterPoint.all.filter(point => {
+    color = color_at(tab, stage.project(point.spot()).plus(0, 6))
+    color.b > color.r + 20
+  })
+}
+
+test "two points can be open, and their pools are the ones with water in them" {
+  tab = open_on(Reserve(1))
+  tab.click("Salt Lick")
+  expect open_points(tab) == "Baobab | Salt Lick"
+  tab.click("Red Bank")
+  expect open_points(tab) == "Salt Lick | Red Bank"
+  wait(2s)
+  expect full_pools(tab) == [:salt_lick, :red_bank]
+  tab.click("Salt Lick")
+  wait(2s)
+  expect open_points(tab) == "Red Bank" and full_pools(tab) == [:red_bank]
+}
+
+test "the wildebeest's arrow swings toward the water that's opened" {
+  tab = open_on(Reserve(1))
+  slate = TestColor { r: 63, g: 66, b: 89, a: 255 }
+  to_the_east = stage.center_of(31).toward(stage.center_of(32), 0.72)
+  expect color_at(tab, to_the_east) != slate
+  tab.click("Baobab")
+  tab.click("Hippo Pan")
+  wait(1s)
+  expect color_at(tab, to_the_east) == slate
+}
