@@ -63,3 +63,17 @@ pub fn ring(pen: Pen, corners: [Point], color: Str, width: F64) {
   pen.close_path()
   stroke(pen, color, width)
 }
+
+pub fn stroke_path(pen: Pen, path: Path2D, color: Str, width: F64) {
+  pen.stroke_style = color
+  pen.line_width = width
+  pen.stroke(path)
+}
+
+pub fn label(pen: Pen, text: Str, center: Point, size: Int, color: Str) {
+  pen.font = "bold {size}px system-ui, sans-serif"
+  pen.text_align = :center
+  pen.text_baseline = :middle
+  pen.fill_style = color
+  pen.fill_text(text, center.x, center.y)
+}

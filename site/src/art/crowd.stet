@@ -60,7 +60,7 @@ fn spot_for(now: Reserve, family: Herd, index: Int) -> Spot {
     Int(family.species),
     3,
   )
-  radius = 0.22 + 0.065 * F64(family.adults.size).sqrt()
+  radius = 0.27 + 0.065 * F64(family.adults.size).sqrt()
   stage.spread(center, radius, index, family.adults.size)
 }
 

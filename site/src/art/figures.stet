@@ -98,9 +98,9 @@ fn draw_legs(pen: Pen, build: Anatomy, pose: Pose) {
     trace(hooves, foot.plus(0, -2), foot)
   }
 
-  stroke(pen, thighs, build.leg_color, 0.85 * build.leg_width)
-  stroke(pen, shins, build.leg_color, 0.55 * build.leg_width)
-  stroke(pen, hooves, "#2a2420", 0.6 * build.leg_width)
+  brush.stroke_path(pen, thighs, build.leg_color, 0.85 * build.leg_width)
+  brush.stroke_path(pen, shins, build.leg_color, 0.55 * build.leg_width)
+  brush.stroke_path(pen, hooves, "#2a2420", 0.6 * build.leg_width)
 }
 
 fn trace(path: Path2D, from: Point, to: Point) {
@@ -117,16 +117,10 @@ fn turn_about(pen: Pen, pivot: Point, angle: F64) {
 fn paint(pen: Pen, stencils: [Stencil]) {
   for stencil in stencils {
     if stencil.line_width is some(width) {
-      stroke(pen, stencil.path, stencil.color, width)
+      brush.stroke_path(pen, stencil.path, stencil.color, width)
     } else {
       pen.fill_style = stencil.color
       pen.fill(stencil.path)
     }
   }
-}
-
-fn stroke(pen: Pen, path: Path2D, color: Str, width: F64) {
-  pen.stroke_style = color
-  pen.line_width = width
-  pen.stroke(path)
 }

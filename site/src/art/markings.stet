@@ -29,9 +29,7 @@ pub fn draw_intentions(pen: Pen, now: Reserve) {
 
     // Each has a lane of its own, in case two go the same way.
     pen.translate(0, 18 * (Int(family.species) - 1))
-    pen.stroke_style = edge
-    pen.line_width = 4
-    pen.stroke(Path2D(arrow))
+    brush.stroke_path(pen, Path2D(arrow), edge, 4)
     brush.shape(pen, arrow, fill)
     pen.restore()
   }

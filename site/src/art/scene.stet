@@ -3,6 +3,7 @@ import browser
 import ../rules/choice { Pastures }
 import ../rules/reserve { Reserve }
 import ../rules/water { Water, WaterPoint }
+import ../rules/weather { Rain }
 import ./brush { Pen }
 import ./crowd { Crowd, Walker }
 import ./figures { Figures, Pose }
@@ -10,6 +11,7 @@ import ./land
 import ./markings
 import ./pools
 import ./stage
+import ./storm
 
 const animal_size = 0.44
 const seconds_to_fade = 1.2
@@ -25,6 +27,7 @@ pub type Scene {
   figures: Figures,
   crowd: Crowd = Crowd(),
   pool_levels: List<F64> = List.filled(WaterPoint.all.size, 0.0),
+  rain: Rain? = none,
   clock: F64 = 0.0,
 }
 
@@ -43,11 +46,24 @@ fn hidden_pen() -> Pen? { brush.pen_for(document.create_element("canvas")) }
 pub fn Scene.draw(edit self, now: Reserve, seconds: F64) {
   @clock += seconds
   @crowd.follow(now, seconds)
+  rain = drifted(@rain else now.rain(), now.rain(), seconds)
+  @rain = rain
 
   @draw_land(now.pastures, seconds)
+  storm.draw_shadow(@pen, rain)
   @draw_pools(now.water, seconds)
+  storm.draw_forecast(@pen, now)
   for walker in @crowd.from_back_to_front() { @draw_walker(walker) }
+  storm.draw(@pen, rain, @clock)
   markings.draw_intentions(@pen, now)
+}
+
+fn drifted(from: Rain, to: Rain, seconds: F64) -> Rain {
+  share = 1.0 - (-1.5 * seconds).exp()
+  Rain {
+    center: from.center.toward(to.center, share),
+    radius: from.radius + (to.radius - from.radius) * share,
+  }
 }
 
 fn Scene.draw_pools(edit self, supply: Water, seconds: F64) {

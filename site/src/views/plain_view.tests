@@ -34,3 +34,17 @@ test "the wildebeest's arrow swings toward the water that's opened" {
   wait(1s)
   expect color_at(tab, to_the_east) == slate
 }
+
+test "the forecast marks where the rain then goes, and the ground there turns green" {
+  var later = Reserve(1)
+  for _ in 0..4 { later.advance() }
+  target = stage.project(later.rain().center)
+
+  tab = open_on(Reserve(1))
+  expect color_at(tab, target.plus(-10, 0)) == TestColor { r: 71, g: 96, b: 124, a: 255 }
+  parched = color_at(tab, target.plus(0, 30))
+  for _ in 0..4 { tab.click("Next turn") }
+  wait(3s)
+  watered = color_at(tab, target.plus(0, 30))
+  expect parched.r > parched.g and watered.g > watered.r
+}
