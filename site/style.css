@@ -19,6 +19,7 @@ p { margin: 0; }
 main {
   display: grid;
   grid-template-columns: minmax(0, max(42rem, (100dvh - 12.5rem) * 1.5)) 20rem;
+  grid-template-areas: "header time" "field herds";
   justify-content: center;
   align-items: start;
   gap: 0.6rem 1rem;
@@ -26,7 +27,7 @@ main {
 }
 
 main > header {
-  grid-column: 1 / -1;
+  grid-area: header;
   display: flex;
   flex-wrap: wrap;
   align-items: center;
@@ -36,8 +37,12 @@ main > header {
 h1 { margin-right: auto; font-size: 1.8rem; }
 h1 em { color: var(--water); font-weight: 400; }
 
-.field { display: grid; grid-template-columns: minmax(0, 1fr); gap: 0.5rem; }
+.zebra { --coat: #2b2724; }
+.wildebeest { --coat: #565a78; }
+.gazelle { --coat: #b4560f; }
+
+.field { grid-area: field; display: grid; grid-template-columns: minmax(0, 1fr); gap: 0.5rem; }
 
 @media (max-width: 60rem) {
-  main { grid-template-columns: minmax(0, 1fr); padding: 0.5rem; }
+  main { grid-template-columns: minmax(0, 1fr); grid-template-areas: "header" "field" "time" "herds"; padding: 0.5rem; }
 }

@@ -1,14 +1,20 @@
+import widgets/dialog
 import ./game
-import ./rules/calendar
+import ./views/controls { Menu, TimeButtons }
 import ./views/plain_view { PlainView }
+import ./views/year_strip { YearStrip }
 
 view Page() {
-  <main class="light">
+  <main class="light" on.keydown={controls.press(event)}>
     <header>
       <h1>"Three Herds, " <em>"One Rain"</em></h1>
-      <p id="date">"{calendar.date_of(game.now.turn)}, year {calendar.year_of(game.now.turn)}"</p>
-      <button on.click={game.advance()}>"Next turn"</button>
+      <Menu/>
     </header>
-    <div class="field"><PlainView/></div>
+    <TimeButtons/>
+    <div class="field">
+      <PlainView/>
+      <YearStrip turn={game.now.turn}/>
+    </div>
+    <dialog.ConfirmDialog/>
   </main>
 }

@@ -19,7 +19,10 @@ pub fn date_of(turn: Turn) -> Text {
 }
 
 // The dry season lasts from July to September.
-pub fn is_dry_season(turn: Turn) -> Bool { 12 <= turn_of_year(turn) < 18 }
+pub const dry_season_start = 12
+pub const dry_season_end = 18
+
+pub fn is_dry_season(turn: Turn) -> Bool { dry_season_start <= turn_of_year(turn) < dry_season_end }
 
 expect date_of(0) == "Early January" and year_of(0) == 1
 expect date_of(23) == "Late December" and year_of(23) == 1

@@ -1,0 +1,64 @@
+import test_tabs { open_tab, wait }
+import ../helpers { open_on, open_points, text_of }
+import ../rules/reserve { Reserve }
+
+with test_tabs
+
+test "Play takes a turn at once and then every four seconds, until Pause" {
+  tab = open_on(Reserve(1))
+  tab.click("Play")
+  wait(10s)
+  expect text_of(tab, "#date") == "Late February, year 1"
+  tab.click("Pause")
+  wait(6s)
+  expect text_of(tab, "#date") == "Late February, year 1"
+}
+
+test "time stands still in a hidden tab" {
+  tab = open_on(Reserve(1))
+  tab.press("p")
+  tab.hide()
+  wait(1m)
+  expect text_of(tab, "#date") == "Late January, year 1"
+}
+
+test "Undo goes back a turn, with the water as it was" {
+  tab = open_on(Reserve(1))
+  expect tab.is_disabled("Undo")
+  for key in ["u", "2", "n", "9"] { tab.press(key) }
+  expect open_points(tab) == "Fig Tree | Old Well"
+  tab.click("Undo")
+  expect text_of(tab, "#date") == "Early January, year 1"
+  expect open_points(tab) == "Baobab | Fig Tree" and tab.is_disabled("Undo")
+}
+
+test "a tab stops playing, and can't undo, once another has taken over" {
+  first = open_on(Reserve(1))
+  second = open_tab("/")
+  second.set_frame_rate(2)
+  first.click("Play")
+  second.click("Play")
+  wait(5s)
+  expect first.is_visible("Play") and first.is_disabled("Undo")
+  expect text_of(first, "#date") == "Late February, year 1"
+}
+
+test "a new reserve has to be confirmed" {
+  tab = open_on(Reserve(1))
+  tab.click("Play")
+  tab.click("New reserve")
+  tab.press("n")
+  wait(5s)
+  tab.click("Cancel")
+  expect text_of(tab, "#date") == "Late January, year 1"
+  tab.click("New reserve")
+  tab.click("Start over")
+  expect text_of(tab, "#date") == "Early January, year 1" and tab.is_disabled("Undo")
+}
+
+test "the game goes on when the browser can't save it" {
+  tab = open_on(Reserve(1))
+  tab.set_storage_full(true)
+  for _ in 0..5 { tab.press("n") }
+  expect text_of(tab, "#date") == "Late March, year 1"
+}
