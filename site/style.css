@@ -34,7 +34,8 @@ main > header {
   gap: 0.4rem 1rem;
 }
 
-h1 { margin-right: auto; font-size: 1.8rem; }
+h1, h2, h3 { font-family: var(--font-heading); }
+h1 { margin: 0 auto 0 0; font-size: 1.8rem; }
 h1 em { color: var(--water); font-weight: 400; }
 
 .zebra { --coat: #2b2724; }

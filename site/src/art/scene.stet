@@ -13,7 +13,7 @@ import ./pools
 import ./stage
 import ./storm
 
-const animal_size = 0.44
+const animal_size = 0.41
 const seconds_to_fade = 1.2
 
 // The land has thousands of blades, so it's painted once a turn on a canvas of its own, and fades

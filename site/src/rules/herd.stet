@@ -51,6 +51,11 @@ pub fn Herd.new(species: Species, place: Place) -> Herd {
 pub fn Herd.head_count(self) -> Int { heads(@adults) }
 pub fn Herd.calf_count(self) -> Int { @adults.count(adult => adult.calf is not none) }
 
+// The adults' average strength, rounded down.
+pub fn Herd.strength(self) -> Int {
+  @adults.sum(adult => Int(adult.strength)) / max(@adults.size, 1)
+}
+
 pub fn Herd.walk_to(edit self, place: Place) {
   require plain.is_nearby(@place, place)
 

@@ -70,6 +70,8 @@ pub fn Reserve.destination(self, species: Species) -> Place {
   choice.choose(@herd(species), @pastures, @water)
 }
 
+pub fn Reserve.outlook(self, species: Species) -> Prospect { @prospect_at(@destination(species)) }
+
 pub fn Reserve.toggle(edit self, point: WaterPoint) { @water = @water.toggled(point) }
 
 pub fn Reserve.advance(edit self) {

@@ -1,15 +1,11 @@
 type Move = toggle(WaterPoint) | wait | follow_rain
 
-fn nearest_point(rain: Rain) -> WaterPoint {
-  WaterPoint.all.min_by(point => point.spot().distance_to(rain.center)) else panic("there are nine")
-}
-
 fn Reserve.play(edit self, move: Move) {
   match move {
     :toggle(point) => @toggle(point)
     :wait => {}
     :follow_rain => {
-      point = nearest_point(@rain())
+      point = water.nearest_to(@rain().center)
       if not @water.open.has(point) { @toggle(point) }
     }
   }

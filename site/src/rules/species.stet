@@ -8,7 +8,7 @@ import ./calendar { Turn }
 pub table Species | one: Str     | many: Str    | title: Str   | food: Str     | appetite: Int | calving: Int {
   zebra           | "zebra"      | "zebras"     | "Zebras"     | "tall grass"  | 3             | 4
   wildebeest      | "wildebeest" | "wildebeest" | "Wildebeest" | "leafy grass" | 2             | 8
-  gazelle         | "gazelle"    | "gazelles"   | "Gazelles"   | "new shoots"  | 2             | 19
+  gazelle         | "gazelle"    | "gazelles"   | "Gazelles"   | "new shoots"  | 2             | 20
 }
 
 pub Species is Json

@@ -24,6 +24,10 @@ pub fn WaterPoint.spot(self) -> Spot {
   Spot { x: corners.sum(spot => spot.x) / 3.0, y: corners.sum(spot => spot.y) / 3.0 }
 }
 
+pub fn nearest_to(spot: Spot) -> WaterPoint {
+  WaterPoint.all.min_by(point => point.spot().distance_to(spot)) else panic("there are nine")
+}
+
 fn WaterPoint.walk_from(self, place: Place) -> Steps {
   @banks.map(bank => plain.steps_between(place, bank)).min() else panic("it has three banks")
 }

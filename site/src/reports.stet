@@ -1,0 +1,93 @@
+// The sentences in which the page tells the ranger how things stand.
+import ./rules/calendar { Turn }
+import ./rules/herd { Herd }
+import ./rules/plain
+import ./rules/register
+import ./rules/reserve { Reserve }
+import ./rules/species
+import ./rules/water
+
+// `is_trouble` marks something that the ranger may want to put right.
+pub data Report { text: Text, is_trouble: Bool = false }
+
+pub fn on_herd(now: Reserve, family: Herd) -> List<Report> {
+  var lines: List<Report> = [next_meal(now, family)]
+  if now.outlook(family.species).is_too_far_from_water() {
+    lines.push(Report { text: "Too far from water.", is_trouble: true })
+  }
+
+  lines.push(
+    if family.species.is_nursing(now.turn) { nursing(now, family) } else { calving(family) }
+  )
+  if departures(family, now.turn) is some(line) { lines.push(line) }
+  lines
+}
+
+fn next_meal(now: Reserve, family: Herd) -> Report {
+  destination = now.destination(family.species)
+  grass = now.pastures[destination]
+  move = if destination == family.place {
+    "Staying put"
+  } else {
+    "Going {plain.heading(family.place, destination)}"
+  }
+
+  food = "{grass.richness().name} {family.species.food}"
+  (fed, mouths) = (family.fed_by(grass), family.adults.size)
+  if fed == mouths {
+    return Report { text: "{move}: {food} for all.", is_trouble: grass.richness() == :dry }
+  }
+
+  if fed == 0 {
+    return Report { text: "{move}: no {family.species.food} to eat.", is_trouble: true }
+  }
+
+  Report { text: "{move}: {food} for {fed} of {mouths}.", is_trouble: true }
+}
+
+fn nursing(now: Reserve, family: Herd) -> Report {
+  calves = family.calf_count()
+  if calves == 0 { return Report { text: "No calves this year." } }
+  weaning = calendar.month_of(family.species.calving + species.nursing_turns)
+  Report {
+    text: "{calves} newborn: mothers need lush grass until {weaning}.",
+    is_trouble: now.outlook(family.species).grass.richness() != :lush,
+  }
+}
+
+fn calving(family: Herd) -> Report {
+  females = family.adults.count(adult => adult.is_female())
+  month = calendar.month_of(family.species.calving)
+  Report {
+    text: "{herd.mothers_to_be(family.adults)} of {females} females fit to calve in {month}.",
+  }
+}
+
+fn departures(family: Herd, turn: Turn) -> Report? {
+  match register.departures(family.entries.filter(entry => entry.turn == turn - 1)) {
+    0 => none
+    1 => Report { text: "One has just left the reserve.", is_trouble: true }
+    else => Report { text: "A mother and her calf have just left.", is_trouble: true }
+  }
+}
+
+pub fn advice(now: Reserve) -> Text {
+  if now.water.open.is_empty() { return "All the water is closed. Click a pool to open it." }
+  for family in now.herds {
+    if not now.outlook(family.species).is_too_far_from_water() { continue }
+    point = water.nearest_to(plain.center_of(family.place))
+    return "The {family.species.many} are about to go thirsty. The water point nearest to them is {point.title}."
+  }
+
+  ahead = water.nearest_to(now.rain(turns_ahead: 1).center)
+  if now.water.open.has(ahead) {
+    return "{ahead.title} is open under the rain. See where each herd is bound, then take the next turn."
+  }
+
+  invitation = "The rain is heading for {ahead.title}. Open it to draw the zebras on"
+  if now.water.open is [oldest, _] {
+    "{invitation}, once the others can spare {oldest.title}."
+  } else {
+    "{invitation}: just click its pool."
+  }
+}

@@ -1,0 +1,54 @@
+// A word of advice, and a card for each family.
+import browser
+import ../art/figures { Figures, Pose }
+import ../art/stage { Point }
+import ../game
+import ../reports
+import ../rules/animal
+import ../rules/herd { Herd }
+import ../rules/species { Species }
+
+pub view HerdCards() {
+  <aside aria-label="The herds">
+    <p id="advice" role="status">{reports.advice(game.now)}</p>
+    for family in game.now.herds key family.species { <HerdCard family={family}/> }
+  </aside>
+}
+
+fn draw_likeness(canvas: HTMLCanvasElement, kind: Species) {
+  pen = canvas.get_context("2d") else return
+  pen.line_cap = :round
+  Figures().draw(pen, kind, Pose { at: Point { x: 64, y: 132 }, size: 1.32 })
+}
+
+view HerdCard(family: Herd) {
+  kind = family.species
+
+  <section class="herd {kind.name}" aria-label={kind.title}>
+    <canvas
+      width="150"
+      height="144"
+      aria-hidden="true"
+      on.mount={draw_likeness(element, kind)}
+    ></canvas>
+    <hgroup>
+      <h2>{kind.title}</h2>
+      <p class="ages">
+        "{family.adults.size} adults, {family.calf_count().with_noun("calf", "calves")}"
+      </p>
+    </hgroup>
+    <strong class="heads">{family.head_count()}</strong>
+    <p class="strength">
+      "Strength"
+      <span class="gauge" class.weak={family.strength() < animal.strength_to_calve}>
+        <span style.width="{100 * family.strength() / animal.full_strength}%"></span>
+      </span>
+      <span class="figure">"{family.strength()} of {animal.full_strength}"</span>
+    </p>
+    <p class="reports">
+      for i, line in reports.on_herd(game.now, family) key i {
+        <span class.trouble={line.is_trouble}>"{line.text} "</span>
+      }
+    </p>
+  </section>
+}

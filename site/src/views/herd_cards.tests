@@ -1,0 +1,68 @@
+import test_tabs
+import ../helpers { following_the_rain, open_on, text_of, without_water }
+import ../rules/reserve { Reserve }
+
+with test_tabs
+
+test "the cards say what each herd will eat, and change with the water" {
+  tab = open_on(Reserve(1))
+
+  // The zebras stand on 20 tall tufts, which make 6 meals.
+  expect text_of(tab, ".zebra .reports")
+    == "Staying put: lush tall grass for 6 of 7. 5 of 5 females fit to calve in March."
+  expect text_of(tab, ".gazelle .reports")
+    == "Going west: lush new shoots for all. 5 of 5 females fit to calve in November."
+  expect text_of(tab, ".trouble") == "Staying put: lush tall grass for 6 of 7."
+  tab.click("Fig Tree")
+  expect text_of(tab, ".zebra .reports :first-child")
+    == "Going north-west: lush tall grass for all."
+  expect text_of(tab, ".trouble") == ""
+}
+
+test "strength is the herd's average" {
+  tab = open_on(Reserve(1))
+  tab.click("Next turn")
+
+  // Six zebras rise from 8 to 10, and the one who went hungry falls to 6.
+  expect text_of(tab, ".strength .figure") == "9 of 12 | 10 of 12 | 10 of 12"
+}
+
+test "the advice follows the rain and the herds' thirst" {
+  tab = open_on(Reserve(1))
+  expect text_of(tab, "#advice").starts_with("The rain is heading for Fig Tree.")
+  tab.click("Salt Lick")
+  expect text_of(tab, "#advice").ends_with("once the others can spare Baobab.")
+  tab.click("Baobab")
+  expect text_of(tab, "#advice")
+    == "The zebras are about to go thirsty. The water point nearest to them is Baobab."
+  tab.click("Salt Lick")
+  expect text_of(tab, "#advice") == "All the water is closed. Click a pool to open it."
+}
+
+test "the zebras calve in March, when last year's three calves grow up" {
+  tab = open_on(following_the_rain(3))
+  expect text_of(tab, ".zebra .ages") == "7 adults, 3 calves"
+  tab.click("Next turn")
+  expect text_of(tab, ".heads") == "15 | 10 | 10"
+  expect text_of(tab, ".zebra .ages") == "10 adults, 5 calves"
+  expect text_of(tab, ".zebra .reports :last-child")
+    == "5 newborn: mothers need lush grass until May."
+}
+
+test "a card tells of thirst, and of each departure as the head count drops" {
+  tab = open_on(without_water(0))
+  expect text_of(tab, ".gazelle .trouble") == "Too far from water."
+  var news = List<Text>()
+  for _ in 0..14 {
+    tab.press("n")
+    line = text_of(tab, ".gazelle .reports :last-child")
+    if line.contains("left") { news.push("{text_of(tab, ".gazelle .heads")}: {line}") }
+  }
+
+  expect news == [
+    "9: One has just left the reserve.",
+    "8: One has just left the reserve.",
+    "7: One has just left the reserve.",
+    "5: A mother and her calf have just left.",
+  ]
+}
