@@ -1,6 +1,7 @@
 import widgets/dialog
 import ./game
 import ./views/controls { Menu, TimeButtons }
+import ./views/grass_guide { GrassGuide }
 import ./views/herd_cards { HerdCards }
 import ./views/plain_view { PlainView }
 import ./views/year_strip { YearStrip }
@@ -15,6 +16,7 @@ view Page() {
     <div class="field">
       <PlainView/>
       <YearStrip turn={game.now.turn}/>
+      <GrassGuide/>
     </div>
     <HerdCards/>
     <dialog.ConfirmDialog/>

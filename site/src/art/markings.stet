@@ -1,5 +1,6 @@
 // What's drawn over the plain to help the ranger plan.
 import browser
+import ../rules/plain { Place }
 import ../rules/reserve { Reserve }
 import ../rules/species { Species }
 import ./brush { Pen }
@@ -32,5 +33,22 @@ pub fn draw_intentions(pen: Pen, now: Reserve) {
     brush.stroke_path(pen, Path2D(arrow), edge, 4)
     brush.shape(pen, arrow, fill)
     pen.restore()
+  }
+}
+
+pub fn draw_highlight(pen: Pen, place: Place) {
+  brush.ring(pen, stage.outline_of(place, size: 0.97), "rgb(60 45 20 / 0.5)", 6)
+  brush.ring(pen, stage.outline_of(place, size: 0.97), "white", 3)
+}
+
+// Each pasture gets its number of meals for one family, on white if that would feed them all.
+pub fn draw_meals(pen: Pen, now: Reserve, species: Species) {
+  for place in plain.places {
+    meals = now.pastures[place].meals_for(species)
+    if meals == 0 { continue }
+    is_enough = meals >= now.herd(species).adults.size
+    center = stage.center_of(place)
+    brush.oval(pen, center, 20, 16, if is_enough { "white" } else { "#5c4c33" })
+    brush.label(pen, "{meals}", center.plus(0, 1), 18, if is_enough { "#24552c" } else { "white" })
   }
 }

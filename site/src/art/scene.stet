@@ -1,7 +1,9 @@
 // Puts together each frame of the plain.
 import browser
 import ../rules/choice { Pastures }
+import ../rules/plain { Place }
 import ../rules/reserve { Reserve }
+import ../rules/species { Species }
 import ../rules/water { Water, WaterPoint }
 import ../rules/weather { Rain }
 import ./brush { Pen }
@@ -43,7 +45,7 @@ pub fn Scene.on(canvas: HTMLCanvasElement) -> Scene? {
 fn hidden_pen() -> Pen? { brush.pen_for(document.create_element("canvas")) }
 
 // `seconds` is the time since the last frame.
-pub fn Scene.draw(edit self, now: Reserve, seconds: F64) {
+pub fn Scene.draw(edit self, now: Reserve, highlight: Place?, lens: Species?, seconds: F64) {
   @clock += seconds
   @crowd.follow(now, seconds)
   rain = drifted(@rain else now.rain(), now.rain(), seconds)
@@ -51,11 +53,13 @@ pub fn Scene.draw(edit self, now: Reserve, seconds: F64) {
 
   @draw_land(now.pastures, seconds)
   storm.draw_shadow(@pen, rain)
+  if highlight is some(place) { markings.draw_highlight(@pen, place) }
   @draw_pools(now.water, seconds)
   storm.draw_forecast(@pen, now)
   for walker in @crowd.from_back_to_front() { @draw_walker(walker) }
   storm.draw(@pen, rain, @clock)
   markings.draw_intentions(@pen, now)
+  if lens is some(kind) { markings.draw_meals(@pen, now, kind) }
 }
 
 fn drifted(from: Rain, to: Rain, seconds: F64) -> Rain {

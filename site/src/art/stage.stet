@@ -34,6 +34,12 @@ pub fn project(spot: Spot) -> Point {
 
 pub fn center_of(place: Place) -> Point { project(plain.center_of(place)) }
 
+// The pasture at a point of the picture, or none if that's off the plain.
+pub fn place_at(point: Point) -> Place? {
+  nearest = try plain.places.min_by(place => center_of(place).distance_to(point))
+  if center_of(nearest).distance_to(point) < 0.6 * pasture_width { nearest } else { none }
+}
+
 // The six corners of a pasture, drawn in toward its middle if `size` is less than 1.
 pub fn outline_of(place: Place, size: F64 = 1.0) -> List<Point> {
   center = plain.center_of(place)

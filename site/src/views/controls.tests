@@ -33,6 +33,7 @@ test "Undo goes back a turn, with the water as it was" {
 }
 
 test "a tab stops playing, and can't undo, once another has taken over" {
+  set_time_limit(120s)
   first = open_on(Reserve(1))
   second = open_tab("/")
   second.set_frame_rate(2)

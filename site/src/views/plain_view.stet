@@ -1,26 +1,46 @@
 // The picture of the plain.
 import browser
 import ../art/scene { Scene }
-import ../art/stage
+import ../art/stage { Point }
 import ../game
+import ../gaze
 import ../rules/water { WaterPoint }
 
 fn animate(canvas: HTMLCanvasElement) {
   var picture = Scene.on(canvas) else return
-  picture.draw(game.now, 0.0)
+  picture.draw(game.now, gaze.place, gaze.lens, 0.0)
   var last_frame = await Window.next_frame()
   loop {
     frame = await Window.next_frame()
 
     // A hidden tab gets no frames, so the gap can be long.
-    picture.draw(game.now, min(frame - last_frame, 500.0) / 1000.0)
+    picture.draw(game.now, gaze.place, gaze.lens, min(frame - last_frame, 500.0) / 1000.0)
     last_frame = frame
   }
 }
 
+fn look_under(pointer: PointerEvent) {
+  scale = stage.width / pointer.width
+  gaze.look_at(stage.place_at(Point { x: pointer.x * scale, y: pointer.y * scale }))
+}
+
 pub view PlainView() {
   <div class="stage">
-    <canvas id="plain" role="img" aria-label="The plain" on.mount={await animate(element)}></canvas>
+    <canvas
+      id="plain"
+      role="img"
+      aria-label="The plain. The arrow keys read its pastures."
+      tabindex="0"
+      on.mount={await animate(element)}
+      on.click={look_under(event)}
+      on.pointermove={look_under(event)}
+      on.pointerleave={if not event.touch { gaze.look_at(none) }}
+      on.blur={gaze.look_at(none)}
+      on.keydown.left.prevent={gaze.shift(-1)}
+      on.keydown.right.prevent={gaze.shift(1)}
+      on.keydown.up.prevent={gaze.shift(-8)}
+      on.keydown.down.prevent={gaze.shift(8)}
+    ></canvas>
     for point in WaterPoint.all { <WaterButton point={point}/> }
   </div>
 }

@@ -1,0 +1,66 @@
+import test_tabs { BrowserTab, TestColor, css, wait }
+import ../art/stage
+import ../helpers { color_at, open_on, text_of }
+import ../rules/plain { Place }
+import ../rules/reserve { Reserve }
+
+with test_tabs
+
+fn point_at(tab: BrowserTab, place: Place) {
+  scale = tab.bounding_box(css("#plain")).width / stage.width
+  tab.point_at(css("#plain"), stage.center_of(place).x * scale, stage.center_of(place).y * scale)
+}
+
+test "pointing at a pasture counts its grass" {
+  tab = open_on(Reserve(1))
+  point_at(tab, 32)
+  expect text_of(tab, "#pasture")
+    == "This pasture is lush 1 step from water, with 0 of 60 tufts grazed."
+  expect tab.texts(css(".grass small")) == [
+    "12 tufts, enough for 4 zebras.",
+    "18 tufts, enough for 9 wildebeest.",
+    "30 tufts, enough for 15 gazelles.",
+  ]
+  tab.hover("Play")
+  expect text_of(tab, "#pasture strong") == "Read the grass"
+}
+
+test "the counts show what the zebras have taken, and what has come back" {
+  tab = open_on(Reserve(1))
+  point_at(tab, 23)
+  tab.press("n")
+
+  // They take 18 of 20 tall tufts, and 13 come back leafy. Of 24 leaves 3 turn tall, and of 16
+  // shoots 2 turn leafy.
+  expect text_of(tab, "#pasture small") == "Beside water, with 5 of 60 tufts grazed."
+  expect tab.texts(css(".grass small")) == [
+    "5 tufts, enough for 1 zebra.",
+    "36 tufts, enough for 18 wildebeest.",
+    "14 tufts, enough for 7 gazelles.",
+  ]
+}
+
+test "a finger or the arrow keys can read a pasture too" {
+  tab = open_on(Reserve(1))
+
+  // This is pasture 19, just east of the middle.
+  tab.finger_down(css("#plain"), 555, 360)
+  tab.finger_up()
+  expect text_of(tab, "#pasture small") == "4 steps from water, with 0 of 60 tufts grazed."
+  tab.press_in(css("#plain"), "right")
+  expect text_of(tab, "#pasture small") == "5 steps from water, with 0 of 60 tufts grazed."
+}
+
+fn white_badges(tab: BrowserTab) -> List<Place> {
+  wait(1s)
+  white = TestColor { r: 255, g: 255, b: 255, a: 255 }
+  plain.places.filter(place => color_at(tab, stage.center_of(place).plus(0, -12)) == white)
+}
+
+test "picking a grass marks the pastures that would feed its whole herd" {
+  tab = open_on(Reserve(1))
+  tab.click(css(".grass.gazelle"))
+  expect white_badges(tab) == [23, 25, 30, 31, 32, 33]
+  tab.click(css(".grass.gazelle"))
+  expect white_badges(tab) == []
+}
