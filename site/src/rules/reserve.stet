@@ -2,6 +2,7 @@
 import json { Json }
 import random
 import ./calendar { Turn }
+import ./census { Census }
 import ./choice { Pastures, Prospect }
 import ./herd { Herd }
 import ./pasture { Pasture }
@@ -16,6 +17,7 @@ pub type Reserve {
   pub readonly pastures: Pastures,
   pub readonly water: Water,
   pub readonly herds: List<Herd>,
+  pub readonly album: List<Census>,
 }
   claim @herds.size == Species.all.size
   claim every i, family in @herds { Int(family.species) == i }
@@ -31,6 +33,7 @@ pub fn Reserve.new(seed: u32) -> Reserve {
     pastures: plain.places.map(place => first_grass(place, weather.rain_on(seed, 0), rng.below(9))),
     water: Water { open: [:baobab] },
     herds: [Herd(:zebra, 23), Herd(:wildebeest, 31), Herd(:gazelle, 32)],
+    album: [],
   }
 }
 
@@ -77,6 +80,10 @@ pub fn Reserve.toggle(edit self, point: WaterPoint) { @water = @water.toggled(po
 pub fn Reserve.advance(edit self) {
   @move_herds()
   @feed_herds()
+  if calendar.turn_of_year(@turn + 1) == 0 {
+    @album.push(census.take_census(@herds, calendar.year_of(@turn)))
+  }
+
   @turn += 1
   @grow_grass()
   @welcome_calves()

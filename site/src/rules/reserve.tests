@@ -100,3 +100,28 @@ test "the herds grow for a ranger who follows the rain, and dwindle for one who 
   expect after_three_years(seed, :follow_rain) > 45
   expect after_three_years(seed, :wait) < 25
 }
+
+test "each year's census adds up, and begins where the last one ended" (
+  seed: u32,
+  moves: List<Move>,
+) {
+  check_each_turn(seed, moves, (_, after) => {
+    expect after.album.size == after.turn / 24
+    var heads: List<Int> = [10, 10, 10]
+    for page in after.album {
+      expect page.families.map(family => family.began) == heads
+      heads = page.families.map(family => family.head_count())
+      expect page.families.map(family => family.began + family.born - family.left) == heads
+    }
+  })
+}
+
+test "the highest rank can be reached" {
+  var reserve = Reserve(0)
+  for _ in 0..6 * 24 {
+    reserve.play(:follow_rain)
+    reserve.advance()
+  }
+
+  expect reserve.album.any(page => page.rank() == :great_migration and page.next_rank() is none)
+}
