@@ -47,3 +47,14 @@ h1 em { color: var(--water); font-weight: 400; }
 @media (max-width: 60rem) {
   main { grid-template-columns: minmax(0, 1fr); grid-template-areas: "header" "field" "time" "herds"; padding: 0.5rem; }
 }
+
+/* A portrait and its figures fit a laptop's window without scrolling. */
+dialog.large {
+  width: min(clamp(42rem, (100dvh - 23rem) * 2, 62rem), 100vw - 1rem);
+  max-width: none;
+  max-height: calc(100dvh - 1rem);
+  padding: 1rem 1.25rem;
+  background: var(--paper);
+}
+
+dialog.large :is(tr, th, td) { background: var(--paper); }

@@ -1,5 +1,6 @@
 import widgets/dialog
 import ./game
+import ./views/album { Album }
 import ./views/controls { Menu, TimeButtons }
 import ./views/grass_guide { GrassGuide }
 import ./views/herd_cards { HerdCards }
@@ -19,6 +20,10 @@ view Page() {
       <GrassGuide/>
     </div>
     <HerdCards/>
+    match game.overlay {
+      some(:album) => <Album pages={game.now.album} on.close={game.close_overlay()}/>
+      none => {}
+    }
     <dialog.ConfirmDialog/>
   </main>
 }

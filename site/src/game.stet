@@ -7,10 +7,14 @@ import ./rules/water { WaterPoint }
 
 const time_for_a_turn = 4s
 
+// What can cover the plain. Time stands still while one does.
+pub type Overlay = | album
+
 // A first visit gets weather of its own.
 var first_seed = fresh_seed()
 var history = undo.History<Reserve>.new(max_steps: calendar.turns_in_year)
 pub var is_playing = false
+pub var overlay: Overlay? = none
 
 live saved = storage.slot("reserve", Reserve(@first_seed), on.outside_change: yield_to_other_tab())
 
@@ -23,6 +27,7 @@ fn fresh_seed() -> u32 { u32(Random.below(1_000_000)) }
 fn yield_to_other_tab() {
   pause()
   @history.clear()
+  close_overlay()
 }
 
 task keep_time {
@@ -47,7 +52,15 @@ pub fn toggle(point: WaterPoint) { @saved.change(it => it.toggle(point)) }
 pub fn advance() {
   @history.record(@now)
   @saved.change(it => it.advance())
+  if calendar.turn_of_year(@now.turn) == 0 { show(:album) }
 }
+
+pub fn show(wanted: Overlay) {
+  pause()
+  @overlay = wanted
+}
+
+pub fn close_overlay() { @overlay = none }
 
 pub fn undo_turn() {
   pause()

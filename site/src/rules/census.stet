@@ -33,13 +33,16 @@ pub fn Tally.head_count(self) -> Int { @adults + @calves }
 pub fn Census.head_count(self) -> Int { @families.sum(family => family.head_count()) }
 
 // What a portrait is called, once it has at least so many animals in it.
-pub table Rank | title: Str | least: Int {
-  survivors | "The Survivors" | 0
-  families | "Three Families" | 30
-  procession | "A Procession" | 55
-  migration | "A Migration" | 80
+pub table Rank    | title: Str            | least: Int {
+  survivors       | "The Survivors"       | 0
+  families        | "Three Families"      | 30
+  procession      | "A Procession"        | 55
+  migration       | "A Migration"         | 80
   great_migration | "The Great Migration" | 105
 }
 
-pub fn Census.rank(self) -> Rank { Rank.all.last_where(rank => rank.least <= @head_count()) else :survivors }
+pub fn Census.rank(self) -> Rank {
+  Rank.all.last_where(rank => rank.least <= @head_count()) else :survivors
+}
+
 pub fn Census.next_rank(self) -> Rank? { Rank.all.first_where(rank => rank.least > @head_count()) }

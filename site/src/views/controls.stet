@@ -51,6 +51,9 @@ action ask_to_start_over() {
 
 pub view Menu() {
   <nav>
+    <button class="ghost" disabled={game.now.album.is_empty()} on.click={game.show(:album)}>
+      "Portraits"
+    </button>
     <button class="ghost" on.click={ask_to_start_over()}>"New reserve"</button>
   </nav>
 }

@@ -1,0 +1,88 @@
+// The portraits, one for each year that has ended.
+import browser
+import fields
+import extra/data_table
+import widgets/dialog
+import widgets/tabs
+import ../art/brush
+import ../art/portrait
+import ../rules/census { Census }
+
+pub view Album(pages: List<Census>, on.close) {
+  var year = pages.size
+
+  <dialog.Dialog class="large" aria-label="Portraits" on.close={on.close()}>
+    <tabs.Tabs
+      id="years"
+      aria-label="Years"
+      items={List.filled_by(pages.size, index => index + 1)}
+      selected={@year}
+      on.select={@year = value}
+    >
+      view label(number) { "Year {number}" }
+    </tabs.Tabs>
+    <tabs.Panel id="years">
+      if pages.get(@year - 1) is some(count) {
+        <Portrait key={count.year} count={count}/>
+      }
+    </tabs.Panel>
+    <footer>
+      <button on.click={save_picture(@year)}>"Save the picture"</button>
+      <button class="primary" autofocus on.click={on.close()}>"Back to the plain"</button>
+    </footer>
+  </dialog.Dialog>
+}
+
+action save_picture(year: Int) {
+  skip if running
+
+  canvas = document.element("canvas#portrait")
+  picture = await canvas.blob("image/png") else return
+  Files.download(File([picture], "three-herds-year-{year}.png"))
+}
+
+fn paint(canvas: HTMLCanvasElement, count: Census) {
+  if brush.pen_for(canvas, height: portrait.height) is some(pen) { portrait.draw(pen, count) }
+}
+
+fn verdict(count: Census) -> Text {
+  next = count.next_rank() else return "That's about all that one rain can feed. Well done, ranger."
+  "With {next.least - count.head_count()} more, they'd be {next.title}."
+}
+
+view Portrait(count: Census) {
+  <canvas
+    id="portrait"
+    role="img"
+    aria-label="{count.rank().title}: {portrait.caption(count)}"
+    on.mount={paint(element, count)}
+  ></canvas>
+  <div class="reckoning">
+    <p id="verdict"><strong>"{count.head_count()} animals"</strong>{verdict(count)}</p>
+    <Tallies count={count}/>
+  </div>
+}
+
+pub data TallyRow { family: Text, began: Int, born: Int, left: Int, ended: Int }
+pub TallyRow is fields.Fields
+
+view Tallies(count: Census) {
+  live rows = count.families.map(tally => TallyRow {
+    family: tally.species.title,
+    began: tally.began,
+    born: tally.born,
+    left: tally.left,
+    ended: tally.head_count(),
+  })
+
+  live columns = [
+    data_table.column("family", "Family", sortable: false),
+    data_table.column("began", "Began", sortable: false, numeric: true),
+    data_table.column("born", "Born", sortable: false, numeric: true),
+    data_table.column("left", "Left", sortable: false, numeric: true),
+    data_table.column("ended", "Ended", sortable: false, numeric: true),
+  ]
+  live table = data_table.table(@rows, row => row.family, @columns)
+
+  <data_table.Table table={@table} label="The year's head counts" cards={false}/>
+}

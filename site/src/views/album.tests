@@ -1,0 +1,43 @@
+import test_tabs { css, wait }
+import ../art/stage { Point }
+import ../helpers { color_at, following_the_rain, open_on, text_of, without_water }
+
+with test_tabs
+
+test "the year ends with a portrait, and time waits for it" {
+  set_time_limit(120s)
+  tab = open_on(following_the_rain(23))
+  expect tab.is_disabled("Portraits")
+  tab.click("Play")
+  expect tab.name_of(css("#portrait")) == "Three Families: 15 zebras, 15 wildebeest, 15 gazelles"
+  expect text_of(tab, "#verdict") == "45 animals With 10 more, they'd be A Procession."
+  expect text_of(tab, "tbody tr") == "Zebras 10 5 0 15 | Wildebeest 10 5 0 15 | Gazelles 10 5 0 15"
+  tab.press("n")
+  wait(6s)
+  tab.click("Back to the plain")
+  expect text_of(tab, "#date") == "Early January, year 2" and tab.is_enabled("Portraits")
+
+  tab.click("Undo")
+  expect tab.is_disabled("Portraits")
+  tab.click("Next turn")
+  expect text_of(tab, "[role=tab]") == "Year 1"
+}
+
+test "each year keeps its own picture and figures" {
+  set_time_limit(120s)
+
+  // With no water, only the three elders of each family stay.
+  tab = open_on(without_water(48))
+  tab.click("Portraits")
+  expect text_of(tab, "tbody tr") == "Zebras 3 0 0 3 | Wildebeest 3 0 0 3 | Gazelles 3 0 0 3"
+  second_sky = color_at(tab, Point { x: 900, y: 20 }, canvas: "#portrait")
+  tab.click("Year 1")
+  expect text_of(tab, "tbody tr") == "Zebras 10 0 7 3 | Wildebeest 10 0 7 3 | Gazelles 10 0 7 3"
+  expect text_of(tab, "#verdict") == "9 animals With 21 more, they'd be Three Families."
+  expect color_at(tab, Point { x: 900, y: 20 }, canvas: "#portrait") != second_sky
+
+  tab.click("Save the picture")
+  expect test_tabs.becomes_true(10s, () => tab.downloads().size == 1)
+  expect tab.downloads()[0].name == "three-herds-year-1.png"
+  expect tab.downloads()[0].body[1..4] == "PNG".bytes
+}
