@@ -57,4 +57,6 @@ dialog.large {
   background: var(--paper);
 }
 
+dialog.large header { display: flex; justify-content: space-between; align-items: center; gap: 1rem; }
+dialog.large h2 { font-size: 1.6rem; }
 dialog.large :is(tr, th, td) { background: var(--paper); }

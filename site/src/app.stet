@@ -5,6 +5,7 @@ import ./views/controls { Menu, TimeButtons }
 import ./views/grass_guide { GrassGuide }
 import ./views/herd_cards { HerdCards }
 import ./views/plain_view { PlainView }
+import ./views/register_book { RegisterBook }
 import ./views/year_strip { YearStrip }
 
 view Page() {
@@ -22,6 +23,7 @@ view Page() {
     <HerdCards/>
     match game.overlay {
       some(:album) => <Album pages={game.now.album} on.close={game.close_overlay()}/>
+      some(:register) => <RegisterBook herds={game.now.herds} on.close={game.close_overlay()}/>
       none => {}
     }
     <dialog.ConfirmDialog/>

@@ -54,6 +54,7 @@ pub view Menu() {
     <button class="ghost" disabled={game.now.album.is_empty()} on.click={game.show(:album)}>
       "Portraits"
     </button>
+    <button class="ghost" on.click={game.show(:register)}>"Register"</button>
     <button class="ghost" on.click={ask_to_start_over()}>"New reserve"</button>
   </nav>
 }
