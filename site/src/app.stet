@@ -3,6 +3,7 @@ import ./game
 import ./views/album { Album }
 import ./views/controls { Menu, TimeButtons }
 import ./views/grass_guide { GrassGuide }
+import ./views/help { Help }
 import ./views/herd_cards { HerdCards }
 import ./views/plain_view { PlainView }
 import ./views/register_book { RegisterBook }
@@ -24,6 +25,7 @@ view Page() {
     match game.overlay {
       some(:album) => <Album pages={game.now.album} on.close={game.close_overlay()}/>
       some(:register) => <RegisterBook herds={game.now.herds} on.close={game.close_overlay()}/>
+      some(:help) => <Help on.close={game.close_overlay()}/>
       none => {}
     }
     <dialog.ConfirmDialog/>

@@ -8,7 +8,7 @@ import ./rules/water { WaterPoint }
 const time_for_a_turn = 4s
 
 // What can cover the plain. Time stands still while one does.
-pub type Overlay = album | register
+pub type Overlay = album | register | help
 
 // A first visit gets weather of its own.
 var first_seed = fresh_seed()

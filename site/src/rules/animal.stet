@@ -9,7 +9,7 @@ pub const strength_to_calve = 7
 pub const elder_count = 3
 
 // An animal loses this much more in a turn that it spends too far from water.
-const cost_of_thirst = 3
+pub const cost_of_thirst = 3
 
 pub type Strength = Int where 0 <= it <= full_strength
 

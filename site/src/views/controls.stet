@@ -51,6 +51,7 @@ action ask_to_start_over() {
 
 pub view Menu() {
   <nav>
+    <button class="ghost" on.click={game.show(:help)}>"How to play"</button>
     <button class="ghost" disabled={game.now.album.is_empty()} on.click={game.show(:album)}>
       "Portraits"
     </button>

@@ -1,0 +1,57 @@
+// How to play. Its figures come from the rules themselves.
+import widgets/dialog
+import widgets/shortcuts
+import ../rules/animal
+import ../rules/census { Rank }
+import ../rules/pasture { Richness }
+import ./controls
+
+fn effects_of_meals(is_nursing: Bool) -> Text {
+  meals: List<Richness?> = [Richness.lush, Richness.green, Richness.dry, none]
+  meals
+    .map(meal => {
+      change = animal.nourishment(meal, is_nursing)
+      "{meal?.name else "nothing"} {if change > 0 { "+" } else { "−" }}{change.abs()}"
+    })
+    .join(", ")
+}
+
+pub view Help(on.close) {
+  <dialog.Dialog class="large" aria-label="How to play" on.close={on.close()}>
+    <header><h2>"How to play"</h2><button on.click={on.close()}>"Close"</button></header>
+    <p class="aim">
+      "You can't drive the herds. You can only open water. Lead them after the rain, year by "
+      "year, until thirty animals are a great migration of {Rank.great_migration.least}."
+    </p>
+    <div class="topics">
+      <Topic title="Water">
+        "Click a pool to open or close it. There are two pumps, so opening a third closes the "
+        "one that's been open longest. Each turn a herd stays or walks one pasture, weighing "
+        "the food it can use against the walk to water. Its arrow shows what it has in mind."
+      </Topic>
+      <Topic title="Rain">
+        "The rain goes clockwise round the plain, but sometimes cuts a corner. The small "
+        "numbered clouds show its next four turns. Ground goes from dry to green to lush "
+        "beneath it, and grazed grass hardly grows back once it's dry again."
+      </Topic>
+      <Topic title="Order and spacing">
+        "Zebras turn tall grass into leaves for wildebeest, who turn leaves into shoots for "
+        "gazelles. A herd that comes too soon finds nothing ready, and one that comes too late "
+        "finds it tall again. Open water ahead for the zebras, and keep some behind for the "
+        "gazelles."
+      </Topic>
+      <Topic title="Strength and calves">
+        "A meal changes an animal's strength: {effects_of_meals(false)}. For two months after "
+        "calving, a mother needs more: {effects_of_meals(true)}. Grazing two or more steps from "
+        "water costs {animal.cost_of_thirst}. A female calves at {animal.strength_to_calve} or "
+        "more. At 0, all but the {animal.elder_count} eldest leave, one a turn, and take their "
+        "calves."
+      </Topic>
+    </div>
+    <details><summary>"Keys"</summary><shortcuts.Sheet commands={controls.commands}/></details>
+  </dialog.Dialog>
+}
+
+view Topic(title: Str, children: view()) {
+  <section><h3>{title}</h3><p>children()</p></section>
+}

@@ -1,0 +1,16 @@
+import test_tabs { css, wait }
+import ../helpers { open_on, text_of }
+import ../rules/reserve { Reserve }
+
+with test_tabs
+
+test "the help stops the clock, and gives what each meal is worth" {
+  tab = open_on(Reserve(1))
+  tab.click("Play")
+  tab.click("How to play")
+  expect tab.has_text(css(".topics"), "strength: lush +2, green +1, dry −1, nothing −2.")
+  expect tab.has_text(css(".topics"), "needs more: lush +1, green −1, dry −2, nothing −3.")
+  wait(6s)
+  tab.click("Close")
+  expect text_of(tab, "#date") == "Late January, year 1"
+}
