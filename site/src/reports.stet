@@ -5,7 +5,6 @@ import ./rules/plain
 import ./rules/register
 import ./rules/reserve { Reserve }
 import ./rules/species
-import ./rules/water
 
 // `is_trouble` marks something that the ranger may want to put right.
 pub data Report { text: Text, is_trouble: Bool = false }
@@ -68,26 +67,5 @@ fn departures(family: Herd, turn: Turn) -> Report? {
     0 => none
     1 => Report { text: "One has just left the reserve.", is_trouble: true }
     else => Report { text: "A mother and her calf have just left.", is_trouble: true }
-  }
-}
-
-pub fn advice(now: Reserve) -> Text {
-  if now.water.open.is_empty() { return "All the water is closed. Click a pool to open it." }
-  for family in now.herds {
-    if not now.outlook(family.species).is_too_far_from_water() { continue }
-    point = water.nearest_to(plain.center_of(family.place))
-    return "The {family.species.many} are about to go thirsty. The water point nearest to them is {point.title}."
-  }
-
-  ahead = water.nearest_to(now.rain(turns_ahead: 1).center)
-  if now.water.open.has(ahead) {
-    return "{ahead.title} is open under the rain. See where each herd is bound, then take the next turn."
-  }
-
-  invitation = "The rain is heading for {ahead.title}. Open it to draw the zebras on"
-  if now.water.open is [oldest, _] {
-    "{invitation}, once the others can spare {oldest.title}."
-  } else {
-    "{invitation}: just click its pool."
   }
 }

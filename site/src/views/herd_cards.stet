@@ -1,5 +1,6 @@
 // A word of advice, and a card for each family.
 import browser
+import ../advice
 import ../art/figures { Figures, Pose }
 import ../art/stage { Point }
 import ../game
@@ -10,7 +11,7 @@ import ../rules/species { Species }
 
 pub view HerdCards() {
   <aside aria-label="The herds">
-    <p id="advice" role="status">{reports.advice(game.now)}</p>
+    <p id="advice" role="status">{advice.in_words(game.now)}</p>
     for family in game.now.herds key family.species { <HerdCard family={family}/> }
   </aside>
 }

@@ -27,16 +27,17 @@ test "strength is the herd's average" {
   expect text_of(tab, ".strength .figure") == "9 of 12 | 10 of 12 | 10 of 12"
 }
 
-test "the advice follows the rain and the herds' thirst" {
+test "the advice follows the rain, and says what opening a third point would close" {
   tab = open_on(Reserve(1))
-  expect text_of(tab, "#advice").starts_with("The rain is heading for Fig Tree.")
-  tab.click("Salt Lick")
-  expect text_of(tab, "#advice").ends_with("once the others can spare Baobab.")
-  tab.click("Baobab")
   expect text_of(tab, "#advice")
-    == "The zebras are about to go thirsty. The water point nearest to them is Baobab."
+    == "The rain is heading for Fig Tree. Click its pool to draw the zebras on."
+  expect text_of(tab, ".advised") == "Fig Tree"
   tab.click("Salt Lick")
-  expect text_of(tab, "#advice") == "All the water is closed. Click a pool to open it."
+  expect text_of(tab, "#advice").ends_with("That will close Baobab.")
+  tab.click("Fig Tree")
+  expect text_of(tab, "#advice").starts_with("The gazelles are about to go thirsty.")
+  tab.click("Baobab")
+  expect text_of(tab, "#advice").ends_with("then take the next turn.")
 }
 
 test "the zebras calve in March, when last year's three calves grow up" {

@@ -20,6 +20,16 @@ canvas { display: block; width: 100%; aspect-ratio: 3 / 2; }
   cursor: pointer;
 }
 
+.pool.advised { box-shadow: 0 0 0 2px white, 0 0 10px 3px #fff3b0; }
+
+@media (prefers-reduced-motion: no-preference) {
+  .pool.advised { animation: beckon 1.6s ease-in-out 4; }
+}
+
+@keyframes beckon {
+  50% { box-shadow: 0 0 0 5px white, 0 0 20px 10px #fff3b0; }
+}
+
 .pool:hover { box-shadow: 0 0 0 2px white; }
 
 .pool span {

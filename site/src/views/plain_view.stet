@@ -1,5 +1,6 @@
 // The picture of the plain.
 import browser
+import ../advice
 import ../art/scene { Scene }
 import ../art/stage { Point }
 import ../game
@@ -25,6 +26,8 @@ fn look_under(pointer: PointerEvent) {
 }
 
 pub view PlainView() {
+  live advised = advice.advise(game.now).point()
+
   <div class="stage">
     <canvas
       id="plain"
@@ -41,16 +44,19 @@ pub view PlainView() {
       on.keydown.up.prevent={gaze.shift(-8)}
       on.keydown.down.prevent={gaze.shift(8)}
     ></canvas>
-    for point in WaterPoint.all { <WaterButton point={point}/> }
+    for point in WaterPoint.all {
+      <WaterButton point={point} is_advised={@advised == point}/>
+    }
   </div>
 }
 
 // A real button lies over each pool, so that a keyboard or a screen reader can work it too.
-view WaterButton(point: WaterPoint) {
+view WaterButton(point: WaterPoint, is_advised: Bool) {
   center = stage.project(point.spot())
 
   <button
     class="plain pool"
+    class.advised={is_advised}
     style.left="{100.0 * center.x / stage.width}%"
     style.top="{100.0 * center.y / stage.height}%"
     aria-pressed={game.now.water.open.has(point)}
