@@ -1,4 +1,5 @@
 import widgets/dialog
+import widgets/tooltips
 import ./game
 import ./views/album { Album }
 import ./views/controls { Menu, TimeButtons }
@@ -28,6 +29,7 @@ view Page() {
       some(:help) => <Help on.close={game.close_overlay()}/>
       none => {}
     }
+    <tooltips.Tooltips/>
     <dialog.ConfirmDialog/>
   </main>
 }

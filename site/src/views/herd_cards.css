@@ -31,9 +31,17 @@ h2 { color: var(--coat); font-size: 1.3rem; }
 .strength { display: flex; align-items: center; gap: 0.5rem; }
 .figure { min-width: 3.2rem; text-align: right; }
 
-.gauge { flex: 1; height: 7px; overflow: hidden; border-radius: 4px; background: var(--rule); }
-.gauge span { display: block; height: 100%; background: #5c9a48; transition: width 0.6s; }
-.gauge.weak span { background: #d0722c; }
+/* There's a bar for each adult, in the order in which they eat. */
+.gauge { flex: 1; display: flex; gap: 2px; height: 1.4rem; }
+
+.gauge span {
+  --level: #5c9a48;
+  flex: 1;
+  border-radius: 2px;
+  background: linear-gradient(to top, var(--level) var(--strength), #ece2c8 0);
+}
+
+.gauge .weak { --level: #d0722c; }
 
 .reports span:first-child { display: block; margin-bottom: 0.15rem; font-weight: 600; }
 .trouble { color: var(--trouble); }

@@ -4,8 +4,9 @@ import ../advice
 import ../art/figures { Figures, Pose }
 import ../art/stage { Point }
 import ../game
+import ../names
 import ../reports
-import ../rules/animal
+import ../rules/animal { Adult }
 import ../rules/herd { Herd }
 import ../rules/species { Species }
 
@@ -20,6 +21,11 @@ fn draw_likeness(canvas: HTMLCanvasElement, kind: Species) {
   pen = canvas.get_context("2d") else return
   pen.line_cap = :round
   Figures().draw(pen, kind, Pose { at: Point { x: 64, y: 132 }, size: 1.32 })
+}
+
+fn introduction(kind: Species, adult: Adult) -> Text {
+  company = adult.calf.map(calf => ", with her calf {names.of(kind, calf)}") else ""
+  "{names.of(kind, adult.id)}{company}: strength {adult.strength}"
 }
 
 view HerdCard(family: Herd) {
@@ -41,8 +47,14 @@ view HerdCard(family: Herd) {
     <strong class="heads">{family.head_count()}</strong>
     <p class="strength">
       "Strength"
-      <span class="gauge" class.weak={family.strength() < animal.strength_to_calve}>
-        <span style.width="{100 * family.strength() / animal.full_strength}%"></span>
+      <span class="gauge">
+        for adult in family.adults key adult.id {
+          <span
+            class.weak={adult.strength < animal.strength_to_calve}
+            style.--strength="{100 * adult.strength / animal.full_strength}%"
+            data-tip={introduction(kind, adult)}
+          ></span>
+        }
       </span>
       <span class="figure">"{family.strength()} of {animal.full_strength}"</span>
     </p>

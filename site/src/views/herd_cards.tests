@@ -1,4 +1,4 @@
-import test_tabs
+import test_tabs { css }
 import ../helpers { following_the_rain, open_on, text_of, without_water }
 import ../rules/reserve { Reserve }
 
@@ -19,12 +19,16 @@ test "the cards say what each herd will eat, and change with the water" {
   expect text_of(tab, ".trouble") == ""
 }
 
-test "strength is the herd's average" {
+test "each adult has a bar of strength, and the figure is their average" {
   tab = open_on(Reserve(1))
   tab.click("Next turn")
 
   // Six zebras rise from 8 to 10, and the one who went hungry falls to 6.
   expect text_of(tab, ".strength .figure") == "9 of 12 | 10 of 12 | 10 of 12"
+  expect tab.count(css(".zebra .gauge span")) == 7
+  expect tab.attribute(css(".weak"), "data-tip") == "Asha: strength 6"
+  expect tab.attribute(css(".zebra .gauge :first-child"), "data-tip")
+    == "Amani, with her calf Tatu: strength 10"
 }
 
 test "the advice follows the rain, and says what opening a third point would close" {
