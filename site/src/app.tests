@@ -1,6 +1,6 @@
 import json
-import test_tabs
-import ./helpers { open_on, text_of }
+import test_tabs { css }
+import ./helpers { following_the_rain, open_on, text_of }
 import ./rules/reserve { Reserve }
 
 with test_tabs
@@ -21,4 +21,17 @@ test "a save whose head count doesn't match its register isn't used" {
   tab.store(:local, "reserve", json.encode(saved).replace(`,"calf":7`, ""))
   tab.reload()
   expect text_of(tab, "#date") == "Early January, year 1"
+}
+
+test "the page fits a phone" {
+  tab = open_on(following_the_rain(240))
+  tab.resize(360, 740)
+  expect not tab.overflows_horizontally(css("html"))
+  tab.click("Portraits")
+  expect not tab.overflows_horizontally(css("dialog"))
+}
+
+test "random clicks and keys break nothing" {
+  set_time_limit(120s)
+  open_on(following_the_rain(22)).run_random_steps(40)
 }

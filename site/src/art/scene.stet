@@ -27,6 +27,7 @@ pub type Scene {
   painted: Pastures? = none,
   fade: F64 = 1.0,
   figures: Figures,
+  is_still: Bool,
   crowd: Crowd = Crowd(),
   pool_levels: List<F64> = List.filled(WaterPoint.all.size, 0.0),
   rain: Rain? = none,
@@ -39,14 +40,17 @@ pub fn Scene.on(canvas: HTMLCanvasElement) -> Scene? {
     new_land: try hidden_pen(),
     old_land: try hidden_pen(),
     figures: Figures(),
+    is_still: window.match_media("(prefers-reduced-motion: reduce)").matches,
   }
 }
 
 fn hidden_pen() -> Pen? { brush.pen_for(document.create_element("canvas")) }
 
-// `seconds` is the time since the last frame.
-pub fn Scene.draw(edit self, now: Reserve, highlight: Place?, lens: Species?, seconds: F64) {
-  @clock += seconds
+// `elapsed` is the time since the last frame.
+pub fn Scene.draw(edit self, now: Reserve, highlight: Place?, lens: Species?, elapsed: F64) {
+  // For someone who has asked for less motion, everything arrives at once and then keeps still.
+  seconds = if @is_still { 60.0 } else { elapsed }
+  if not @is_still { @clock += seconds }
   @crowd.follow(now, seconds)
   rain = drifted(@rain else now.rain(), now.rain(), seconds)
   @rain = rain

@@ -11,7 +11,8 @@ import ../rules/census { Census }
 pub view Album(pages: List<Census>, on.close) {
   var year = pages.size
 
-  <dialog.Dialog class="large" aria-label="Portraits" on.close={on.close()}>
+  // Someone who is hurrying through the turns mustn't dismiss this with their next click.
+  <dialog.AlertDialog class="large" aria-label="Portraits" on.close={on.close()}>
     <tabs.Tabs
       id="years"
       aria-label="Years"
@@ -28,9 +29,9 @@ pub view Album(pages: List<Census>, on.close) {
     </tabs.Panel>
     <footer>
       <button on.click={save_picture(@year)}>"Save the picture"</button>
-      <button class="primary" autofocus on.click={on.close()}>"Back to the plain"</button>
+      <button class="primary" on.click={on.close()}>"Back to the plain"</button>
     </footer>
-  </dialog.Dialog>
+  </dialog.AlertDialog>
 }
 
 action save_picture(year: Int) {

@@ -41,3 +41,16 @@ test "each year keeps its own picture and figures" {
   expect tab.downloads()[0].name == "three-herds-year-1.png"
   expect tab.downloads()[0].body[1..4] == "PNG".bytes
 }
+
+test "one click or key too many doesn't dismiss the portrait" {
+  tab = open_on(without_water(23))
+  tab.hover("Next turn")
+  for _ in 0..2 {
+    tab.pointer_down()
+    tab.pointer_up()
+    wait(1s)
+  }
+
+  tab.press("enter")
+  expect tab.is_visible("Back to the plain")
+}

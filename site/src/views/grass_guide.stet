@@ -2,7 +2,7 @@
 import ../game
 import ../gaze
 import ../rules/choice { Prospect }
-import ../rules/pasture
+import ../rules/pasture { Pasture }
 import ../rules/species { Species }
 
 table lesson(kind: Species) -> Str {
@@ -23,6 +23,12 @@ fn walk_to_water(prospect: Prospect) -> Text {
   if steps == 0 { "Beside water" } else { "{steps.with_noun("step", "steps")} from water" }
 }
 
+fn stock(grass: Pasture, kind: Species) -> Text {
+  if grass.food_for(kind) == 0 { return "None here." }
+  mouths = grass.meals_for(kind).with_noun(kind.one, kind.many)
+  "{grass.food_for(kind).with_noun("tuft", "tufts")}, enough for {mouths}."
+}
+
 pub view GrassGuide() {
   live prospect = gaze.place.map(place => game.now.prospect_at(place))
 
@@ -33,6 +39,9 @@ pub view GrassGuide() {
         <small>
           "{walk_to_water(prospect)}, with {prospect.grass.grazed()} of {pasture.tufts_in_pasture} tufts grazed."
         </small>
+      } else if gaze.lens is some(kind) {
+        <strong>"Meals for {kind.many}"</strong>
+        <small>"A number on white would feed the whole herd."</small>
       } else {
         <strong>"Read the grass"</strong>
         <small>"Point at a pasture, or pick a grass to map its meals."</small>
@@ -56,12 +65,7 @@ view GrassButton(kind: Species, prospect: Prospect?) {
     <span>
       <strong>{kind.food}</strong>
       <small>
-        if prospect is some(seen) {
-          tufts = seen.grass.food_for(kind).with_noun("tuft", "tufts")
-          "{tufts}, enough for {seen.grass.meals_for(kind).with_noun(kind.one, kind.many)}."
-        } else {
-          {lesson(kind)}
-        }
+        if prospect is some(seen) { {stock(seen.grass, kind)} } else { {lesson(kind)} }
       </small>
     </span>
   </button>

@@ -61,6 +61,7 @@ test "picking a grass marks the pastures that would feed its whole herd" {
   tab = open_on(Reserve(1))
   tab.click(css(".grass.gazelle"))
   expect white_badges(tab) == [23, 25, 30, 31, 32, 33]
+  expect text_of(tab, "#pasture strong") == "Meals for gazelles"
   tab.click(css(".grass.gazelle"))
   expect white_badges(tab) == []
 }

@@ -48,3 +48,18 @@ test "the forecast marks where the rain then goes, and the ground there turns gr
   watered = color_at(tab, target.plus(0, 30))
   expect parched.r > parched.g and watered.g > watered.r
 }
+
+fn cloud_edge(tab: BrowserTab) -> List<TestColor> {
+  wait(600ms)
+  List.filled_by(20, step => color_at(tab, Point { x: 360.0 + 8.0 * F64(step), y: 100 }))
+}
+
+test "with reduced motion, the cloud moves at once and then keeps still" {
+  tab = open_on(Reserve(1))
+  tab.set_reduced_motion(true)
+  tab.reload()
+  before = cloud_edge(tab)
+  for _ in 0..3 { tab.press("n") }
+  after = cloud_edge(tab)
+  expect after != before and cloud_edge(tab) == after
+}
