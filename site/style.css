@@ -18,7 +18,7 @@ p { margin: 0; }
 /* The plain is as large as it can be while the whole game still fits the window. */
 main {
   display: grid;
-  grid-template-columns: minmax(0, max(42rem, (100dvh - 12.5rem) * 1.5)) 20rem;
+  grid-template-columns: minmax(0, max(42rem, (100dvh - 12.5rem) * 1.5)) clamp(20rem, 26vw, 26rem);
   grid-template-areas: "header time" "field herds";
   justify-content: center;
   align-items: start;

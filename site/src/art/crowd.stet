@@ -16,6 +16,7 @@ pub data Walker {
   species: Species,
   id: Id,
   spot: Spot,
+  size: F64,
   has_calf: Bool = false,
   facing: F64 = -1.0,
   pace: F64 = 0.0,
@@ -33,11 +34,14 @@ pub fn Crowd.from_back_to_front(self) -> List<Walker> {
 
 pub fn Crowd.follow(edit self, now: Reserve, seconds: F64) {
   for family in now.herds {
+    // A large herd is drawn smaller, so that it keeps to its own pasture.
+    size = max(0.47 - 0.006 * F64(family.adults.size), 0.3)
     for index, adult in family.adults {
       goal = spot_for(now, family, index)
-      newcomer = Walker { species: family.species, id: adult.id, spot: goal }
+      newcomer = Walker { species: family.species, id: adult.id, spot: goal, size }
       edit walker = @walkers.get_or_insert((family.species, adult.id), newcomer)
       walker.has_calf = adult.calf is not none
+      walker.size = approach(walker.size, size, 0.03 * seconds)
       walker.opacity = 1.0
       walker.walk_toward(goal, seconds)
     }
@@ -60,7 +64,7 @@ fn spot_for(now: Reserve, family: Herd, index: Int) -> Spot {
     Int(family.species),
     3,
   )
-  radius = 0.27 + 0.065 * F64(family.adults.size).sqrt()
+  radius = 0.34 + 0.04 * F64(family.adults.size).sqrt()
   stage.spread(center, radius, index, family.adults.size)
 }
 

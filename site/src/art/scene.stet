@@ -15,7 +15,6 @@ import ./pools
 import ./stage
 import ./storm
 
-const animal_size = 0.41
 const seconds_to_fade = 1.2
 
 // The land has thousands of blades, so it's painted once a turn on a canvas of its own, and fades
@@ -87,7 +86,7 @@ fn Scene.draw_walker(self, walker: Walker) {
   whim = (0.7 * @clock + 40.0 * stage.scatter(walker.id, Int(walker.species))).sin()
   pose = Pose {
     at: stage.project(walker.spot).plus(0, 12),
-    size: animal_size * stage.scale_at(walker.spot),
+    size: walker.size * stage.scale_at(walker.spot),
     facing: walker.facing,
     stoop: (3.0 * whim + 1.0).clamp(0.0, 1.0) * (1.0 - walker.pace),
     pace: walker.pace,

@@ -41,6 +41,7 @@ pub view Help(on.close) {
         "gazelles."
       </Topic>
       <Topic title="Strength and calves">
+        "The eldest eat first, so the young go hungry if a pasture runs out. "
         "A meal changes an animal's strength: {effects_of_meals(false)}. For two months after "
         "calving, a mother needs more: {effects_of_meals(true)}. Grazing two or more steps from "
         "water costs {animal.cost_of_thirst}. A female calves at {animal.strength_to_calve} or "

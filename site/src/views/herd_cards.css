@@ -1,7 +1,7 @@
-aside { grid-area: herds; align-self: stretch; display: grid; grid-template-rows: auto 1fr 1fr 1fr; gap: 0.55rem; }
+aside { grid-area: herds; align-self: stretch; display: grid; grid-template-rows: max-content repeat(3, auto); gap: 0.55rem; }
 
 #advice {
-  min-height: 5.4rem;
+  min-height: 5.3rem;
   padding: 0.6rem 0.9rem;
   align-content: center;
   border-radius: 12px;
@@ -12,7 +12,7 @@ aside { grid-area: herds; align-self: stretch; display: grid; grid-template-rows
 
 .herd {
   display: grid;
-  grid-template-columns: 4rem 1fr auto;
+  grid-template-columns: clamp(2.8rem, 18dvh - 4.5rem, 6.5rem) 1fr auto;
   align-items: center;
   align-content: start;
   gap: 0.4rem 0.6rem;
@@ -27,7 +27,7 @@ h2 { color: var(--coat); font-size: 1.3rem; }
 .ages { margin: 0; font-size: 0.8rem; }
 .heads { color: var(--coat); font: 2.3rem var(--font-heading); }
 
-.strength, .reports { grid-column: 1 / -1; font-size: 0.83rem; }
+.strength, .reports { grid-column: 1 / -1; font-size: clamp(0.8rem, 1.7dvh, 1rem); }
 .strength { display: flex; align-items: center; gap: 0.5rem; }
 .figure { min-width: 3.2rem; text-align: right; }
 

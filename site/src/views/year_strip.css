@@ -3,6 +3,7 @@
 
 .strip {
   position: relative;
+  container-type: inline-size;
   flex: 1 1 21rem;
   display: grid;
   grid-template-columns: repeat(24, minmax(0, 1fr));
@@ -14,6 +15,10 @@
 .month { grid-row: 1; border-left: 1px solid var(--rule); }
 .season { grid-row: 2; border-radius: 1rem; background: var(--coat); color: white; white-space: nowrap; overflow: hidden; }
 .season.dry { background: #e8cd8a; color: var(--ink); }
+
+@container (max-width: 36rem) {
+  .calves { display: none; }
+}
 
 .today {
   position: absolute;

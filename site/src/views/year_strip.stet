@@ -14,7 +14,7 @@ pub view YearStrip(turn: Turn) {
           class="season {kind.name}"
           style.grid-column="{kind.calving + 1} / span {species.nursing_turns}"
         >
-          "{kind.one}"<span class="wide-only">" calves"</span>
+          "{kind.one}"<span class="calves">" calves"</span>
         </span>
       }
       <span
