@@ -17,6 +17,9 @@ pub fn take_census(herds: [Herd], year: Int) -> Census {
 }
 
 fn tally(family: Herd, year: Int) -> Tally {
+  claim result.began + result.born - result.left == family.head_count()
+  claim result.adults + result.calves == family.head_count()
+
   earlier = family.entries.filter(entry => calendar.year_of(entry.turn) < year)
   recent = family.entries.filter(entry => calendar.year_of(entry.turn) >= year)
   Tally {

@@ -31,6 +31,7 @@ pub type Herd {
   // The head count always matches the recorded births and departures.
   claim heads(@adults) == founding_count + register.births(@entries) - register.departures(@entries)
   // Every calf is with the mother who bore it.
+  // allow(slow-guard): A pasture only feeds a few dozen adults, so the outer loop stays short.
   claim every adult in @adults { has_own_calf(adult, @entries) }
 
 pub Herd is Json
@@ -92,6 +93,7 @@ pub fn Herd.graze(edit self, edit grass: Pasture, turn: Turn, is_thirsty: Bool) 
 // youngest such one goes in a turn, which leaves the ranger time to save the rest.
 pub fn Herd.see_off_the_weak(edit self, turn: Turn) {
   claim @species == old @species and @place == old @place
+  claim @entries.starts_with(old @entries)
   claim every adult in @adults { (old @adults).has(adult) }
 
   // A mother either stays with her calf, or both are recorded as leaving on the same turn.
@@ -117,11 +119,13 @@ pub spec fn records_leaving(entries: [Entry], adult: Adult, turn: Turn) -> Bool 
 // Last year's calves join the adults, and every female who is strong enough has a new one.
 pub fn Herd.calve(edit self, turn: Turn) {
   claim @species == old @species and @place == old @place
+  claim @entries.starts_with(old @entries)
   claim @head_count() == old @head_count() + mothers_to_be(old @adults)
 
   var parents = List<Adult>(), yearlings = List<Adult>()
   spec before = self
   for at, adult in @adults {
+    invariant @entries.starts_with(before.entries)
     invariant register.departures(@entries) == register.departures(before.entries)
     invariant register.births(@entries)
       == register.births(before.entries) + mothers_to_be(@adults[..at])

@@ -78,6 +78,8 @@ pub fn Reserve.outlook(self, species: Species) -> Prospect { @prospect_at(@desti
 pub fn Reserve.toggle(edit self, point: WaterPoint) { @water = @water.toggled(point) }
 
 pub fn Reserve.advance(edit self) {
+  claim every species: Species { @herd(species).place == (old self).destination(species) }
+
   @move_herds()
   @feed_herds()
   if calendar.turn_of_year(@turn + 1) == 0 {
@@ -96,11 +98,36 @@ fn Reserve.move_herds(edit self) {
 }
 
 fn Reserve.feed_herds(edit self) {
-  for edit family in @herds {
+  claim every species: Species { @herd(species).place == (old self).herd(species).place }
+
+  // Even where families share a pasture, it loses just the meals that it had for each of them.
+  claim every family in old @herds { has_lost_meals_to(family, old @pastures, @pastures) }
+
+  spec before = self
+  for at, edit family in @herds {
+    invariant every i in 0..at {
+      has_lost_meals_to(before.herds[i], before.pastures, @pastures)
+    }
+
+    invariant every species: Species {
+      every place: Place {
+        Int(species) < at
+          or @pastures[place].food_for(species) == before.pastures[place].food_for(species)
+      }
+    }
+
     place = family.place
     is_thirsty = choice.prospect_at(place, @pastures, @water).is_too_far_from_water()
     family.graze(edit @pastures[place], @turn, is_thirsty)
     family.see_off_the_weak(@turn)
+  }
+}
+
+spec fn has_lost_meals_to(family: Herd, before: Pastures, after: Pastures) -> Bool {
+  every place: Place {
+    meals = if place == family.place { family.fed_by(before[place]) } else { 0 }
+    before[place].food_for(family.species) - after[place].food_for(family.species)
+      == meals * family.species.appetite
   }
 }
 

@@ -11,11 +11,11 @@ fn Reserve.play(edit self, move: Move) {
   }
 }
 
-// Each move lasts three turns, so that a short list of them reaches calvings and departures.
+// Each move lasts three turns. Once they run out, the ranger follows the rain into a third year.
 fn check_each_turn(seed: u32, moves: [Move], check: fn(Reserve, Reserve)) {
   var reserve = Reserve(seed)
-  for move in moves {
-    reserve.play(move)
+  for step in 0..max(moves.size, 18) {
+    reserve.play(moves.get(step) else :follow_rain)
     for _ in 0..3 {
       before = copy reserve
       reserve.advance()

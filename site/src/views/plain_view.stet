@@ -35,7 +35,7 @@ pub view PlainView() {
       aria-label="The plain. The arrow keys read its pastures."
       tabindex="0"
       on.mount={await animate(element)}
-      on.click={look_under(event)}
+      on.pointerdown={look_under(event)}
       on.pointermove={look_under(event)}
       on.pointerleave={if not event.touch { gaze.look_at(none) }}
       on.blur={gaze.look_at(none)}
