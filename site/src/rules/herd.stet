@@ -125,13 +125,16 @@ pub fn Herd.calve(edit self, turn: Turn) {
   var parents = List<Adult>(), yearlings = List<Adult>()
   spec before = self
   for at, adult in @adults {
+    // The register only gains births, so the ones that were written earlier still stand.
     invariant @entries.starts_with(before.entries)
     invariant register.departures(@entries) == register.departures(before.entries)
     invariant register.births(@entries)
       == register.births(before.entries) + mothers_to_be(@adults[..at])
     invariant heads(parents) + heads(yearlings)
       == heads(@adults[..at]) + mothers_to_be(@adults[..at])
+    // Each new calf is recorded under the mother who is given it.
     invariant every parent in parents { has_own_calf(parent, @entries) }
+    // A yearling is too young for one.
     invariant every yearling in yearlings { yearling.calf is none }
 
     if adult.calf is some(id) {
