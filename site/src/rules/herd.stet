@@ -132,8 +132,10 @@ pub fn Herd.calve(edit self, turn: Turn) {
       == register.births(before.entries) + mothers_to_be(@adults[..at])
     invariant heads(parents) + heads(yearlings)
       == heads(@adults[..at]) + mothers_to_be(@adults[..at])
+
     // Each new calf is recorded under the mother who is given it.
     invariant every parent in parents { has_own_calf(parent, @entries) }
+
     // A yearling is too young for one.
     invariant every yearling in yearlings { yearling.calf is none }
 

@@ -1,4 +1,4 @@
-import test_tabs { css, wait }
+import test_tabs { TestColor, css, wait }
 import ../art/stage { Point }
 import ../helpers { color_at, following_the_rain, open_on, text_of, without_water }
 
@@ -53,4 +53,17 @@ test "one click or key too many doesn't dismiss the portrait" {
 
   tab.press("enter")
   expect tab.is_visible("Back to the plain")
+}
+
+test "a portrait of three wildebeest has three in it" {
+  tab = open_on(without_water(24))
+  tab.click("Portraits")
+
+  // They stand 125 apart about the middle, and these points would be on the haunches of five.
+  has_coat = [313.0, 438.0, 563.0, 688.0, 813.0].map(x => {
+    color_at(tab, Point { x, y: 407 }, canvas: "#portrait")
+      == TestColor { r: 86, g: 88, b: 99, a: 255 }
+  })
+
+  expect has_coat == [false, true, true, true, false]
 }
