@@ -125,3 +125,12 @@ test "the highest rank can be reached" {
 
   expect reserve.album.any(page => page.rank() == :great_migration and page.next_rank() is none)
 }
+
+test "a herd that ends its walk two steps from water goes thirsty, but not at one step" {
+  var reserve = Reserve(1)
+  reserve.toggle(:baobab)
+  reserve.toggle(:fig_tree)
+  expect Species.all.map(kind => reserve.outlook(kind).walk else 8) == [0, 1, 2]
+  reserve.advance()
+  expect reserve.herds.map(family => Int(family.adults[0].strength)) == [10, 10, 7]
+}

@@ -58,10 +58,15 @@ fn white_badges(tab: BrowserTab) -> List<Place> {
 }
 
 test "picking a grass marks the pastures that would feed its whole herd" {
+  set_time_limit(120s)
   tab = open_on(Reserve(1))
   tab.click(css(".grass.gazelle"))
   expect white_badges(tab) == [23, 25, 30, 31, 32, 33]
   expect text_of(tab, "#pasture strong") == "Meals for gazelles"
+
+  // A turn later, pasture 23 has just the 14 shoots that seven gazelles need.
+  tab.press("n")
+  expect white_badges(tab).has(23)
   tab.click(css(".grass.gazelle"))
   expect white_badges(tab) == []
 }

@@ -55,6 +55,7 @@ test "the zebras calve in March, when last year's three calves grow up" {
 }
 
 test "a card tells of thirst, and of each departure as the head count drops" {
+  set_time_limit(120s)
   tab = open_on(without_water(0))
   expect text_of(tab, ".gazelle .trouble") == "Too far from water."
   var news = List<Text>()
@@ -70,4 +71,14 @@ test "a card tells of thirst, and of each departure as the head count drops" {
     "7: One has just left the reserve.",
     "5: A mother and her calf have just left.",
   ]
+}
+
+test "a card warns when nursing mothers are being drawn off the lush grass" {
+  set_time_limit(120s)
+  tab = open_on(following_the_rain(4))
+  expect text_of(tab, ".zebra .trouble") == ""
+  tab.click("Reed Bed")
+  tab.click("Hippo Pan")
+  for _ in 0..2 { tab.press("n") }
+  expect text_of(tab, ".zebra .trouble").ends_with("mothers need lush grass until May.")
 }

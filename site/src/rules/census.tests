@@ -1,0 +1,9 @@
+fn rank_of(adults: Size, calves: Size) -> Rank {
+  zebras = Tally { species: :zebra, adults, calves, began: adults, born: calves, left: 0 }
+  Census { year: 1, families: [zebras] }.rank()
+}
+
+test "a rank is won on reaching its number, and calves count" {
+  expect [rank_of(20, 9), rank_of(20, 10)] == [:survivors, :families]
+  expect [rank_of(70, 34), rank_of(70, 35)] == [:migration, :great_migration]
+}
