@@ -48,6 +48,9 @@ claim every richness: Richness { (nourishment(richness, true) >= 0) == (richness
 pub fn Adult.after_meal(self, meal: Richness?, is_nursing_time: Bool, is_thirsty: Bool) -> Adult {
   claim result.id == @id and result.calf == @calf
   claim if meal is none { result.strength <= @strength }
+  claim if is_nursing_time and @calf is not none and meal != some(:lush) {
+    result.strength < @strength or result.strength == 0
+  }
 
   is_nursing = is_nursing_time and @calf is not none
   change = nourishment(meal, is_nursing) - (if is_thirsty { cost_of_thirst } else { 0 })
