@@ -3,7 +3,7 @@
 import ./rules/plain
 import ./rules/reserve { Reserve }
 import ./rules/species { Species }
-import ./rules/water { WaterPoint }
+import ./rules/water { Water, WaterPoint }
 
 // A water point that's more than this many pastures from the rain has been left behind.
 const furthest_from_rain = 2.2
@@ -14,21 +14,70 @@ pub type Advice =
   | close_behind(WaterPoint)
   | carry_on
 
+fn point_ahead(now: Reserve) -> WaterPoint { water.nearest_to(now.rain(turns_ahead: 1).center) }
+
+fn is_left_behind(point: WaterPoint, now: Reserve) -> Bool {
+  point != point_ahead(now) and point.spot().distance_to(now.rain().center) > furthest_from_rain
+}
+
 pub fn advise(now: Reserve) -> Advice {
-  ahead = water.nearest_to(now.rain(turns_ahead: 1).center)
+  claim match result {
+    :open_ahead(point) => point == point_ahead(now) and not now.water.open.has(point)
+    :open_for_thirst(point, kind) =>
+      not now.water.open.has(point) and now.outlook(kind).is_too_far_from_water()
+    :close_behind(point) => now.water.open.has(point) and is_left_behind(point, now)
+    :carry_on => now.water.open.has(point_ahead(now))
+  }
+
+  // Taking it never leaves the rain without water, and always brings the end of the advice nearer.
+  claim if result.point() is some(point) {
+    now.water.toggled(point).open.has(point_ahead(now))
+      and clicks_left(now.water.toggled(point), now) < clicks_left(now.water, now)
+  }
+
+  ahead = point_ahead(now)
   if not now.water.open.has(ahead) { return :open_ahead(ahead) }
 
+  // Taking the rain's own pump would only send the ranger back for it, and so round and round.
+  can_spare_a_pump = now.water.next_to_close() != ahead
   for family in now.herds {
     point = water.nearest_to(plain.center_of(now.destination(family.species)))
     is_open = now.water.open.has(point)
-    if point != ahead and point.spot().distance_to(now.rain().center) > furthest_from_rain {
+    if is_left_behind(point, now) {
       if is_open { return :close_behind(point) }
-    } else if not is_open and now.outlook(family.species).is_too_far_from_water() {
-      return :open_for_thirst(point, family.species)
+    } else if can_spare_a_pump and not is_open {
+      is_thirsty = now.outlook(family.species).is_too_far_from_water()
+      if is_thirsty { return :open_for_thirst(point, family.species) }
     }
   }
 
   :carry_on
+}
+
+// The most advice that there can still be: open ahead, close behind, and then open for thirst.
+spec fn clicks_left(water_now: Water, now: Reserve) -> Int {
+  ahead = point_ahead(now)
+  if not water_now.open.has(ahead) { return 3 }
+  if water_now.open.any(point => is_left_behind(point, now)) { return 2 }
+  if water_now.next_to_close() != ahead { 1 } else { 0 }
+}
+
+// The reserve once the ranger has clicked the pool that a piece of advice names, if it names one.
+spec fn after(now: Reserve, advice: Advice) -> Reserve {
+  point = advice.point() else return now
+  var next = copy now
+  next.toggle(point)
+  next
+}
+
+pub proof fn it_ends_within_three_clicks(now: Reserve) {
+  claim if advise(now) returns first {
+    if advise(after(now, first)) returns second {
+      if advise(after(after(now, first), second)) returns third {
+        if advise(after(after(after(now, first), second), third)) returns last { last == :carry_on }
+      }
+    }
+  }
 }
 
 // The pool to click.
@@ -40,7 +89,7 @@ pub fn Advice.point(self) -> WaterPoint? {
 }
 
 pub fn in_words(now: Reserve) -> Text {
-  price = if now.water.open is [oldest, _] { " That will close {oldest.title}." } else { "" }
+  price = now.water.next_to_close().map(point => " That will close {point.title}.") else ""
   match advise(now) {
     :open_ahead(point) =>
       "The rain is heading for {point.title}. Click its pool to draw the zebras on.{price}"

@@ -14,3 +14,47 @@ fn obeying(seed: u32, turns: Int) -> Reserve {
 test "a ranger who only takes the advice has half as many animals again in three years" {
   expect obeying(u32(each(0..20)), 72).head_count() >= 45
 }
+
+// Takes advice until there's no more, and returns the pools that were clicked. It gives up at ten.
+fn heed(edit now: Reserve) -> List<WaterPoint> {
+  var clicked = List<WaterPoint>()
+  while clicked.size < 10 {
+    point = advise(now).point() else break
+    now.toggle(point)
+    clicked.push(point)
+  }
+
+  clicked
+}
+
+// In Late July of year 2, it once asked for Reed Bed, Crane Pool and Old Well in an endless round.
+test "the advice comes to an end on each turn of seed 73" {
+  var now = Reserve(73)
+  for _ in 0..48 {
+    expect heed(edit now).size <= 3
+    now.advance()
+  }
+}
+
+fn with_open(take now: Reserve, points: [WaterPoint]) -> Reserve {
+  for point in copy now.water.open { now.toggle(point) }
+  for point in points { now.toggle(point) }
+  now
+}
+
+test "thirst is only mended with a pump that the rain doesn't need" {
+  // The rain is heading for Fig Tree, and the gazelles are down by Baobab.
+  expect advise(with_open(Reserve(1), [:fig_tree])) == :open_for_thirst(:baobab, :gazelle)
+  expect advise(with_open(Reserve(1), [:salt_lick, :fig_tree]))
+    == :open_for_thirst(:baobab, :gazelle)
+  expect advise(with_open(Reserve(1), [:fig_tree, :salt_lick])) == :carry_on
+}
+
+test "water that the rain has left is to be closed, once there's some open ahead" {
+  var now = Reserve(1)
+  for _ in 0..5 { now.advance() }
+  expect advise(now) == :open_ahead(:lion_rock)
+  now.toggle(:lion_rock)
+  expect advise(now) == :close_behind(:baobab)
+  expect in_words(now).starts_with("The rain has left Baobab behind. Close it")
+}

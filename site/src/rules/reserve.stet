@@ -75,7 +75,11 @@ pub fn Reserve.destination(self, species: Species) -> Place {
 
 pub fn Reserve.outlook(self, species: Species) -> Prospect { @prospect_at(@destination(species)) }
 
-pub fn Reserve.toggle(edit self, point: WaterPoint) { @water = @water.toggled(point) }
+pub fn Reserve.toggle(edit self, point: WaterPoint) {
+  claim identical(self, Reserve { ..old self, water: (old @water).toggled(point) })
+
+  @water = @water.toggled(point)
+}
 
 pub fn Reserve.advance(edit self) {
   claim every species: Species { @herd(species).place == (old self).destination(species) }

@@ -37,9 +37,22 @@ pub data Water { open: List<WaterPoint> } where open.size <= pump_count
 
 pub Water is Json
 
+// The point that would have to close for another to open. It's none while a pump is free.
+pub fn Water.next_to_close(self) -> WaterPoint? {
+  if @open.size == pump_count { @open[0] } else { none }
+}
+
 // Opens or closes a point. If no pump is free, the point that's been open longest gives up its own.
 pub fn Water.toggled(self, point: WaterPoint) -> Water {
   claim result.open.has(point) != @open.has(point)
+  claim every other: WaterPoint {
+    is_displaced = not @open.has(point) and @next_to_close() == other
+    other == point or is_displaced or result.open.has(other) == @open.has(other)
+  }
+
+  claim if not @open.has(point) {
+    result.open == (if @open.size == pump_count { @open[1..] } else { @open[..] }) + [point]
+  }
 
   if @open.has(point) { return Water { open: @open.filter(other => other != point) } }
   var open = copy @open
