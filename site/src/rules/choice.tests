@@ -38,3 +38,26 @@ test "lush grass is worth one more step than dry grass, but not two" {
 test "a dry meal for all beats a lush one for a few" {
   expect choice_of(zebras, [(17, Pasture { tall: 9, leafy: 51, moisture: 8 }), (19, dry_hay)]) == 19
 }
+
+fn appeal(grass: Pasture, walk: Steps?) -> Int { Prospect { grass, walk }.appeal_to(zebras) }
+
+test "a meal for all is worth 50 if it's dry, 75 if it's green and 100 if it's lush" {
+  green_hay = Pasture { tall: 60, moisture: 4 }
+  expect [appeal(dry_hay, 0), appeal(green_hay, 0), appeal(lush_hay, 0)] == [50, 75, 100]
+}
+
+test "each step from water costs 40" {
+  expect [appeal(lush_hay, 1), appeal(lush_hay, 3), appeal(lush_hay, none)] == [60, -20, 100]
+}
+
+test "a herd walks a step further from water for three more meals in seven, but not for two" {
+  (for_four, for_five) =
+    (Pasture { tall: 12, leafy: 48, moisture: 8 }, Pasture { tall: 15, leafy: 45, moisture: 8 })
+  expect choice_of(zebras, [(17, for_four), (19, lush_hay)], open: [:old_well]) == 19
+  expect choice_of(zebras, [(17, for_five), (19, lush_hay)], open: [:old_well]) == 17
+}
+
+test "of two pastures that would feed them all, a herd takes the one with more to spare" {
+  just_enough = Pasture { tall: 21, leafy: 39 }
+  expect choice_of(zebras, [(18, just_enough), (19, dry_hay)]) == 19
+}

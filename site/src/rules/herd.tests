@@ -60,3 +60,30 @@ test "only strong females calve, and last year's calves grow up" {
     == [Adult { id: 7, strength: 10 }, Adult { id: 8, strength: 10 }, Adult { id: 9, strength: 6 }]
   expect gazelles.head_count() == 12 and gazelles.calf_count() == 2
 }
+
+// Lush grass and thirst together take 1 from every adult's strength.
+fn gazelles_at(strength: Int) -> Herd {
+  var gazelles = Herd(:gazelle, 0)
+  for _ in strength..8 {
+    var grass = Pasture { shoots: 60, moisture: 8 }
+    gazelles.graze(edit grass, 0, true)
+  }
+
+  gazelles
+}
+
+fn calved_at(strength: Int) -> Herd {
+  var gazelles = gazelles_at(strength)
+  gazelles.calve(20)
+  gazelles
+}
+
+test "a female calves at a strength of 7, but not at 6" {
+  expect calved_at(7).entries.map(entry => entry.mother)
+    == [some(0), some(1), some(3), some(4), some(6)]
+  expect calved_at(6).entries == []
+}
+
+test "a yearling starts with its mother's strength, but never with less than 4" {
+  expect [0, 3, 4, 5].map(strength => strengths(calved_at(strength))[7]) == [4, 4, 4, 5]
+}

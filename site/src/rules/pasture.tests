@@ -50,3 +50,30 @@ test "two rains make a pasture lush, and it dries out in six turns" {
   pasture.grow(false)
   expect pasture.richness() == :dry
 }
+
+// A turn without rain leaves the ground one drier than this.
+fn grown(take pasture: Pasture, moisture: Moisture) -> Pasture {
+  pasture.moisture = moisture
+  pasture.grow(false)
+  pasture
+}
+
+test "a tenth of grazed grass comes back in dry ground, half in green and 70% in lush" {
+  grazed = Pasture { stubble: 40, lawn: 20 }
+  expect grown(grazed, 1) == Pasture { stubble: 36, leafy: 4, lawn: 18, shoots: 2 }
+  expect grown(grazed, 2) == Pasture { stubble: 20, leafy: 20, lawn: 10, shoots: 10, moisture: 1 }
+  expect grown(grazed, 5) == Pasture { stubble: 20, leafy: 20, lawn: 10, shoots: 10, moisture: 4 }
+  expect grown(grazed, 6) == Pasture { stubble: 12, leafy: 28, lawn: 6, shoots: 14, moisture: 5 }
+}
+
+test "a fifth of standing grass ages in dry ground, and a tenth in green or lush" {
+  standing = Pasture { leafy: 40, shoots: 20 }
+  expect grown(standing, 1) == Pasture { tall: 8, leafy: 36, shoots: 16 }
+  expect grown(standing, 2) == Pasture { tall: 4, leafy: 38, shoots: 18, moisture: 1 }
+  expect grown(standing, 6) == Pasture { tall: 4, leafy: 38, shoots: 18, moisture: 5 }
+}
+
+test "the last tuft of each stage moves on too, by just one stage" {
+  expect grown(Pasture { tall: 56, stubble: 1, leafy: 1, lawn: 1, shoots: 1 }, 0)
+    == Pasture { tall: 57, leafy: 2, shoots: 1 }
+}

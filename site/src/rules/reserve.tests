@@ -134,3 +134,32 @@ test "a herd that ends its walk two steps from water goes thirsty, but not at on
   reserve.advance()
   expect reserve.herds.map(family => Int(family.adults[0].strength)) == [10, 10, 7]
 }
+
+// The turns in two years on which a mother in this family fares worse than the eldest male, though
+// the two begin with the same strength and have the same meal.
+fn turns_spent_nursing(kind: Species) -> List<Int> {
+  var turns = List<Int>()
+  for turn in 0..48 {
+    // The founders have yet to eat, and every pasture has green grass for all of them.
+    grass = Pasture { tall: 24, leafy: 18, shoots: 18, moisture: 4 }
+    var reserve = Reserve {
+      ..Reserve(1),
+      turn,
+      pastures: List.filled(plain.pasture_count, grass),
+      water: Water { open: [:baobab, :hippo_pan] },
+    }
+
+    reserve.advance()
+    (mother, male) = (reserve.herd(kind).adults[0], reserve.herd(kind).adults[2])
+    expect male.strength == 9 and mother.strength is 7 | 9
+    if mother.strength == 7 { turns.push(turn) }
+  }
+
+  turns
+}
+
+test "in a real turn, green grass weakens a mother for just the two months after calving" {
+  expect turns_spent_nursing(:zebra) == [4, 5, 6, 7, 28, 29, 30, 31]
+  expect turns_spent_nursing(:wildebeest) == [8, 9, 10, 11, 32, 33, 34, 35]
+  expect turns_spent_nursing(:gazelle) == [20, 21, 22, 23, 44, 45, 46, 47]
+}
