@@ -10,6 +10,9 @@ import ./views/plain_view { PlainView }
 import ./views/register_book { RegisterBook }
 import ./views/year_strip { YearStrip }
 
+// Undo can't bring a reserve back, so no handler may start over without asking.
+claim before game.start_over() { dialog.confirm returned true }
+
 view Page() {
   <main class="light" on.keydown={controls.press(event)}>
     <header>

@@ -32,6 +32,41 @@ test "Undo goes back a turn, with the water as it was" {
   expect open_points(tab) == "Baobab | Fig Tree" and tab.is_disabled("Undo")
 }
 
+test "Undo goes back a whole year, and no further" {
+  set_time_limit(120s)
+  tab = open_on(Reserve(1))
+  for _ in 0..24 { tab.press("n") }
+  tab.click("Back to the plain")
+  for _ in 0..2 { tab.press("n") }
+  expect text_of(tab, "#date") == "Early February, year 2"
+  for _ in 0..25 { tab.press("u") }
+  expect text_of(tab, "#date") == "Early February, year 1" and tab.is_disabled("Undo")
+}
+
+test "Undo stops Play and is saved, and a reload forgets what else could be undone" {
+  tab = open_on(Reserve(1))
+  for key in ["n", "n", "p", "u"] { tab.press(key) }
+  expect tab.is_visible("Play") and tab.is_enabled("Undo")
+  tab.reload()
+  expect text_of(tab, "#date") == "Early February, year 1" and tab.is_disabled("Undo")
+}
+
+test "two tabs share one reserve, and neither loses the other's moves" {
+  set_time_limit(120s)
+  first = open_on(Reserve(1))
+  second = open_tab("/")
+  second.set_frame_rate(2)
+  first.press("2")
+  second.press("n")
+  first.press("n")
+  second.press("9")
+  wait(1s)
+  for tab in [first, second] {
+    expect text_of(tab, "#date") == "Early February, year 1"
+    expect open_points(tab) == "Fig Tree | Old Well"
+  }
+}
+
 test "a tab stops playing, and can't undo, once another has taken over" {
   set_time_limit(120s)
   first = open_on(Reserve(1))

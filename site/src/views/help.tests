@@ -10,6 +10,7 @@ test "the help stops the clock, and gives what each meal is worth" {
   tab.click("How to play")
   expect tab.has_text(css(".topics"), "strength: lush +2, green +1, dry −1, nothing −2.")
   expect tab.has_text(css(".topics"), "needs more: lush +1, green −1, dry −2, nothing −3.")
+  expect tab.has_text(css(".topics"), "costs 3. A female calves at 7 or more. At 0, all but the 3 ")
   wait(6s)
   tab.click("Close")
   expect text_of(tab, "#date") == "Late January, year 1"
