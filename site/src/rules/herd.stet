@@ -72,6 +72,9 @@ pub fn Herd.graze(edit self, edit grass: Pasture, turn: Turn, is_thirsty: Bool) 
   spec fed = (old self).fed_by(old grass)
   claim grass.food_for(species) == (old grass).food_for(species) - fed * species.appetite
   claim grass.grazed() == (old grass).grazed() + fed * species.appetite
+  claim grass.stubble
+    == old grass.stubble + (if species == :zebra { fed * species.appetite } else { 0 })
+  claim grass.moisture == old grass.moisture
   claim every other: Species {
     other == species or grass.food_for(other) == (old grass).food_for(other)
   }

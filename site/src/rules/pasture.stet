@@ -4,6 +4,7 @@
 //
 // Gazelles nibble shoots back to lawn. Left alone, shoots turn leafy and leaves turn tall.
 import json { Json }
+import ./rulebook
 import ./species { Species }
 
 pub const tufts_in_pasture = 60
@@ -60,6 +61,7 @@ pub fn Pasture.serve(edit self, species: Species) -> Bool {
   claim result == (old @food_for(species) >= species.appetite)
   claim @food_for(species) == old @food_for(species) - eaten
   claim @grazed() == old @grazed() + eaten
+  claim @stubble == old @stubble + (if species == :zebra { eaten } else { 0 })
   claim every other: Species {
     other == species or @food_for(other) == (old self).food_for(other)
   }
@@ -79,6 +81,8 @@ pub fn Pasture.serve(edit self, species: Species) -> Bool {
 
 // Half a month passes, in which no tuft moves on by more than one stage.
 pub fn Pasture.grow(edit self, is_raining: Bool) {
+  claim rulebook.sward_of(self) == rulebook.grown(rulebook.sward_of(old self), is_raining)
+
   @moisture = if is_raining {
     min(@moisture + moisture_from_rain, wettest)
   } else {
@@ -104,6 +108,7 @@ pub fn Pasture.grow(edit self, is_raining: Bool) {
 fn share(tufts: Tufts, percent: Int) -> Tufts {
   require 0 <= percent <= 100
   claim result <= tufts
+  claim result == (tufts * percent + 99) / 100
 
   (tufts * percent).ceil_div(100)
 }

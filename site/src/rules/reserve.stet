@@ -7,6 +7,7 @@ import ./choice { Pastures, Prospect }
 import ./herd { Herd }
 import ./pasture { Pasture }
 import ./plain { Place }
+import ./rulebook { Sward, sward_of }
 import ./species { Species }
 import ./water { Water, WaterPoint }
 import ./weather { Rain }
@@ -83,6 +84,13 @@ pub fn Reserve.toggle(edit self, point: WaterPoint) {
 
 pub fn Reserve.advance(edit self) {
   claim every species: Species { @herd(species).place == (old self).destination(species) }
+  claim @turn == old @turn + 1 and @seed == old @seed and @water == old @water
+
+  // Each pasture loses just the meals that were eaten on it, and then grows under the new rain.
+  claim every place: Place {
+    is_raining = weather.rain_on(@seed, @turn).falls_on(place)
+    sward_of(@pastures[place]) == rulebook.grown(grass_left(old self, self, place), is_raining)
+  }
 
   @move_herds()
   @feed_herds()
@@ -95,8 +103,26 @@ pub fn Reserve.advance(edit self) {
   @welcome_calves()
 }
 
+// What's left on a pasture once those who began the turn have eaten where they end it.
+spec fn grass_left(before: Reserve, after: Reserve, place: Place) -> Sward {
+  rulebook.grazed(
+    before.pastures[place],
+    meals_at(before, after, place, :zebra),
+    meals_at(before, after, place, :wildebeest),
+    meals_at(before, after, place, :gazelle),
+  )
+}
+
+spec fn meals_at(before: Reserve, after: Reserve, place: Place, kind: Species) -> Int {
+  if after.herd(kind).place != place { return 0 }
+  rulebook.meals(before.pastures[place], kind, before.herd(kind).adults.size)
+}
+
 fn Reserve.move_herds(edit self) {
   claim every species: Species { @herd(species).place == (old self).destination(species) }
+  claim every i, family in old @herds {
+    @herds[i].adults == family.adults and @herds[i].entries == family.entries
+  }
 
   for edit family in @herds { family.walk_to(choice.choose(family, @pastures, @water)) }
 }
@@ -106,6 +132,9 @@ fn Reserve.feed_herds(edit self) {
 
   // Even where families share a pasture, it loses just the meals that it had for each of them.
   claim every family in old @herds { has_lost_meals_to(family, old @pastures, @pastures) }
+  claim every place: Place {
+    sward_of(@pastures[place]) == grass_left(old self, self, place)
+  }
 
   spec before = self
   for at, edit family in @herds {
@@ -118,6 +147,12 @@ fn Reserve.feed_herds(edit self) {
         Int(species) < at
           or @pastures[place].food_for(species) == before.pastures[place].food_for(species)
       }
+    }
+
+    invariant every place: Place {
+      zebras = if at > 0 { meals_at(before, before, place, :zebra) } else { 0 }
+      @pastures[place].stubble == before.pastures[place].stubble + 3 * zebras
+        and @pastures[place].moisture == before.pastures[place].moisture
     }
 
     place = family.place
@@ -136,8 +171,13 @@ spec fn has_lost_meals_to(family: Herd, before: Pastures, after: Pastures) -> Bo
 }
 
 fn Reserve.grow_grass(edit self) {
+  claim every place: Place {
+    is_raining = weather.rain_on(@seed, @turn).falls_on(place)
+    sward_of(@pastures[place]) == rulebook.grown(sward_of((old @pastures)[place]), is_raining)
+  }
+
   rain = @rain()
-  for place in plain.places { @pastures[place].grow(rain.falls_on(place)) }
+  for place, edit grass in @pastures { grass.grow(rain.falls_on(place)) }
 }
 
 fn Reserve.welcome_calves(edit self) {
