@@ -1,6 +1,7 @@
 // One grown animal, and what a turn's meal does to it.
 import json { Json }
 import ./pasture { Richness }
+import ./rulebook
 
 pub const full_strength = 12
 pub const strength_to_calve = 7
@@ -47,6 +48,7 @@ claim every richness: Richness { (nourishment(richness, true) >= 0) == (richness
 
 pub fn Adult.after_meal(self, meal: Richness?, is_nursing_time: Bool, is_thirsty: Bool) -> Adult {
   claim result.id == @id and result.calf == @calf
+  claim result.strength == rulebook.strength_after(self, meal, is_nursing_time, is_thirsty)
   claim if meal is none { result.strength <= @strength }
   claim if is_nursing_time and @calf is not none and meal != some(:lush) {
     result.strength < @strength or result.strength == 0

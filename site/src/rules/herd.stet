@@ -5,6 +5,7 @@ import ./calendar { Turn }
 import ./pasture { Pasture, Richness }
 import ./plain { Place }
 import ./register { Entry }
+import ./rulebook
 import ./species { Species }
 
 pub const founding_count = 10
@@ -86,6 +87,8 @@ pub fn Herd.graze(edit self, edit grass: Pasture, turn: Turn, is_thirsty: Bool) 
     @adults[i] == adult.after_meal(meal, species.is_nursing(turn), is_thirsty)
   }
 
+  claim @adults == rulebook.fed(old @adults, species, old grass, turn, is_thirsty)
+
   for edit adult in @adults {
     meal: Richness? = if grass.serve(@species) { grass.richness() } else { none }
     adult = adult.after_meal(meal, @species.is_nursing(turn), is_thirsty)
@@ -98,6 +101,8 @@ pub fn Herd.see_off_the_weak(edit self, turn: Turn) {
   claim @species == old @species and @place == old @place
   claim @entries.starts_with(old @entries)
   claim every adult in @adults { (old @adults).has(adult) }
+  claim @adults == rulebook.stayers(old @adults)
+  claim @entries == old @entries + rulebook.departures(old @adults, turn)
 
   // A mother either stays with her calf, or both are recorded as leaving on the same turn.
   claim every adult in old @adults {
@@ -124,6 +129,7 @@ pub fn Herd.calve(edit self, turn: Turn) {
   claim @species == old @species and @place == old @place
   claim @entries.starts_with(old @entries)
   claim @head_count() == old @head_count() + mothers_to_be(old @adults)
+  claim rulebook.has_calved(old @adults, old @entries, self, turn)
 
   var parents = List<Adult>(), yearlings = List<Adult>()
   spec before = self
@@ -141,6 +147,11 @@ pub fn Herd.calve(edit self, turn: Turn) {
 
     // A yearling is too young for one.
     invariant every yearling in yearlings { yearling.calf is none }
+
+    // So far, it has all gone by the rulebook.
+    invariant parents.size == at and yearlings == rulebook.yearlings(@adults[..at])
+    invariant every i in 0..at { rulebook.is_after_calving(@adults[i], parents[i]) }
+    invariant @entries == before.entries + rulebook.births(parents, turn)
 
     if adult.calf is some(id) {
       yearlings.push(Adult { id, strength: max(adult.strength, least_yearling_strength) })

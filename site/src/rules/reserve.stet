@@ -92,6 +92,12 @@ pub fn Reserve.advance(edit self) {
     sward_of(@pastures[place]) == rulebook.grown(grass_left(old self, self, place), is_raining)
   }
 
+  // Each herd's strengths, departures and births are just those that the rulebook gives.
+  claim every i, family in @herds {
+    grass = (old @pastures)[family.place]
+    rulebook.has_had_its_turn((old @herds)[i], family, grass, @water, old @turn, @turn)
+  }
+
   @move_herds()
   @feed_herds()
   if calendar.turn_of_year(@turn + 1) == 0 {
@@ -136,6 +142,8 @@ fn Reserve.feed_herds(edit self) {
     sward_of(@pastures[place]) == grass_left(old self, self, place)
   }
 
+  claim every i, family in old @herds { has_grazed(family, @herds[i], old self) }
+
   spec before = self
   for at, edit family in @herds {
     invariant every i in 0..at {
@@ -155,11 +163,26 @@ fn Reserve.feed_herds(edit self) {
         and @pastures[place].moisture == before.pastures[place].moisture
     }
 
+    invariant every i in 0..at { has_grazed(before.herds[i], @herds[i], before) }
+
     place = family.place
     is_thirsty = choice.prospect_at(place, @pastures, @water).is_too_far_from_water()
     family.graze(edit @pastures[place], @turn, is_thirsty)
     family.see_off_the_weak(@turn)
   }
+}
+
+spec fn has_grazed(was: Herd, family: Herd, before: Reserve) -> Bool {
+  is_thirsty = not rulebook.can_drink(family.place, before.water)
+  fed = rulebook.fed(
+    was.adults,
+    was.species,
+    before.pastures[family.place],
+    before.turn,
+    is_thirsty,
+  )
+  family.adults == rulebook.stayers(fed)
+    and family.entries == was.entries + rulebook.departures(fed, before.turn)
 }
 
 spec fn has_lost_meals_to(family: Herd, before: Pastures, after: Pastures) -> Bool {
@@ -181,6 +204,15 @@ fn Reserve.grow_grass(edit self) {
 }
 
 fn Reserve.welcome_calves(edit self) {
+  claim every i, was in old @herds {
+    @herds[i].place == was.place
+      and if rulebook.is_calving_time(was.species, @turn) {
+        rulebook.has_calved(was.adults, was.entries, @herds[i], @turn)
+      } else {
+        identical(@herds[i], was)
+      }
+  }
+
   for edit family in @herds {
     if calendar.turn_of_year(@turn) == family.species.calving { family.calve(@turn) }
   }

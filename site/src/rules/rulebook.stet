@@ -2,8 +2,14 @@
 //
 // It has its own copy of every figure, and calls none of the game's rules, so that no one slip can
 // change both. To rebalance the game, change the figure here too.
+import ./animal { Adult, Strength }
+import ./calendar { Turn }
+import ./herd { Herd }
 import ./pasture { Pasture, Richness }
+import ./plain { Place }
+import ./register { Entry }
 import ./species { Species }
+import ./water { Water }
 
 // A pasture's figures, free of the limits on a real one.
 pub spec data Sward { tall: Int, stubble: Int, leafy: Int, lawn: Int, shoots: Int, moisture: Int }
@@ -75,4 +81,138 @@ spec fn regrown(tufts: Int, ground: Richness) -> Int {
 // A fifth or a tenth, rounded up.
 spec fn aged(tufts: Int, ground: Richness) -> Int {
   if ground == :dry { (tufts + 4) / 5 } else { (tufts + 9) / 10 }
+}
+
+// Zebras calve as March begins, wildebeest as May does, and gazelles as November does.
+spec fn calving_month(kind: Species) -> Int {
+  match kind {
+    :zebra => 3
+    :wildebeest => 5
+    :gazelle => 11
+  }
+}
+
+spec fn month(turn: Turn) -> Int { turn % 24 / 2 + 1 }
+
+pub spec fn is_calving_time(kind: Species, turn: Turn) -> Bool {
+  month(turn) == calving_month(kind) and turn % 2 == 0
+}
+
+pub spec fn is_nursing_time(kind: Species, turn: Turn) -> Bool {
+  month(turn) == calving_month(kind) or month(turn) == calving_month(kind) + 1
+}
+
+// A herd can drink if it's on the bank of an open pool, or next to one.
+pub spec fn can_drink(place: Place, pools: Water) -> Bool {
+  pools.open.any(point => point.banks.any(bank => plain.is_nearby(place, bank)))
+}
+
+// The meal is none if nothing was left.
+pub spec fn strength_after(
+  adult: Adult,
+  meal: Richness?,
+  is_nursing_time: Bool,
+  is_thirsty: Bool,
+) -> Strength {
+  is_nursing = is_nursing_time and adult.calf is not none
+  gain = match meal {
+    some(:lush) => if is_nursing { 1 } else { 2 }
+    some(:green) => if is_nursing { -1 } else { 1 }
+    some(:dry) => if is_nursing { -2 } else { -1 }
+    none => if is_nursing { -3 } else { -2 }
+  }
+
+  min(max(adult.strength + gain - (if is_thirsty { 3 } else { 0 }), 0), 12)
+}
+
+// The adults after grazing, where those at the front eat first.
+pub spec fn fed(
+  adults: [Adult],
+  kind: Species,
+  grass: Pasture,
+  turn: Turn,
+  is_thirsty: Bool,
+) -> [Adult] {
+  claim result.size == adults.size
+
+  range_list(0, adults.size).map(i => {
+    meal: Richness? = if i < meals(grass, kind, adults.size) {
+      richness(grass.moisture)
+    } else {
+      none
+    }
+
+    Adult {
+      ..adults[i],
+      strength: strength_after(adults[i], meal, is_nursing_time(kind, turn), is_thirsty),
+    }
+  })
+}
+
+// Of those who have no strength, the one at the back leaves, unless it's among the first three
+// born.
+spec fn leaver(adults: [Adult]) -> Int? {
+  adults.find_last_where(adult => adult.strength == 0 and adult.id > 2)
+}
+
+pub spec fn stayers(adults: [Adult]) -> [Adult] {
+  at = leaver(adults) else return adults
+  adults[..at] + adults[at + 1..]
+}
+
+pub spec fn departures(adults: [Adult], turn: Turn) -> [Entry] {
+  at = leaver(adults) else return []
+  own = Entry { turn, event: :departure, id: adults[at].id }
+  calf = adults[at].calf else return [own]
+  [own, Entry { turn, event: :departure, id: calf, mother: adults[at].id }]
+}
+
+// Whether `family` is what a calving makes of these adults and this register.
+pub spec fn has_calved(adults: [Adult], entries: [Entry], family: Herd, turn: Turn) -> Bool {
+  if family.adults.size < adults.size { return false }
+  parents = family.adults[..adults.size]
+  family.adults == parents + yearlings(adults)
+    and family.entries == entries + births(parents, turn)
+    and every i, adult in adults { is_after_calving(adult, parents[i]) }
+}
+
+// Each female with a strength of 7 or more has a new calf, and nobody else has one.
+pub spec fn is_after_calving(was: Adult, adult: Adult) -> Bool {
+  adult.id == was.id
+    and adult.strength == was.strength
+    and (adult.calf is not none) == (was.id % 3 < 2 and was.strength >= 7)
+}
+
+pub spec fn yearlings(adults: [Adult]) -> [Adult] {
+  adults.filter_map(mother => mother.calf.map(id => Adult {
+    id,
+    strength: max(mother.strength, 4),
+  }))
+}
+
+pub spec fn births(parents: [Adult], turn: Turn) -> [Entry] {
+  parents.filter_map(mother => mother.calf.map(id => Entry {
+    turn,
+    event: :birth,
+    id,
+    mother: mother.id,
+  }))
+}
+
+// A herd's whole turn, once it has walked to `grass`. Calves arrive as the next turn begins.
+pub spec fn has_had_its_turn(
+  was: Herd,
+  family: Herd,
+  grass: Pasture,
+  pools: Water,
+  turn: Turn,
+  next_turn: Turn,
+) -> Bool {
+  grazers = fed(was.adults, was.species, grass, turn, not can_drink(family.place, pools))
+  entries = was.entries + departures(grazers, turn)
+  if is_calving_time(was.species, next_turn) {
+    has_calved(stayers(grazers), entries, family, next_turn)
+  } else {
+    family.adults == stayers(grazers) and family.entries == entries
+  }
 }
