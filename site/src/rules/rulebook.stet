@@ -151,7 +151,7 @@ pub spec fn fed(
 
 // Of those who have no strength, the one at the back leaves, unless it's among the first three
 // born.
-spec fn leaver(adults: [Adult]) -> Int? {
+pub spec fn leaver(adults: [Adult]) -> Int? {
   adults.find_last_where(adult => adult.strength == 0 and adult.id > 2)
 }
 
