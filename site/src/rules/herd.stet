@@ -5,6 +5,7 @@ import ./calendar { Turn }
 import ./pasture { Pasture, Richness }
 import ./plain { Place }
 import ./register { Entry }
+import ./roll_call
 import ./rulebook
 import ./species { Species }
 
@@ -34,6 +35,9 @@ pub type Herd {
   // Every calf is with the mother who bore it.
   // allow(slow-guard): A pasture only feeds a few dozen adults, so the outer loop stays short.
   claim every adult in @adults { has_own_calf(adult, @entries) }
+  claim every method {
+    if (old self).is_in_good_order() { @is_in_good_order() }
+  }
 
 pub Herd is Json
 
@@ -46,7 +50,11 @@ fn has_own_calf(adult: Adult, entries: [Entry]) -> Bool {
 fn heads(adults: [Adult]) -> Int { adults.sum(adult => adult.head_count()) }
 pub fn mothers_to_be(adults: [Adult]) -> Int { adults.count(adult => adult.can_calve()) }
 
+pub spec fn Herd.is_in_good_order(self) -> Bool { roll_call.answers_to_register(@adults, @entries) }
+
 pub fn Herd.new(species: Species, place: Place) -> Herd {
+  claim result.is_in_good_order()
+
   Herd { species, place, adults: founders, entries: [] }
 }
 
@@ -152,6 +160,22 @@ pub fn Herd.calve(edit self, turn: Turn) {
     invariant parents.size == at and yearlings == rulebook.yearlings(@adults[..at])
     invariant every i in 0..at { rulebook.is_after_calving(@adults[i], parents[i]) }
     invariant @entries == before.entries + rulebook.births(parents, turn)
+
+    // Each new calf takes the next number, and nobody else comes or goes.
+    invariant every id: Int {
+      born = if founding_count + register.births(before.entries)
+          <= id
+          < founding_count + register.births(@entries) {
+        1
+      } else {
+        0
+      }
+
+      roll_call.times_born(@entries, id) == roll_call.times_born(before.entries, id) + born
+        and roll_call.times_left(@entries, id) == roll_call.times_left(before.entries, id)
+        and roll_call.times_present(parents, id) + roll_call.times_present(yearlings, id)
+          == roll_call.times_present(@adults[..at], id) + born
+    }
 
     if adult.calf is some(id) {
       yearlings.push(Adult { id, strength: max(adult.strength, least_yearling_strength) })

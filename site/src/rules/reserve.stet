@@ -22,11 +22,20 @@ pub type Reserve {
 }
   claim @herds.size == Species.all.size
   claim every i, family in @herds { Int(family.species) == i }
+  claim every method {
+    if (old self).is_in_good_order() { @is_in_good_order() }
+  }
 
 pub Reserve is Json
 
+spec fn Reserve.is_in_good_order(self) -> Bool {
+  every family in @herds { family.is_in_good_order() }
+}
+
 // The herds begin in single file in the south-west, where last December's rain has just been.
 pub fn Reserve.new(seed: u32) -> Reserve {
+  claim result.is_in_good_order()
+
   var rng = random.new(seed)
   Reserve {
     seed,
