@@ -5,7 +5,7 @@ import ./calendar { Turn }
 import ./pasture { Pasture, Richness }
 import ./plain { Place }
 import ./register { Entry }
-import ./roll_call
+import ./roll_call { next_id, times_born, times_left, times_present }
 import ./rulebook
 import ./species { Species }
 
@@ -50,7 +50,10 @@ fn has_own_calf(adult: Adult, entries: [Entry]) -> Bool {
 fn heads(adults: [Adult]) -> Int { adults.sum(adult => adult.head_count()) }
 pub fn mothers_to_be(adults: [Adult]) -> Int { adults.count(adult => adult.can_calve()) }
 
-pub spec fn Herd.is_in_good_order(self) -> Bool { roll_call.answers_to_register(@adults, @entries) }
+pub spec fn Herd.is_in_good_order(self) -> Bool {
+  roll_call.answers_to_register(@adults, @entries)
+    and roll_call.is_eldest_first(@adults, next_id(@entries))
+}
 
 pub fn Herd.new(species: Species, place: Place) -> Herd {
   claim result.is_in_good_order()
@@ -162,20 +165,22 @@ pub fn Herd.calve(edit self, turn: Turn) {
     invariant @entries == before.entries + rulebook.births(parents, turn)
 
     // Each new calf takes the next number, and nobody else comes or goes.
-    invariant every id: Int {
-      born = if founding_count + register.births(before.entries)
-          <= id
-          < founding_count + register.births(@entries) {
-        1
-      } else {
-        0
-      }
+    spec first_id = next_id(before.entries)
+    spec end_id = next_id(@entries)
 
-      roll_call.times_born(@entries, id) == roll_call.times_born(before.entries, id) + born
-        and roll_call.times_left(@entries, id) == roll_call.times_left(before.entries, id)
-        and roll_call.times_present(parents, id) + roll_call.times_present(yearlings, id)
-          == roll_call.times_present(@adults[..at], id) + born
+    invariant every id: Int {
+      born = if first_id <= id < end_id { 1 } else { 0 }
+      times_born(@entries, id) == times_born(before.entries, id) + born
+        and times_left(@entries, id) == times_left(before.entries, id)
+        and times_present(parents + yearlings, id) == times_present(@adults[..at], id) + born
     }
+
+    // The yearlings keep their mothers' order, and so do the new calves, who are younger still.
+    invariant if before.is_in_good_order() {
+      roll_call.are_yearlings_in_order(yearlings, @adults, at, first_id)
+    }
+
+    invariant roll_call.are_calves_in_order(parents, first_id, end_id)
 
     if adult.calf is some(id) {
       yearlings.push(Adult { id, strength: max(adult.strength, least_yearling_strength) })
