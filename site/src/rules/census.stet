@@ -3,6 +3,7 @@ import json { Json }
 import ./calendar
 import ./herd { Herd }
 import ./register
+import ./rulebook
 import ./species { Species }
 
 pub data Tally { species: Species, adults: Size, calves: Size, began: Int, born: Int, left: Int }
@@ -13,12 +14,15 @@ pub Census is Json
 
 // The animals are counted on the plain, and the other figures come from the register.
 pub fn take_census(herds: [Herd], year: Int) -> Census {
+  claim rulebook.is_census_of(result, herds, year)
+
   Census { year, families: herds.map(family => tally(family, year)) }
 }
 
 fn tally(family: Herd, year: Int) -> Tally {
   claim result.began + result.born - result.left == family.head_count()
   claim result.adults + result.calves == family.head_count()
+  claim rulebook.is_tally_of(result, family, year)
 
   earlier = family.entries.filter(entry => calendar.year_of(entry.turn) < year)
   recent = family.entries.filter(entry => calendar.year_of(entry.turn) >= year)

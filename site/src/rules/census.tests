@@ -5,5 +5,7 @@ fn rank_of(adults: Size, calves: Size) -> Rank {
 
 test "a rank is won on reaching its number, and calves count" {
   expect [rank_of(20, 9), rank_of(20, 10)] == [:survivors, :families]
+  expect [rank_of(40, 14), rank_of(40, 15)] == [:families, :procession]
+  expect [rank_of(60, 19), rank_of(60, 20)] == [:procession, :migration]
   expect [rank_of(70, 34), rank_of(70, 35)] == [:migration, :great_migration]
 }

@@ -107,6 +107,13 @@ pub fn Reserve.advance(edit self) {
     rulebook.has_had_its_turn((old @herds)[i], family, grass, @water, old @turn, @turn)
   }
 
+  // The album gains a true count as each year ends, and never changes otherwise.
+  claim @album.starts_with(old @album)
+  claim @album.size == old @album.size + (if @turn % 24 == 0 { 1 } else { 0 })
+  claim if @turn % 24 == 0 {
+    rulebook.is_census_of(@album[@album.size - 1], @herds, @turn / 24)
+  }
+
   @move_herds()
   @feed_herds()
   if calendar.turn_of_year(@turn + 1) == 0 {

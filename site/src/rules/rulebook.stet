@@ -4,6 +4,7 @@
 // change both. To rebalance the game, change the figure here too.
 import ./animal { Adult, Strength }
 import ./calendar { Turn }
+import ./census { Census, Tally }
 import ./herd { Herd }
 import ./pasture { Pasture, Richness }
 import ./plain { Place }
@@ -215,4 +216,23 @@ pub spec fn has_had_its_turn(
   } else {
     family.adults == stayers(grazers) and family.entries == entries
   }
+}
+
+// Whether a page of the album counts these herds, as they are at the end of that year.
+pub spec fn is_census_of(page: Census, herds: [Herd], year: Int) -> Bool {
+  page.year == year
+    and page.families.size == herds.size
+    and every i, family in herds { is_tally_of(page.families[i], family, year) }
+}
+
+pub spec fn is_tally_of(tally: Tally, family: Herd, year: Int) -> Bool {
+  new_year = 24 * (year - 1)
+  tally.species == family.species
+    and tally.adults == family.adults.size
+    and tally.calves == family.adults.count(adult => adult.calf is not none)
+    and tally.born
+      == family.entries.count(entry => entry.event == :birth and entry.turn >= new_year)
+    and tally.left
+      == family.entries.count(entry => entry.event == :departure and entry.turn >= new_year)
+    and tally.began + tally.born - tally.left == tally.adults + tally.calves
 }
