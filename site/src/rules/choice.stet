@@ -2,6 +2,7 @@
 import ./herd { Herd }
 import ./pasture { Pasture }
 import ./plain { Place, Steps }
+import ./rulebook
 import ./water { Water }
 
 // A lush meal for the whole herd is worth 100, and each step from water takes off this much.
@@ -25,6 +26,8 @@ pub fn Prospect.is_too_far_from_water(self) -> Bool {
 }
 
 pub fn Prospect.appeal_to(self, herd: Herd) -> Int {
+  claim result == rulebook.appeal(herd, @grass, @walk else 0)
+
   food = herd.fed_by(@grass) * @grass.richness().worth / max(herd.adults.size, 1)
   food - cost_of_a_step * (@walk else 0)
 }
@@ -32,6 +35,7 @@ pub fn Prospect.appeal_to(self, herd: Herd) -> Int {
 // Of two pastures with the same appeal, a herd takes the one with more of its own food. If they're
 // alike in that too, it would sooner stay where it is.
 pub fn choose(herd: Herd, pastures: Pastures, water: Water) -> Place {
+  claim rulebook.is_best_nearby(result, herd, pastures, water)
   claim plain.is_nearby(herd.place, result)
   claim every other: Place {
     if plain.is_nearby(herd.place, other) { is_no_better(other, result, herd, pastures, water) }

@@ -24,6 +24,18 @@ pub fn steps_between(from: Place, to: Place) -> Steps {
 // Whether a herd can get there in one turn, which includes staying where it is.
 pub fn is_nearby(from: Place, to: Place) -> Bool { steps_between(from, to) <= 1 }
 
+// No walk from neighbor to neighbor is shorter than steps_between says, and one is that short.
+pub proof fn steps_count_the_shortest_walk(from: Place, to: Place) {
+  claim (steps_between(from, to) == 0) == (from == to)
+  claim every next: Place {
+    if is_nearby(from, next) { steps_between(next, to) >= steps_between(from, to) - 1 }
+  }
+
+  claim from == to or any next in 0..pasture_count {
+    is_nearby(from, next) and steps_between(next, to) == steps_between(from, to) - 1
+  }
+}
+
 // The compass direction from a pasture to one of its neighbors.
 pub fn heading(from: Place, to: Place) -> Text {
   side = if column_of(to) > column_of(from) { "east" } else { "west" }

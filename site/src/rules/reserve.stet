@@ -93,6 +93,10 @@ pub fn Reserve.toggle(edit self, point: WaterPoint) {
 
 pub fn Reserve.advance(edit self) {
   claim every species: Species { @herd(species).place == (old self).destination(species) }
+  claim every i, was in old @herds {
+    rulebook.is_best_nearby(@herds[i].place, was, old @pastures, @water)
+  }
+
   claim @turn == old @turn + 1 and @seed == old @seed and @water == old @water
 
   // Each pasture loses just the meals that were eaten on it, and then grows under the new rain.
@@ -143,7 +147,9 @@ spec fn meals_at(before: Reserve, after: Reserve, place: Place, kind: Species) -
 fn Reserve.move_herds(edit self) {
   claim every species: Species { @herd(species).place == (old self).destination(species) }
   claim every i, family in old @herds {
-    @herds[i].adults == family.adults and @herds[i].entries == family.entries
+    @herds[i].adults == family.adults
+      and @herds[i].entries == family.entries
+      and rulebook.is_best_nearby(@herds[i].place, family, @pastures, @water)
   }
 
   for edit family in @herds { family.walk_to(choice.choose(family, @pastures, @water)) }

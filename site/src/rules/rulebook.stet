@@ -5,6 +5,7 @@
 import ./animal { Adult, Strength }
 import ./calendar { Turn }
 import ./census { Census, Tally }
+import ./choice { Pastures }
 import ./herd { Herd }
 import ./pasture { Pasture, Richness }
 import ./plain { Place }
@@ -106,6 +107,40 @@ pub spec fn is_nursing_time(kind: Species, turn: Turn) -> Bool {
 // A herd can drink if it's on the bank of an open pool, or next to one.
 pub spec fn can_drink(place: Place, pools: Water) -> Bool {
   pools.open.any(point => point.banks.any(bank => plain.is_nearby(place, bank)))
+}
+
+// The steps to the nearest bank of an open pool. With none open, no pasture is better than another.
+pub spec fn walk(place: Place, pools: Water) -> Int {
+  pools.open.map(point => steps_to(place, point.banks)).min() else 0
+}
+
+spec fn steps_to(place: Place, banks: [Place; 3]) -> Int {
+  min(
+    plain.steps_between(place, banks[0]),
+    min(plain.steps_between(place, banks[1]), plain.steps_between(place, banks[2])),
+  )
+}
+
+// A meal for all is worth 50, 75 or 100, and one for some of them that share of it. A step
+// costs 40.
+pub spec fn appeal(family: Herd, grass: Pasture, steps: Int) -> Int {
+  worth = match richness(grass.moisture) {
+    :dry => 50
+    :green => 75
+    :lush => 100
+  }
+
+  meals(grass, family.species, family.adults.size) * worth / max(family.adults.size, 1) - 40 * steps
+}
+
+// Whether the herd can reach `chosen` in a turn, and can reach nowhere with more appeal.
+pub spec fn is_best_nearby(chosen: Place, family: Herd, pastures: Pastures, pools: Water) -> Bool {
+  best = appeal(family, pastures[chosen], walk(chosen, pools))
+  plain.is_nearby(family.place, chosen) and every other: Place {
+    if plain.is_nearby(family.place, other) {
+      appeal(family, pastures[other], walk(other, pools)) <= best
+    }
+  }
 }
 
 // The meal is none if nothing was left.

@@ -1,6 +1,7 @@
 // The water points, which are all that the ranger controls.
 import json { Json }
 import ./plain { Place, Spot, Steps }
+import ./rulebook
 
 pub const pump_count = 2
 
@@ -63,5 +64,8 @@ pub fn Water.toggled(self, point: WaterPoint) -> Water {
 
 // The steps to the nearest open water, which are 0 on its banks. It's none if all are closed.
 pub fn Water.walk_from(self, place: Place) -> Steps? {
+  claim (result is none) == @open.is_empty()
+  claim (result else 0) == rulebook.walk(place, self)
+
   @open.map(point => point.walk_from(place)).min()
 }
