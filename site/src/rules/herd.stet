@@ -50,6 +50,7 @@ fn has_own_calf(adult: Adult, entries: [Entry]) -> Bool {
 fn heads(adults: [Adult]) -> Int { adults.sum(adult => adult.head_count()) }
 pub fn mothers_to_be(adults: [Adult]) -> Int { adults.count(adult => adult.can_calve()) }
 
+// A new herd is in good order, and every method keeps it so.
 pub spec fn Herd.is_in_good_order(self) -> Bool {
   roll_call.answers_to_register(@adults, @entries)
     and roll_call.is_eldest_first(@adults, next_id(@entries))

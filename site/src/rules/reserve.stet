@@ -92,12 +92,13 @@ pub fn Reserve.toggle(edit self, point: WaterPoint) {
 }
 
 pub fn Reserve.advance(edit self) {
+  claim @turn == old @turn + 1 and @seed == old @seed and @water == old @water
+
+  // Each herd goes where the page said that it would, which is the best that it could reach.
   claim every species: Species { @herd(species).place == (old self).destination(species) }
   claim every i, was in old @herds {
     rulebook.is_best_nearby(@herds[i].place, was, old @pastures, @water)
   }
-
-  claim @turn == old @turn + 1 and @seed == old @seed and @water == old @water
 
   // Each pasture loses just the meals that were eaten on it, and then grows under the new rain.
   claim every place: Place {

@@ -1,7 +1,7 @@
 // What a turn has to do, said a second time so that claims can hold the game to it. It never runs.
 //
-// It has its own copy of every figure, and calls none of the game's rules, so that no one slip can
-// change both. To rebalance the game, change the figure here too.
+// It has its own copy of every figure, and shares only the map with the game, so that no one slip
+// can change both. To rebalance the game, change the figure here too.
 import ./animal { Adult, Strength }
 import ./calendar { Turn }
 import ./census { Census, Tally }
@@ -121,8 +121,7 @@ spec fn steps_to(place: Place, banks: [Place; 3]) -> Int {
   )
 }
 
-// A meal for all is worth 50, 75 or 100, and one for some of them that share of it. A step
-// costs 40.
+// A meal that only some of the adults would get is worth that share of a meal for all.
 pub spec fn appeal(family: Herd, grass: Pasture, steps: Int) -> Int {
   worth = match richness(grass.moisture) {
     :dry => 50
@@ -185,8 +184,7 @@ pub spec fn fed(
   })
 }
 
-// Of those who have no strength, the one at the back leaves, unless it's among the first three
-// born.
+// The one who leaves is the furthest back of those with no strength, and never an elder.
 pub spec fn leaver(adults: [Adult]) -> Int? {
   adults.find_last_where(adult => adult.strength == 0 and adult.id > 2)
 }
