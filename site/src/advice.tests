@@ -58,3 +58,11 @@ test "water that the rain has left is to be closed, once there's some open ahead
   expect advise(now) == :close_behind(:baobab)
   expect in_words(now).starts_with("The rain has left Baobab behind. Close it")
 }
+
+test "a pool is left behind once it's more than 2.2 pastures from the rain" {
+  // Old Well is 2.18 away at first, and 2.23 a turn later.
+  var now = Reserve(1)
+  expect not is_left_behind(:old_well, now)
+  now.advance()
+  expect is_left_behind(:old_well, now)
+}

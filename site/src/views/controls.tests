@@ -1,5 +1,6 @@
-import test_tabs { open_tab, wait }
-import ../helpers { open_on, open_points, text_of }
+import json
+import test_tabs { css, open_tab, wait }
+import ../helpers { following_the_rain, open_on, open_points, text_of }
 import ../rules/reserve { Reserve }
 
 with test_tabs
@@ -79,6 +80,19 @@ test "a tab stops playing, and can't undo, once another has taken over" {
   expect text_of(first, "#date") == "Late February, year 1"
 }
 
+test "a tab closes its portraits when another takes their year back" {
+  set_time_limit(120s)
+  first = open_on(following_the_rain(23))
+  second = open_tab("/")
+  second.set_frame_rate(2)
+  first.press("n")
+  second.click("Portraits")
+  first.click("Back to the plain")
+  first.click("Undo")
+  wait(1s)
+  expect second.count(css("#portrait, [role=tablist]")) == 0 and second.is_disabled("Portraits")
+}
+
 test "a new reserve has to be confirmed" {
   tab = open_on(Reserve(1))
   tab.click("Play")
@@ -90,6 +104,9 @@ test "a new reserve has to be confirmed" {
   tab.click("New reserve")
   tab.click("Start over")
   expect text_of(tab, "#date") == "Early January, year 1" and tab.is_disabled("Undo")
+
+  // The rain takes a new course.
+  expect json.decode<Reserve>(tab.stored(:local, "reserve") else "").seed != 1
 }
 
 test "the game goes on when the browser can't save it" {

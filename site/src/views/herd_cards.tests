@@ -31,6 +31,14 @@ test "each adult has a bar of strength, and the figure is their average" {
     == "Amani, with her calf Tatu: strength 10"
 }
 
+test "a bar is only marked as weak below the strength to calve" {
+  // Thirst takes every adult from 8 to 7, and then to 6.
+  tab = open_on(without_water(1))
+  expect tab.count(css(".zebra .weak")) == 0
+  tab.press("n")
+  expect tab.count(css(".zebra .weak")) == 7
+}
+
 test "the advice follows the rain, and says what opening a third point would close" {
   tab = open_on(Reserve(1))
   expect text_of(tab, "#advice")
