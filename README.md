@@ -20,27 +20,45 @@ only been tried in Chromium.
 
 ## The rules, and what's proved
 
-These are proved for every call that returns.
+rules/rulebook.stet says what a turn has to do, with its own copy of each figure. The turn that the
+page takes, `Reserve.advance`, is proved to do just that, for every call that returns. So a change of
+balance has to be made in both places.
 
 - **Herds choose among nearby pastures by their own food and the walk to water.** A herd ends each
-  turn on its own pasture or a neighbor, and none of those had more appeal to it. Grass that it can't
-  eat makes no difference. Other things being equal, it prefers a shorter walk, and more of its own
-  food. Which pastures are neighbors, how long a walk is, and how much food a step is worth are only
-  tested.
-- **No animal eats grass that another has taken.** In a turn's grazing, each pasture loses just the
-  meals that were eaten there, even if families share it. An adult only gets the good of a meal that
-  was there for it. How grass grows back is only tested.
-- **Calves stay with their mothers.** Every calf is with the mother who bore it. If a mother
-  leaves, her calf goes too, and both are recorded on the same turn. That a calf joins the adults at
-  the next year's calving, and no sooner, is only tested.
+  turn on its own pasture or a neighbor, and none of those had more appeal to it. A meal for all is
+  worth 50, 75 or 100, and each step of the shortest walk to open water costs 40. Grass that it can't
+  eat makes no difference. Which pastures are neighbors, where the pools lie, and which pasture wins
+  a tie are only tested.
+- **No animal eats grass that another has taken.** In a turn, each pasture loses just the meals that
+  were eaten there, even if families share it. The eldest eat first, and an adult only gets the good
+  of a meal that was there for it.
+- **Grazing changes what grows next.** What's left grows back and ages by exactly the rulebook's
+  shares, which depend on how wet the ground is. Where the rain falls is only tested.
+- **Mothers need the richest forage.** Each adult's strength changes by just what its meal and any
+  thirst give. For the two months after her family calves, any meal but a lush one weakens a mother
+  who has strength to lose.
+- **Calves stay with their mothers.** Every calf is with the mother who bore it until the next
+  calving, when it joins the adults, and each female with a strength of 7 or more has a new one. If
+  a mother leaves, her calf goes too, and both are recorded on that turn.
+- **Only the weakest leave.** If any adults but the three eldest have no strength, the youngest of
+  them leaves. Nobody else does, apart from her calf.
 - **Head counts match recorded births and departures.** A herd always numbers its first ten, plus its
-  births, less its departures, and each year's census adds up in the same way. That the register
-  names exactly the animals who are there is only tested.
-- **Mothers need the richest forage.** Only a lush meal keeps up a nursing mother's strength. The two
-  months for which she nurses are only tested.
+  births, less its departures. The register names exactly the animals who are there, and never loses
+  an entry in a turn. Each year ends with a census of the herds as they are, and of that year's
+  entries. That it begins where the last one ended is only tested.
+- **The advice comes to an end.** It never asks for more than three clicks in a row, and never
+  closes the pool that the rain is heading for. Which pool that is, and that the advice does the herds
+  any good, are only tested.
+- **The page only starts over after you've confirmed it.** This proof rests on Stet's experimental
+  model of a page.
 
-All the rest is only tested: that order and spacing matter, the weather, the advice, saving, Undo,
-two tabs, and what the page says. Drawings are checked at sample pixels, and otherwise by eye.
+A save is checked whenever it's read, and isn't used if its head counts or its calves' mothers
+disagree with its register. That the register names the right animals, and that a herd stands in order
+of age, are proved for any reserve that came from play, but aren't checked in a save edited by hand.
+
+All the rest is only tested: how a reserve begins, that order and spacing matter, the weather, the
+ranks, saving, Undo, two tabs, and what the page says. Drawings are checked at sample pixels, and
+otherwise by eye.
 
 ## Where the brief was silent
 
@@ -48,13 +66,16 @@ two tabs, and what the page says. Drawings are checked at sample pixels, and oth
   three eldest never leave, so a herd can always recover, and the game has no last year.
 - The eldest eat first, and a herd grazes one pasture a turn. That's what limits a herd's size.
 - Each family calves in a different month, so that each has its turn at needing the lush grass.
+- The advice keeps one pump for the rain. It won't offer a thirsty herd a pool whose opening would
+  close that one, though the herd's card still warns of the thirst.
 - Undo goes back up to a year, and is forgotten at a reload. Two tabs share one reserve, and a move
   in one pauses the other.
 
 ## The code
 
-In site/src, rules/ has the game and its claims, with no vars or views. game.stet holds the state,
-art/ draws on the canvases, and views/ has the markup.
+In site/src, rules/ has the game and its claims, with no vars or views. There, rulebook.stet,
+promises.stet and roll_call.stet are only for the proofs. game.stet holds the state, art/ draws on the
+canvases, and views/ has the markup.
 
 The page uses Stet's look, icons, dialogs, tabs, tooltips, shortcuts, data table and undo. It leaves
 out toasts, since news belongs on its herd's card, where Undo takes it back too. It leaves out
