@@ -49,8 +49,9 @@ balance has to be made in both places.
 - **The advice comes to an end.** It never asks for more than three clicks in a row, and never
   closes the pool that the rain is heading for. Which pool that is, and that the advice does the herds
   any good, are only tested.
-- **The page only starts over after you've confirmed it.** This proof rests on Stet's experimental
-  model of a page.
+- **Starting over has to be confirmed.** No button or key calls `game.start_over` without a yes. This
+  proof rests on Stet's experimental model of a page. That nothing else replaces the reserve is only
+  tested.
 
 A save is checked whenever it's read, and isn't used if its head counts or its calves' mothers
 disagree with its register. That the register names the right animals, and that a herd stands in order

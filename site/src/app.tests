@@ -23,6 +23,19 @@ test "a save whose head count doesn't match its register isn't used" {
   expect text_of(tab, "#date") == "Early January, year 1"
 }
 
+test "a save in which two mothers have swapped calves isn't used" {
+  var saved = Reserve(1)
+  saved.advance()
+  tab = open_on(saved)
+  swapped = json.encode(saved)
+    .replace(`"calf":7`, "?")
+    .replace(`"calf":8`, `"calf":7`)
+    .replace("?", `"calf":8`)
+  tab.store(:local, "reserve", swapped)
+  tab.reload()
+  expect text_of(tab, "#date") == "Early January, year 1"
+}
+
 test "the page fits a phone" {
   tab = open_on(following_the_rain(240))
   tab.resize(360, 740)
