@@ -80,6 +80,17 @@ test "a tab stops playing, and can't undo, once another has taken over" {
   expect text_of(first, "#date") == "Late February, year 1"
 }
 
+// A tab that's frozen, or that Back has brought back, can miss what another has saved.
+test "Undo doesn't erase two years that its tab never heard of" {
+  tab = open_on(Reserve(1))
+  tab.press("n")
+  tab.store(:local, "reserve", json.encode(following_the_rain(50)), is_heard: false)
+  tab.click("Undo")
+  expect text_of(tab, "#date") == "Early February, year 3" and tab.is_disabled("Undo")
+  tab.reload()
+  expect text_of(tab, "#date") == "Early February, year 3"
+}
+
 test "a tab closes its portraits when another takes their year back" {
   set_time_limit(120s)
   first = open_on(following_the_rain(23))
