@@ -91,6 +91,28 @@ test "Undo doesn't erase two years that its tab never heard of" {
   expect text_of(tab, "#date") == "Early February, year 3"
 }
 
+test "in a tab that's out of date, each key acts on the newest reserve" {
+  set_time_limit(120s)
+  tab = open_on(Reserve(1))
+  newest = following_the_rain(50)
+  for command in commands {
+    tab.store(:local, "reserve", json.encode(Reserve(1)))
+    tab.press("n")
+    tab.store(:local, "reserve", json.encode(newest), is_heard: false)
+    tab.press(command.keys)
+
+    var expected = copy newest
+    match command.id {
+      :toggle(point) => expected.toggle(point)
+      :next_turn | :play_or_pause => expected.advance()
+      :undo => {}
+    }
+
+    saved = json.decode<Reserve>(tab.stored(:local, "reserve") else "")
+    expect (command.label, saved.turn) == (command.label, expected.turn) and saved == expected
+  }
+}
+
 test "a tab closes its portraits when another takes their year back" {
   set_time_limit(120s)
   first = open_on(following_the_rain(23))
