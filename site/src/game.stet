@@ -64,8 +64,12 @@ pub fn close_overlay() { @overlay = none }
 
 pub fn undo_turn() {
   pause()
-  var earlier = copy @now
-  if @history.undo(edit earlier) { @saved.set(earlier) }
+  shown = copy @now
+  var earlier = copy shown
+  if not @history.undo(edit earlier) { return }
+
+  // Another tab may have played on without this one hearing of it, and those turns have to stay.
+  @saved.change(it => if it == shown { it = copy earlier })
 }
 
 pub fn start_over() {

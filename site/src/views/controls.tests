@@ -147,4 +147,6 @@ test "the game goes on when the browser can't save it" {
   tab.set_storage_full(true)
   for _ in 0..5 { tab.press("n") }
   expect text_of(tab, "#date") == "Late March, year 1"
+  for _ in 0..2 { tab.press("u") }
+  expect text_of(tab, "#date") == "Late February, year 1"
 }
