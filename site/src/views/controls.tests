@@ -1,5 +1,5 @@
 import json
-import test_tabs { css, open_tab, wait }
+import test_tabs { BrowserTab, css, open_tab, wait }
 import ../helpers { following_the_rain, open_on, open_points, text_of }
 import ../rules/reserve { Reserve }
 
@@ -13,6 +13,18 @@ test "Play takes a turn at once and then every four seconds, until Pause" {
   tab.click("Pause")
   wait(6s)
   expect text_of(tab, "#date") == "Late February, year 1"
+}
+
+fn hold(tab: BrowserTab, key: Str, repeats: Int) {
+  tab.key_down(key)
+  for _ in 0..repeats { tab.key_repeat(key) }
+  tab.key_up(key)
+}
+
+test "holding P starts Play once, and doesn't race through the turns" {
+  tab = open_on(Reserve(1))
+  hold(tab, "p", 9)
+  expect text_of(tab, "#date") == "Late January, year 1" and tab.is_visible("Pause")
 }
 
 test "time stands still in a hidden tab" {
