@@ -27,6 +27,27 @@ test "holding P starts Play once, and doesn't race through the turns" {
   expect text_of(tab, "#date") == "Late January, year 1" and tab.is_visible("Pause")
 }
 
+// How things stand after a key, with two pools open and three turns to undo.
+fn after_key(tab: BrowserTab, use_key: fn()) -> Text {
+  tab.store(:local, "reserve", json.encode(Reserve(1)))
+  for key in ["3", "n", "n", "n"] { tab.press(key) }
+  use_key()
+  "{text_of(tab, "#date")}: {open_points(tab)}: {text_of(tab, ".time")}"
+}
+
+test "a held key repeats a step through time, but throws a switch just once" {
+  set_time_limit(120s)
+  command = commands[each(0..commands.size)]
+  presses = match command.id {
+    :next_turn | :undo => 2
+    :play_or_pause | :toggle(_) => 1
+  }
+
+  tab = open_on(Reserve(1))
+  held = after_key(tab, () => hold(tab, command.keys, 1))
+  expect held == after_key(tab, () => for _ in 0..presses { tab.press(command.keys) })
+}
+
 test "time stands still in a hidden tab" {
   tab = open_on(Reserve(1))
   tab.press("p")
