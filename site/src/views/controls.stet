@@ -22,7 +22,10 @@ fn water_command(point: WaterPoint) -> Command<Order> {
 var listener = shortcuts.Listener()
 
 pub fn press(key: KeyEvent) {
-  if @listener.press(key, commands) is some(order) { carry_out(order) }
+  order = @listener.press(key, commands) else return
+
+  // Holding a key hurries through the turns, but it mustn't flick a switch back and forth.
+  if not key.repeat or order is :next_turn | :undo { carry_out(order) }
 }
 
 fn carry_out(order: Order) {
