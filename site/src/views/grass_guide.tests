@@ -51,6 +51,19 @@ test "a finger or the arrow keys can read a pasture too" {
   expect text_of(tab, "#pasture small") == "5 steps from water, with 0 of 60 tufts grazed."
 }
 
+test "the arrow keys stop at the edges of the plain, and Down goes down" {
+  tab = open_on(Reserve(1))
+
+  // Pasture 22 is at the west end of its row, just above Baobab's pasture 30.
+  point_at(tab, 22)
+  tab.press_in(css("#plain"), "left")
+  expect text_of(tab, "#pasture small").starts_with("1 step from water")
+  tab.press("up")
+  expect text_of(tab, "#pasture small").starts_with("1 step from water")
+  for _ in 0..2 { tab.press("down") }
+  expect text_of(tab, "#pasture small").starts_with("Beside water")
+}
+
 fn white_badges(tab: BrowserTab) -> List<Place> {
   wait(1s)
   white = TestColor { r: 255, g: 255, b: 255, a: 255 }
