@@ -1,5 +1,5 @@
 // What the ranger is looking at, which changes nothing on the reserve.
-import ./rules/plain { Place }
+import ./rules/plain { Direction, Place }
 import ./rules/species { Species }
 
 pub var place: Place? = none
@@ -13,8 +13,7 @@ pub fn toggle_lens(kind: Species) {
   @lens = if @lens == kind { none } else { kind }
 }
 
-// Moves on by so many pastures, unless that's off the plain. It starts in the middle.
-pub fn shift(pastures: Int) {
-  from = @place else return look_at(plain.pasture_count / 2)
-  @place = Place.of(from + pastures) else from
+// Moves on by one pasture. It starts in the middle.
+pub fn shift(direction: Direction) {
+  @place = @place.map(from => plain.next_to(from, direction)) else plain.pasture_count / 2
 }

@@ -43,6 +43,28 @@ pub fn heading(from: Place, to: Place) -> Text {
   if row_of(to) < row_of(from) { "north-{side}" } else { "south-{side}" }
 }
 
+pub type Direction = north | south | west | east
+
+// The neighbor in that direction, or the same pasture if it's at that edge of the plain.
+pub fn next_to(from: Place, direction: Direction) -> Place {
+  claim is_nearby(from, result)
+  claim match direction {
+    :north => row_of(result) == max(row_of(from) - 1, 0)
+    :south => row_of(result) == min(row_of(from) + 1, 4)
+    :west => result == from - (if column_of(from) < 2 { 0 } else { 1 })
+    :east => result == from + (if column_of(from) > 12 { 0 } else { 1 })
+  }
+
+  pastures = match direction {
+    :north => -8
+    :south => 8
+    :west => -1
+    :east => 1
+  }
+
+  Place.of(from + pastures) else from
+}
+
 // Any point on the plain, measured east and south in pasture widths.
 pub data Spot { x: F64, y: F64 }
 

@@ -39,10 +39,10 @@ pub view PlainView() {
       on.pointermove={look_under(event)}
       on.pointerleave={if not event.touch { gaze.look_at(none) }}
       on.blur={gaze.look_at(none)}
-      on.keydown.left.prevent={gaze.shift(-1)}
-      on.keydown.right.prevent={gaze.shift(1)}
-      on.keydown.up.prevent={gaze.shift(-8)}
-      on.keydown.down.prevent={gaze.shift(8)}
+      on.keydown.left.prevent={gaze.shift(:west)}
+      on.keydown.right.prevent={gaze.shift(:east)}
+      on.keydown.up.prevent={gaze.shift(:north)}
+      on.keydown.down.prevent={gaze.shift(:south)}
     ></canvas>
     for point in WaterPoint.all {
       <WaterButton point={point} is_advised={@advised == point}/>
