@@ -1,6 +1,7 @@
 // The plain is a honeycomb of pastures, in five rows of seven and eight by turns.
 
 pub const pasture_count = 37
+const row_count = 5
 
 // Columns are half a pasture wide, so each row uses every other one.
 const column_count = 15
@@ -55,14 +56,18 @@ pub fn next_to(from: Place, direction: Direction) -> Place {
     :east => result == from + (if column_of(from) > 12 { 0 } else { 1 })
   }
 
-  pastures = match direction {
-    :north => -8
-    :south => 8
-    :west => -1
-    :east => 1
+  // The rows are staggered, so going north or south zigzags to keep straight.
+  (row, column) = (row_of(from), column_of(from))
+  beside = if row % 2 == 0 or column == 0 { column + 1 } else { column - 1 }
+  (to_row, to_column) = match direction {
+    :north => (row - 1, beside)
+    :south => (row + 1, beside)
+    :west => (row, column - 2)
+    :east => (row, column + 2)
   }
 
-  Place.of(from + pastures) else from
+  if not (0 <= to_row < row_count and 0 <= to_column < column_count) { return from }
+  (to_row * column_count + to_column) / 2
 }
 
 // Any point on the plain, measured east and south in pasture widths.

@@ -16,3 +16,8 @@ test "each neighbor has its compass direction" {
   expect [heading(18, 10), heading(18, 17), heading(18, 25)] == ["north-west", "west", "south-west"]
   expect [heading(18, 11), heading(18, 19), heading(18, 26)] == ["north-east", "east", "south-east"]
 }
+
+test "going south keeps straight, and going north comes back the same way" {
+  expect [3, 11, 18, 26].map(place => Int(next_to(place, :south))) == [11, 18, 26, 33]
+  expect [33, 26, 18, 11].map(place => Int(next_to(place, :north))) == [26, 18, 11, 3]
+}
