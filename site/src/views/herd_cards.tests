@@ -1,4 +1,4 @@
-import test_tabs { css }
+import test_tabs { css, wait }
 import ../helpers { following_the_rain, open_on, text_of, without_water }
 import ../rules/reserve { Reserve }
 
@@ -29,6 +29,21 @@ test "each adult has a bar of strength, and the figure is their average" {
   expect tab.attribute(css(".weak"), "data-tip") == "Asha: strength 6"
   expect tab.attribute(css(".zebra .gauge :first-child"), "data-tip")
     == "Amani, with her calf Tatu: strength 10"
+}
+
+test "the keyboard can find out each adult's name, calf and strength" {
+  tab = open_on(Reserve(1))
+  tab.press_in(css(".grass.gazelle"), "tab")
+  wait(1s)
+  expect text_of(tab, "[role=tooltip]") == "Amani, with her calf Tatu: strength 8"
+  tab.press("end")
+  wait(1s)
+  expect text_of(tab, "[role=tooltip]") == "Asha: strength 8"
+
+  // A herd is one stop for Tab, however large it is.
+  tab.press("tab")
+  wait(1s)
+  expect text_of(tab, "[role=tooltip]") == "Mvua, with her calf Tumaini: strength 8"
 }
 
 test "a bar is only marked as weak below the strength to calve" {
