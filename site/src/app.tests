@@ -1,5 +1,5 @@
 import json
-import test_tabs { css }
+import test_tabs { css, wait }
 import ./helpers { following_the_rain, open_on, text_of }
 import ./rules/reserve { Reserve }
 
@@ -34,6 +34,24 @@ test "a save in which two mothers have swapped calves isn't used" {
   tab.store(:local, "reserve", swapped)
   tab.reload()
   expect text_of(tab, "#date") == "Early January, year 1"
+}
+
+test "Tab and the right arrow reach every tooltip on the page" {
+  set_time_limit(120s)
+  tab = open_on(following_the_rain(4))
+  var seen = Set<Text>()
+  for _ in 0..tab.count(css("button, [tabindex='0']")) {
+    tab.press("tab")
+    while tab.count(css("[data-tip]:focus")) == 1 {
+      wait(400ms)
+      tip = text_of(tab, "[role=tooltip]")
+      if tip.is_empty() or seen.has(tip) { break }
+      seen.add(tip)
+      tab.press("right")
+    }
+  }
+
+  expect seen.size == tab.count(css("[data-tip]"))
 }
 
 test "the page fits a phone" {
