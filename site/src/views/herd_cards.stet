@@ -1,5 +1,6 @@
 // A word of advice, and a card for each family.
 import browser
+import widgets/list_keys
 import ../advice
 import ../art/figures { Figures, Pose }
 import ../art/stage { Point }
@@ -47,15 +48,7 @@ view HerdCard(family: Herd) {
     <strong class="heads">{family.head_count()}</strong>
     <p class="strength">
       "Strength"
-      <span class="gauge">
-        for adult in family.adults key adult.id {
-          <span
-            class.weak={adult.strength < animal.strength_to_calve}
-            style.--strength="{100 * adult.strength / animal.full_strength}%"
-            data-tip={introduction(kind, adult)}
-          ></span>
-        }
-      </span>
+      <Gauge family={family}/>
       <span class="figure">"{family.strength()} of {animal.full_strength}"</span>
     </p>
     <p class="reports">
@@ -64,4 +57,32 @@ view HerdCard(family: Herd) {
       }
     </p>
   </section>
+}
+
+// Tab stops at one bar of each herd, and the arrow keys go along the rest.
+view Gauge(family: Herd) {
+  var visited: Size = 0
+  live current: Size = min(@visited, max(family.adults.size - 1, 0))
+
+  fn go_along(key: KeyEvent) {
+    move = list_keys.move_for(key.key, :row) else return
+    next = list_keys.item_after(move, @current, family.adults.size, :stop, _ => true) else return
+    key.prevent_default()
+    Window.focus_match(".{family.species.name} .gauge span", next)
+  }
+
+  <span class="gauge" on.keydown={go_along(event)}>
+    for i, adult in family.adults key adult.id {
+      words = introduction(family.species, adult)
+      <span
+        role="img"
+        aria-label={words}
+        data-tip={words}
+        tabindex={if i == @current { 0 } else { -1 }}
+        class.weak={adult.strength < animal.strength_to_calve}
+        style.--strength="{100 * adult.strength / animal.full_strength}%"
+        on.focus={@visited = i}
+      ></span>
+    }
+  </span>
 }

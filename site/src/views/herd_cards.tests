@@ -46,6 +46,16 @@ test "the keyboard can find out each adult's name, calf and strength" {
   expect text_of(tab, "[role=tooltip]") == "Mvua, with her calf Tumaini: strength 8"
 }
 
+test "the keys still work when the adult whose bar has the focus leaves" {
+  tab = open_on(without_water(7))
+  tab.press_in(css(".zebra .gauge :first-child"), "end")
+  bars = tab.count(css(".zebra .gauge span"))
+  tab.press("n")
+  expect tab.count(css(".zebra .gauge span")) == bars - 1
+  tab.press("home")
+  expect tab.is_focused(css(".zebra .gauge :first-child"))
+}
+
 test "a bar is only marked as weak below the strength to calve" {
   // Thirst takes every adult from 8 to 7, and then to 6.
   tab = open_on(without_water(1))
