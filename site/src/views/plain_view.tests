@@ -1,5 +1,5 @@
-import test_tabs { BrowserTab, TestColor, wait }
-import ../helpers { color_at, open_on, open_points }
+import test_tabs { BrowserTab, TestColor, css, wait }
+import ../helpers { color_at, open_on, open_points, text_of }
 import ../rules/reserve { Reserve }
 
 with test_tabs
@@ -47,6 +47,16 @@ test "the forecast marks where the rain then goes, and the ground there turns gr
   wait(3s)
   watered = color_at(tab, target.plus(0, 30))
   expect parched.r > parched.g and watered.g > watered.r
+}
+
+test "the plain shows that it has the keyboard's focus, and what the keys do there" {
+  tab = open_on(Reserve(1))
+  expect text_of(tab, ".stage .hint") == ""
+  tab.press_in("Next turn", "tab")
+  expect tab.is_focused(css("#plain"))
+  expect text_of(tab, ".stage .hint") == "The arrow keys read the pastures."
+  tab.press("tab")
+  expect text_of(tab, ".stage .hint") == ""
 }
 
 fn cloud_edge(tab: BrowserTab) -> List<TestColor> {
