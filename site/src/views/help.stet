@@ -49,7 +49,11 @@ pub view Help(on.close) {
         "calves."
       </Topic>
     </div>
-    <details><summary>"Keys"</summary><shortcuts.Sheet commands={controls.commands}/></details>
+    <details>
+      <summary>"Keys"</summary>
+      <p>"Tab to the plain or to a herd's bars, and the arrow keys read them one by one."</p>
+      <shortcuts.Sheet commands={controls.commands}/>
+    </details>
   </dialog.Dialog>
 }
 

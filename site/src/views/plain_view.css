@@ -8,6 +8,22 @@
 
 canvas { display: block; width: 100%; aspect-ratio: 3 / 2; }
 
+/* The stage clips the canvas's own focus ring. */
+.stage:has(canvas:focus-visible) { outline: 3px solid var(--water); outline-offset: 2px; }
+
+.hint {
+  position: absolute;
+  top: 0.5rem;
+  right: 0.5rem;
+  padding: 0.1em 0.7em;
+  border-radius: 1em;
+  background: var(--water);
+  color: white;
+  pointer-events: none;
+}
+
+canvas:not(:focus-visible) + .hint { display: none; }
+
 .pool {
   position: absolute;
   width: max(7cqw, 40px);

@@ -44,6 +44,7 @@ pub view PlainView() {
       on.keydown.up.prevent={gaze.shift(:north)}
       on.keydown.down.prevent={gaze.shift(:south)}
     ></canvas>
+    <p class="hint">"The arrow keys read the pastures."</p>
     for point in WaterPoint.all {
       <WaterButton point={point} is_advised={@advised == point}/>
     }
