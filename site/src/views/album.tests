@@ -42,6 +42,16 @@ test "each year keeps its own picture and figures" {
   expect tab.downloads()[0].body[1..4] == "PNG".bytes
 }
 
+test "the tab of the year that's shown is in view, however many years there are" {
+  (width, years) = each((360, 8), (1280, 20))
+  tab = open_on(without_water(24 * years - 1))
+  tab.resize(width, 740)
+  tab.press("n")
+  wait(1s)
+  (row, shown) = (tab.bounding_box(css("[role=tablist]")), tab.bounding_box("Year {years}"))
+  expect row.x <= shown.x and shown.x + shown.width <= row.x + row.width + 1.0
+}
+
 test "one click or key too many doesn't dismiss the portrait" {
   tab = open_on(without_water(23))
   tab.hover("Next turn")
