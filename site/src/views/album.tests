@@ -65,6 +65,14 @@ test "one click or key too many doesn't dismiss the portrait" {
   expect tab.is_visible("Back to the plain")
 }
 
+test "one Enter too many doesn't turn the album back to year 1" {
+  tab = open_on(without_water(47))
+  tab.press_in("Next turn", "enter")
+  wait(1s)
+  tab.press("enter")
+  expect text_of(tab, "[aria-selected=true]") == "Year 2" and tab.is_focused("Year 2")
+}
+
 test "a portrait of three wildebeest has three in it" {
   tab = open_on(without_water(24))
   tab.click("Portraits")
