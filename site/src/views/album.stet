@@ -11,6 +11,9 @@ import ../rules/census { Census }
 pub view Album(pages: List<Census>, on.close) {
   var year = pages.size
 
+  // The dialog would begin at year 1's tab, and a long game has more tabs than fit.
+  task begin_at_newest { Window.focus_match("#years [role=tab]", pages.size - 1) }
+
   // Someone who is hurrying through the turns mustn't dismiss this with their next click.
   <dialog.AlertDialog class="large" aria-label="Portraits" on.close={on.close()}>
     <tabs.Tabs
