@@ -36,6 +36,19 @@ test "a save in which two mothers have swapped calves isn't used" {
   expect text_of(tab, "#date") == "Early January, year 1"
 }
 
+test "the ranger is told of a save that can't be read, and the next move keeps a copy of it" {
+  whole = json.encode(following_the_rain(50))
+  damaged = each(whole.first_bytes(whole.size / 2), "\{}", whole.replace(`"turn":50`, `"turn":-1`))
+  tab = open_on(following_the_rain(50))
+  expect text_of(tab, "#unreadable") == ""
+  tab.store(:local, "reserve", damaged)
+  tab.reload()
+  expect text_of(tab, "#unreadable").starts_with("The saved reserve can't be read.")
+  expect tab.stored(:local, "reserve") == damaged
+  tab.press("n")
+  expect text_of(tab, "#unreadable") == "" and tab.stored(:local, "reserve.unread") == damaged
+}
+
 test "Tab and the right arrow reach every tooltip on the page" {
   set_time_limit(120s)
   tab = open_on(following_the_rain(4))
