@@ -21,6 +21,11 @@ view Page() {
     </header>
     <TimeButtons/>
     <div class="field">
+      if game.has_unreadable_save {
+        <p id="unreadable" class="alert warning" role="alert">
+          "The saved reserve can't be read. Your next move will save this one in its place."
+        </p>
+      }
       <PlainView/>
       <YearStrip turn={game.now.turn}/>
       <GrassGuide/>

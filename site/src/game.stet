@@ -19,6 +19,7 @@ pub var overlay: Overlay? = none
 live saved = storage.slot("reserve", Reserve(@first_seed), on.outside_change: yield_to_other_tab())
 
 pub live now = @saved.value
+pub live has_unreadable_save = @saved.is_unreadable
 pub live can_undo = @history.can_undo()
 
 fn fresh_seed() -> u32 { u32(Random.below(1_000_000)) }
