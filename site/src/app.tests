@@ -36,6 +36,19 @@ test "a save in which two mothers have swapped calves isn't used" {
   expect text_of(tab, "#date") == "Early January, year 1"
 }
 
+test "a save with twin animals, an impossible portrait or an impossible date isn't used" {
+  (from, to) = each(
+    (`"id":5,"strength"`, `"id":4,"strength"`),
+    (`"adults":10`, `"adults":0`),
+    (`"turn":24,"pastures"`, `"turn":9223372036854775807,"pastures"`),
+  )
+  tab = open_on(following_the_rain(24))
+  expect text_of(tab, "#date") == "Early January, year 2"
+  tab.store(:local, "reserve", json.encode(following_the_rain(24)).replace(from, to))
+  tab.reload()
+  expect text_of(tab, "#date") == "Early January, year 1" and tab.is_visible(css("#unreadable"))
+}
+
 test "the ranger is told of a save that can't be read, and the next move keeps a copy of it" {
   whole = json.encode(following_the_rain(50))
   damaged = each(whole.first_bytes(whole.size / 2), "\{}", whole.replace(`"turn":50`, `"turn":-1`))
