@@ -1,3 +1,5 @@
+import ./save
+
 type Move = toggle(WaterPoint) | wait | follow_rain
 
 fn Reserve.play(edit self, move: Move) {
@@ -76,6 +78,11 @@ test "a calf stays with its mother until the next calving" (seed: u32, moves: Li
       }
     }
   })
+}
+
+test "whatever play leads to can be saved and read back" (seed: u32, moves: List<Move>) {
+  set_time_limit(120s)
+  check_each_turn(seed, moves, (_, after) => { expect save.read(json.encode(after)) == after })
 }
 
 test "with every point closed, the herds weaken on the best of grass" {

@@ -1,0 +1,53 @@
+import ../helpers { following_the_rain, without_water }
+import ./register { Entry }
+
+// Where each number in a text begins and ends.
+fn numbers_in(text: Str) -> List<(Int, Int)> {
+  var spans = List<(Int, Int)>(), start = 0
+  for at, byte in text.bytes {
+    if byte.is_digit() { continue }
+    if at > start { spans.push((start, at)) }
+    start = at + 1
+  }
+
+  spans
+}
+
+fn head_count_before(entries: [Entry], turn: Int) -> Int {
+  earlier = entries.filter(entry => entry.turn < turn)
+  10 + register.births(earlier) - register.departures(earlier)
+}
+
+fn expect_good_order(now: Reserve) {
+  expect now.album.size == now.turn / 24
+  for i, family in now.herds {
+    // Each adult is older than the next, and each animal is there once unless it has left.
+    ids = family.adults.map(adult => Int(adult.id))
+    calves = family.adults.filter_map(adult => adult.calf.map(id => Int(id)))
+    gone = family.entries.filter(entry => entry.event == :departure).map(entry => Int(entry.id))
+    expect ids == ids.sorted()
+    expect (ids + calves + gone).sorted()
+      == List.filled_by(10 + register.births(family.entries), id => Int(id))
+
+    for past, page in now.album {
+      tally = page.families[i]
+      expect page.year == past + 1 and tally.calves <= tally.adults
+      expect tally.began == head_count_before(family.entries, 24 * past)
+      expect tally.head_count() == head_count_before(family.entries, 24 * page.year)
+      expect tally.began + tally.born - tally.left == tally.head_count()
+    }
+  }
+}
+
+test "a save with any one number changed is refused, or is in good order and stays so" {
+  set_time_limit(120s)
+  text = json.encode(each(following_the_rain(50), without_water(24)))
+  wrong = each("0", "11", "47", "9223372036854775807")
+  for (start, end) in numbers_in(text) {
+    var now = read("{text[..start]}{wrong}{text[end..]}") else continue
+    expect_good_order(now)
+    for _ in 0..24 { now.advance() }
+    expect_good_order(now)
+    expect read(json.encode(now)) == now
+  }
+}
