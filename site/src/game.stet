@@ -17,7 +17,12 @@ var history = undo.History<Reserve>.new(max_steps: calendar.turns_in_year)
 pub var is_playing = false
 pub var overlay: Overlay? = none
 
-live saved = storage.slot("reserve", Reserve(@first_seed), from_text: save.read, on.outside_change: yield_to_other_tab())
+live saved = storage.slot(
+  "reserve",
+  Reserve(@first_seed),
+  from_text: save.read,
+  on.outside_change: yield_to_other_tab(),
+)
 
 pub live now = @saved.value
 pub live has_unreadable_save = @saved.is_unreadable

@@ -51,3 +51,19 @@ test "a save with any one number changed is refused, or is in good order and sta
     expect read(json.encode(now)) == now
   }
 }
+
+test "a save is refused if it has a pool twice, a family out of place or one missing" {
+  text = json.encode(following_the_rain(24))
+  (from, to) = each(
+    (`"open":["hippo_pan"`, `"open":["baobab"`),
+    (`"species":"zebra","adults"`, `"species":"gazelle","adults"`),
+    (`"album":[`, `"album":[{"year":1,"families":[]}],"spare":[`),
+  )
+  expect read(text) is not none and read(text.replace(from, to)) is none
+}
+
+test "a game of a hundred years is read back" {
+  set_time_limit(120s)
+  played = following_the_rain(2400)
+  expect read(json.encode(played)) == played
+}
