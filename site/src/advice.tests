@@ -1,3 +1,5 @@
+import ./helpers { following_the_rain }
+
 fn obeying(seed: u32, turns: Int) -> Reserve {
   var now = Reserve(seed)
   for _ in 0..turns {
@@ -65,4 +67,11 @@ test "a pool is left behind once it's more than 2.2 pastures from the rain" {
   expect not is_left_behind(:old_well, now)
   now.advance()
   expect is_left_behind(:old_well, now)
+}
+
+test "a pool that the rain has yet to reach isn't said to be left behind" {
+  // The rain is on its way to Red Bank, and will be over Reed Bed in three turns.
+  now = with_open(following_the_rain(36), [:reed_bed, :red_bank])
+  expect WaterPoint.reed_bed.banks.any(bank => now.rain(turns_ahead: 3).falls_on(bank))
+  expect advise(now) != :close_behind(:reed_bed)
 }
