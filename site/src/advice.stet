@@ -29,6 +29,13 @@ pub fn advise(now: Reserve) -> Advice {
     :carry_on => now.water.open.has(point_ahead(now))
   }
 
+  // No pool is said to be left behind while the forecast has rain for it.
+  claim if result is :close_behind(point) {
+    every turns_ahead in 1..=4 {
+      every bank in point.banks { not now.rain(turns_ahead).falls_on(bank) }
+    }
+  }
+
   // Taking it never leaves the rain without water, and always brings the end of the advice nearer.
   claim if result.point() is some(point) {
     now.water.toggled(point).open.has(point_ahead(now))
