@@ -4,8 +4,10 @@ import ./rules/plain
 import ./rules/reserve { Reserve }
 import ./rules/species { Species }
 import ./rules/water { Water, WaterPoint }
+import ./rules/weather
 
-// A water point that's more than this many pastures from the rain has been left behind.
+// A water point that's more than this many pastures from the rain has been left behind, unless the
+// forecast has rain for it.
 const furthest_from_rain = 2.2
 
 pub type Advice =
@@ -17,7 +19,17 @@ pub type Advice =
 fn point_ahead(now: Reserve) -> WaterPoint { water.nearest_to(now.rain(turns_ahead: 1).center) }
 
 fn is_left_behind(point: WaterPoint, now: Reserve) -> Bool {
-  point != point_ahead(now) and point.spot().distance_to(now.rain().center) > furthest_from_rain
+  point != point_ahead(now)
+    and point.spot().distance_to(now.rain().center) > furthest_from_rain
+    and not is_rain_due(point, now)
+}
+
+fn is_rain_due(point: WaterPoint, now: Reserve) -> Bool {
+  for turns_ahead in 1..=weather.forecast_turns {
+    if point.banks.any(bank => now.rain(turns_ahead).falls_on(bank)) { return true }
+  }
+
+  false
 }
 
 pub fn advise(now: Reserve) -> Advice {

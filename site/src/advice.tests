@@ -62,11 +62,9 @@ test "water that the rain has left is to be closed, once there's some open ahead
 }
 
 test "a pool is left behind once it's more than 2.2 pastures from the rain" {
-  // Old Well is 2.18 away at first, and 2.23 a turn later.
-  var now = Reserve(1)
-  expect not is_left_behind(:old_well, now)
-  now.advance()
-  expect is_left_behind(:old_well, now)
+  // Old Well is 2.18 away at first, and Crane Pool is 2.25 away in October. Neither has rain due.
+  expect not is_left_behind(:old_well, Reserve(1))
+  expect is_left_behind(:crane_pool, following_the_rain(19))
 }
 
 test "a pool that the rain has yet to reach isn't said to be left behind" {

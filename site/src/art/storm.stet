@@ -2,11 +2,10 @@
 import browser
 import math { tau }
 import ../rules/reserve { Reserve }
-import ../rules/weather { Rain }
+import ../rules/weather { Rain, forecast_turns }
 import ./brush { Pen }
 import ./stage { Point, scatter }
 
-const forecast_turns = 4
 const cloud_base = 122.0
 const drop_count = 130
 

@@ -5,6 +5,9 @@ import ./calendar { Turn }
 import ./plain { Place, Spot }
 import ./water { WaterPoint }
 
+// The ranger can see this many turns ahead.
+pub const forecast_turns = 4
+
 const stops_in_year = 8
 const turns_between_stops = calendar.turns_in_year / stops_in_year
 const middle = plain.center_of(plain.pasture_count / 2)
