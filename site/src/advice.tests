@@ -73,3 +73,8 @@ test "a pool that the rain has yet to reach isn't said to be left behind" {
   expect WaterPoint.reed_bed.banks.any(bank => now.rain(turns_ahead: 3).falls_on(bank))
   expect advise(now) != :close_behind(:reed_bed)
 }
+
+test "the advice tells of a thirsty herd, even when it has no pump to offer" {
+  expect in_words(with_open(Reserve(1), [:fig_tree, :salt_lick]))
+    == "There's water open for the rain, but the gazelles are about to go thirsty."
+}
