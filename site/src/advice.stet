@@ -2,6 +2,7 @@
 // the player.
 import ./rules/plain
 import ./rules/reserve { Reserve }
+import ./rules/rulebook
 import ./rules/species { Species }
 import ./rules/water { Water, WaterPoint }
 import ./rules/weather
@@ -39,6 +40,11 @@ pub fn advise(now: Reserve) -> Advice {
       not now.water.open.has(point) and now.outlook(kind).is_too_far_from_water()
     :close_behind(point) => now.water.open.has(point) and is_left_behind(point, now)
     :carry_on => now.water.open.has(point_ahead(now))
+  }
+
+  // It never says that all is well while a herd is about to graze out of reach of water.
+  claim if result == :carry_on {
+    every kind: Species { rulebook.can_drink(now.destination(kind), now.water) }
   }
 
   // No pool is said to be left behind while the forecast has rain for it.
