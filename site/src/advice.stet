@@ -15,6 +15,7 @@ pub type Advice =
   | open_ahead(WaterPoint)
   | open_for_thirst(WaterPoint, Species)
   | close_behind(WaterPoint)
+  | warn_of_thirst(List<Species>)
   | carry_on
 
 fn point_ahead(now: Reserve) -> WaterPoint { water.nearest_to(now.rain(turns_ahead: 1).center) }
@@ -36,9 +37,9 @@ fn is_rain_due(point: WaterPoint, now: Reserve) -> Bool {
 pub fn advise(now: Reserve) -> Advice {
   claim match result {
     :open_ahead(point) => point == point_ahead(now) and not now.water.open.has(point)
-    :open_for_thirst(point, kind) =>
-      not now.water.open.has(point) and now.outlook(kind).is_too_far_from_water()
+    :open_for_thirst(point, kind) => not now.water.open.has(point) and now.will_thirst(kind)
     :close_behind(point) => now.water.open.has(point) and is_left_behind(point, now)
+    :warn_of_thirst(kinds) => now.water.open.has(point_ahead(now)) and not kinds.is_empty()
     :carry_on => now.water.open.has(point_ahead(now))
   }
 
@@ -71,12 +72,12 @@ pub fn advise(now: Reserve) -> Advice {
     if is_left_behind(point, now) {
       if is_open { return :close_behind(point) }
     } else if can_spare_a_pump and not is_open {
-      is_thirsty = now.outlook(family.species).is_too_far_from_water()
-      if is_thirsty { return :open_for_thirst(point, family.species) }
+      if now.will_thirst(family.species) { return :open_for_thirst(point, family.species) }
     }
   }
 
-  :carry_on
+  thirsty = Species.all.filter(kind => now.will_thirst(kind))
+  if thirsty.is_empty() { :carry_on } else { :warn_of_thirst(thirsty) }
 }
 
 // The most advice that there can still be: open ahead, close behind, and then open for thirst.
@@ -99,7 +100,9 @@ pub proof fn it_ends_within_three_clicks(now: Reserve) {
   claim if advise(now) returns first {
     if advise(after(now, first)) returns second {
       if advise(after(after(now, first), second)) returns third {
-        if advise(after(after(after(now, first), second), third)) returns last { last == :carry_on }
+        if advise(after(after(after(now, first), second), third)) returns last {
+          last.point() is none
+        }
       }
     }
   }
@@ -109,7 +112,7 @@ pub proof fn it_ends_within_three_clicks(now: Reserve) {
 pub fn Advice.point(self) -> WaterPoint? {
   match self {
     :open_ahead(point) | :open_for_thirst(point, _) | :close_behind(point) => point
-    :carry_on => none
+    :warn_of_thirst(_) | :carry_on => none
   }
 }
 
@@ -121,7 +124,11 @@ pub fn in_words(now: Reserve) -> Text {
     :open_for_thirst(point, kind) =>
       "The {kind.many} are about to go thirsty. You could open {point.title}.{price}"
     :close_behind(point) =>
-      "The rain has left {point.title} behind. Close it to move the stragglers along."
+      "The rain has left {point.title} behind. Close it to move the stragglers on, thirsty or not."
+    :warn_of_thirst(kinds) => {
+      families = kinds.map(kind => "the {kind.many}").join(" and ")
+      "There's water open for the rain, but {families} are about to go thirsty."
+    }
     :carry_on =>
       "There's water open for the rain. See where each herd is bound, then take the next turn."
   }

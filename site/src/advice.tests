@@ -49,7 +49,7 @@ test "thirst is only mended with a pump that the rain doesn't need" {
   expect advise(with_open(Reserve(1), [:fig_tree])) == :open_for_thirst(:baobab, :gazelle)
   expect advise(with_open(Reserve(1), [:salt_lick, :fig_tree]))
     == :open_for_thirst(:baobab, :gazelle)
-  expect advise(with_open(Reserve(1), [:fig_tree, :salt_lick])) == :carry_on
+  expect advise(with_open(Reserve(1), [:fig_tree, :salt_lick])) == :warn_of_thirst([:gazelle])
 }
 
 test "water that the rain has left is to be closed, once there's some open ahead" {

@@ -11,7 +11,7 @@ pub data Report { text: Text, is_trouble: Bool = false }
 
 pub fn on_herd(now: Reserve, family: Herd) -> List<Report> {
   var lines: List<Report> = [next_meal(now, family)]
-  if now.outlook(family.species).is_too_far_from_water() {
+  if now.will_thirst(family.species) {
     lines.push(Report { text: "Too far from water.", is_trouble: true })
   }
 

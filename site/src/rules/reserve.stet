@@ -85,6 +85,13 @@ pub fn Reserve.destination(self, species: Species) -> Place {
 
 pub fn Reserve.outlook(self, species: Species) -> Prospect { @prospect_at(@destination(species)) }
 
+// Whether a herd will go thirsty this turn, if the water is left as it is.
+pub fn Reserve.will_thirst(self, species: Species) -> Bool {
+  claim result != rulebook.can_drink(@destination(species), @water)
+
+  @outlook(species).is_too_far_from_water()
+}
+
 pub fn Reserve.toggle(edit self, point: WaterPoint) {
   claim identical(self, Reserve { ..old self, water: (old @water).toggled(point) })
 
