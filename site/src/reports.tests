@@ -2,11 +2,14 @@ import json
 import ./helpers { following_the_rain, without_water }
 import ./rules/pasture { Pasture }
 
+fn covered_in(grass: Pasture, now: Reserve) -> Reserve {
+  everywhere = json.encode(List.filled(plain.pasture_count, grass))
+  json.decode<Reserve>(json.encode(now).replace(json.encode(now.pastures), everywhere))
+}
+
 // What the card says of seven zebras' next meal, on a plain that has this grass everywhere.
 fn meal_on(grass: Pasture) -> (Text, Bool) {
-  first = Reserve(1)
-  everywhere = json.encode(List.filled(plain.pasture_count, grass))
-  now = json.decode<Reserve>(json.encode(first).replace(json.encode(first.pastures), everywhere))
+  now = covered_in(grass, Reserve(1))
   line = on_herd(now, now.herd(:zebra))[0]
   (line.text, line.is_trouble)
 }
@@ -33,4 +36,10 @@ test "thirsty females are fit to calve at a strength of 7, and at 6 they aren't 
   expect zebra_news(without_water(1)).last() == "5 of 5 females fit to calve in March."
   expect zebra_news(without_water(2)).last() == "0 of 5 females fit to calve in March."
   expect zebra_news(without_water(4)).last() == "No calves this year."
+}
+
+test "nursing mothers are in trouble on lush ground that has nothing for them to eat" {
+  now = covered_in(Pasture { lawn: 60, moisture: 8 }, following_the_rain(4))
+  expect on_herd(now, now.herd(:zebra)).last()
+    == Report { text: "5 newborn: mothers need lush grass until May.", is_trouble: true }
 }
