@@ -43,3 +43,17 @@ test "nursing mothers are in trouble on lush ground that has nothing for them to
   expect on_herd(now, now.herd(:zebra)).last()
     == Report { text: "5 newborn: mothers need lush grass until May.", is_trouble: true }
 }
+
+test "the line about mothers is trouble just when the meal then weakens one of them" {
+  (tall, moisture) = (3 * each(0..=10), each(0, 4, 5))
+  before = covered_in(Pasture { tall, lawn: 60 - tall, moisture }, following_the_rain(4))
+  var after = copy before
+  after.advance()
+  (was, zebras) = (before.herd(:zebra), after.herd(:zebra))
+  is_any_weaker = zebras.adults.any(adult => {
+    adult.calf is not none
+      and was.adults.any(earlier => earlier.id == adult.id and earlier.strength > adult.strength)
+  })
+
+  expect on_herd(before, was).last()?.is_trouble == is_any_weaker
+}
