@@ -48,9 +48,11 @@ fn nursing(now: Reserve, family: Herd) -> Report {
   calves = family.calf_count()
   if calves == 0 { return Report { text: "No calves this year." } }
   weaning = calendar.month_of(family.species.calving + species.nursing_turns)
+  grass = now.outlook(family.species).grass
+  unfed = family.adults[family.fed_by(grass)..]
   Report {
     text: "{calves} newborn: mothers need lush grass until {weaning}.",
-    is_trouble: now.outlook(family.species).grass.richness() != :lush,
+    is_trouble: grass.richness() != :lush or unfed.any(adult => adult.calf is not none),
   }
 }
 
