@@ -7,7 +7,8 @@ each year, and all that you can do is open water.
 - **Click a pool** to open or close it. Two can be open at once. The arrows and the cards show at
   once where each herd will go and what it will eat.
 - **Next turn** passes half a month, **Play** lets time run, and **Undo** takes a turn back.
-- Point at a pasture to count its grass, or pick a grass to map its meals.
+- Point at a pasture to count its grass, or at a herd's bar to meet that animal. Tab and the arrow
+  keys do both too. Pick a grass to map its meals.
 - Each year ends with a portrait that you can save. You begin with 30 animals, and 105 are The Great
   Migration. **How to play** has the figures and the keys.
 
@@ -17,6 +18,15 @@ only been tried in Chromium.
     stet run --watch                  # serves the page, and needs Node 22.15 or later
     stet prove --thorough
     stet test --thorough --scripts    # the page tests need Chromium
+
+## Questions for the owner
+
+- **Should a herd ever choose an empty pasture over one with food?** A step from water costs more
+  than a meal for a small share of a herd is worth. So a herd can graze a bare bank while a neighbor
+  within reach of water would have fed some of it, as happens on about one herd's turn in 170. The
+  alternative is to rank any food above none, which changes the game's balance.
+- **Should the save outlast a browser's crash?** A browser that's killed can lose its last minute of
+  turns. Stet's `:unsent` storage wouldn't, but the saves that exist would have to be moved there.
 
 ## The rules, and what's proved
 
@@ -49,13 +59,19 @@ balance has to be made in both places.
 - **The advice comes to an end.** It never asks for more than three clicks in a row, and never
   closes the pool that the rain is heading for. Which pool that is, and that the advice does the herds
   any good, are only tested.
+- **The advice heeds the forecast and thirst.** It never calls a pool left behind if the four-turn
+  forecast has rain for its banks, and never just says to carry on while a herd is about to go
+  thirsty. The forecast itself and the advice's wording are only tested.
+- **An arrow key moves to the next pasture in its direction,** and stops at the plain's edge. Which
+  key gives which direction is only tested.
 - **Starting over has to be confirmed.** No button or key calls `game.start_over` without a yes. This
   proof rests on Stet's experimental model of a page. That nothing else replaces the reserve is only
   tested.
 
-A save is checked whenever it's read, and isn't used if its head counts or its calves' mothers
-disagree with its register. That the register names the right animals, and that a herd stands in order
-of age, are proved for any reserve that came from play, but aren't checked in a save edited by hand.
+The register's names and the order of age are proved for any reserve that came from play. A save is
+checked whenever it's read, and isn't used if its head counts, its animals, their order, its calves'
+mothers or its portraits disagree with its register. The check of the animals, their order and the
+portraits is only tested, both for what it refuses and for what it accepts.
 
 All the rest is only tested: how a reserve begins, that order and spacing matter, the weather, the
 ranks, saving, Undo, two tabs, and what the page says. Drawings are checked at sample pixels, and
@@ -67,10 +83,13 @@ otherwise by eye.
   three eldest never leave, so a herd can always recover, and the game has no last year.
 - The eldest eat first, and a herd grazes one pasture a turn. That's what limits a herd's size.
 - Each family calves in a different month, so that each has its turn at needing the lush grass.
-- The advice keeps one pump for the rain. It won't offer a thirsty herd a pool whose opening would
-  close that one, though the herd's card still warns of the thirst.
+- The advice keeps one pump for the rain, and would sooner have stragglers thirsty than left behind.
+  When it has no pool to offer a thirsty herd, it only warns.
+- Holding a key repeats Next turn and Undo, but not Play or a pool.
+- If a save can't be read, the page says so and offers a new reserve. The first move replaces the
+  save, and keeps its text in the browser's storage as "reserve.unread".
 - Undo goes back up to a year, and is forgotten at a reload. Two tabs share one reserve, and a move
-  in one pauses the other.
+  in one pauses the other. Undo never takes back another tab's turns.
 
 ## The code
 
@@ -78,6 +97,6 @@ In site/src, rules/ has the game and its claims, with no vars or views. There, r
 promises.stet and roll_call.stet are only for the proofs. game.stet holds the state, art/ draws on the
 canvases, and views/ has the markup.
 
-The page uses Stet's look, icons, dialogs, tabs, tooltips, shortcuts, data table and undo. It leaves
-out toasts, since news belongs on its herd's card, where Undo takes it back too. It leaves out
-extra/zoomable, since play depends on seeing the rain and all three herds at once.
+The page uses Stet's look, icons, dialogs, tabs, tooltips, shortcuts, list keys, data table and undo.
+It leaves out toasts, since news belongs on its herd's card, where Undo takes it back too. It leaves
+out extra/zoomable, since play depends on seeing the rain and all three herds at once.

@@ -1,5 +1,6 @@
 // What's true of every herd that play can lead to. These aren't claims on the Herd type itself,
-// since those are tested whenever a save is read, and that would slow down a long game.
+// since those are tested whenever a save is read, and these would be slow. A save gets the
+// quicker check in save.stet.
 import ./animal { Adult }
 import ./register { Entry }
 
