@@ -9,8 +9,9 @@ each year, and all that you can do is open water.
 - **Next turn** passes half a month, **Play** lets time run, and **Undo** takes a turn back.
 - Point at a pasture to count its grass, or at a herd's bar to meet that animal. Tab and the arrow
   keys do both too. Pick a grass to map its meals.
-- Each year ends with a portrait that you can save. You begin with 30 animals, and 105 are The Great
-  Migration. **How to play** has the figures and the keys.
+- Each year ends with a portrait that you can save. You begin with 30 animals. 105 are The Great
+  Migration, 160 are A River of Hooves, and 220 are The Endless Plain. **How to play** has the
+  figures and the keys.
 
 The reserve is saved in your browser. It's written in Stet, whose pages are experimental, and it has
 only been tried in Chromium.
@@ -19,14 +20,23 @@ only been tried in Chromium.
     stet prove --thorough
     stet test --thorough --scripts    # the page tests need Chromium
 
-## Questions for the owner
+## Bands
 
-- **Should a herd ever choose an empty pasture over one with food?** A step from water costs more
-  than a meal for a small share of a herd is worth. So a herd can graze a bare bank while a neighbor
-  within reach of water would have fed some of it, as happens on about one herd's turn in 170. The
-  alternative is to rank any food above none, which changes the game's balance.
-- **Should the save outlast a browser's crash?** A browser that's killed can lose its last minute of
-  turns. Stet's `:unsent` storage wouldn't, but the saves that exist would have to be moved there.
+- A family lives in one to three bands, each with a pasture. They're ordered by their eldest adults,
+  and named after them. A new reserve, or one that was saved before there were bands, has one band to
+  a family.
+- A family's bands choose and eat in that order. Each goes by its own adults and its own nearby
+  pastures, and counts only the grass that earlier bands will leave. Within a band the eldest eat
+  first, and thirst goes by the band's own pasture.
+- Each band can lose one adult a turn. Only the family's three eldest never leave, and an empty band
+  is gone.
+- A calf is in its mother's band, and stays there as a yearling. Births are recorded in the mothers'
+  order of age, across the family.
+- Last in a turn, two bands on one pasture join if they have 12 adults or fewer between them. The
+  first is tried with the second, then with the third, and then the second with the third.
+- Then, if the family has fewer than three bands, its largest splits if it has 16 adults or more. On
+  a tie it's the earlier one. By age, the 1st, 3rd, 5th and so on stay, and the rest form a new band
+  on the same pasture. A family has at most one join and one split in a turn.
 
 ## The rules, and what's proved
 
@@ -79,15 +89,17 @@ otherwise by eye.
 
 ## Where the brief was silent
 
-- Nobody dies. An adult with no strength leaves the reserve, at most one from a herd in a turn. The
-  three eldest never leave, so a herd can always recover, and the game has no last year.
-- The eldest eat first, and a herd grazes one pasture a turn. That's what limits a herd's size.
+- Nobody dies. An adult with no strength leaves the reserve, at most one from a band in a turn. A
+  family's three eldest never leave, so it can always recover, and the game has no last year.
+- A band grazes one pasture a turn, and a family has three bands at most. That's what limits its size.
+- A band may choose a bare bank over a pasture with a little food that's further from water.
 - Each family calves in a different month, so that each has its turn at needing the lush grass.
 - The advice keeps one pump for the rain, and would sooner have stragglers thirsty than left behind.
   When it has no pool to offer a thirsty herd, it only warns.
 - Holding a key repeats Next turn and Undo, but not Play or a pool.
 - If a save can't be read, the page says so and offers a new reserve. The first move replaces the
   save, and keeps its text in the browser's storage as "reserve.unread".
+- A browser that's killed can lose its last minute of turns.
 - Undo goes back up to a year, and is forgotten at a reload. Two tabs share one reserve, and a move
   in one pauses the other. Undo never takes back another tab's turns.
 
