@@ -43,9 +43,11 @@ pub fn advise(now: Reserve) -> Advice {
     :carry_on => now.water.open.has(point_ahead(now))
   }
 
-  // It never says that all is well while a herd is about to graze out of reach of water.
+  // It never says that all is well while any band is about to graze out of reach of water.
   claim if result == :carry_on {
-    every kind: Species { rulebook.can_drink(now.destination(kind), now.water) }
+    every kind: Species {
+      every plan in now.plans(kind) { rulebook.can_drink(plan.destination, now.water) }
+    }
   }
 
   // No pool is said to be left behind while the forecast has rain for it.
@@ -66,13 +68,15 @@ pub fn advise(now: Reserve) -> Advice {
 
   // Taking the rain's own pump would only send the ranger back for it, and so round and round.
   can_spare_a_pump = now.water.next_to_close() != ahead
-  for family in now.herds {
-    point = water.nearest_to(plain.center_of(now.destination(family.species)))
-    is_open = now.water.open.has(point)
-    if is_left_behind(point, now) {
-      if is_open { return :close_behind(point) }
-    } else if can_spare_a_pump and not is_open {
-      if now.will_thirst(family.species) { return :open_for_thirst(point, family.species) }
+  for kind in Species.all {
+    for plan in now.plans(kind) {
+      point = water.nearest_to(plain.center_of(plan.destination))
+      is_open = now.water.open.has(point)
+      if is_left_behind(point, now) {
+        if is_open { return :close_behind(point) }
+      } else if can_spare_a_pump and not is_open {
+        if plan.is_thirsty { return :open_for_thirst(point, kind) }
+      }
     }
   }
 

@@ -2,6 +2,7 @@
 import ./rules/calendar { Turn }
 import ./rules/herd { Herd }
 import ./rules/plain
+import ./rules/plan { Plan }
 import ./rules/register
 import ./rules/reserve { Reserve }
 import ./rules/species
@@ -10,9 +11,12 @@ import ./rules/species
 pub data Report { text: Text, is_trouble: Bool = false }
 
 pub fn on_herd(now: Reserve, family: Herd) -> List<Report> {
-  var lines: List<Report> = [next_meal(now, family)]
-  if now.will_thirst(family.species) {
-    lines.push(Report { text: "Too far from water.", is_trouble: true })
+  var lines = List<Report>()
+  for plan in now.plans(family.species) {
+    lines.push(next_meal(plan))
+    if plan.is_thirsty {
+      lines.push(Report { text: "Too far from water.", is_trouble: true })
+    }
   }
 
   lines.push(
@@ -22,23 +26,21 @@ pub fn on_herd(now: Reserve, family: Herd) -> List<Report> {
   lines
 }
 
-fn next_meal(now: Reserve, family: Herd) -> Report {
-  destination = now.destination(family.species)
-  grass = now.pastures[destination]
-  move = if destination == family.place {
+fn next_meal(plan: Plan) -> Report {
+  move = if plan.destination == plan.band.place {
     "Staying put"
   } else {
-    "Going {plain.heading(family.place, destination)}"
+    "Going {plain.heading(plan.band.place, plan.destination)}"
   }
 
-  food = "{grass.richness().name} {family.species.food}"
-  (fed, mouths) = (family.fed_by(grass), family.adults.size)
+  food = "{plan.richness.name} {plan.band.species.food}"
+  (fed, mouths) = (plan.fed, plan.band.adults.size)
   if fed == mouths {
-    return Report { text: "{move}: {food} for all.", is_trouble: grass.richness() == :dry }
+    return Report { text: "{move}: {food} for all.", is_trouble: plan.richness == :dry }
   }
 
   if fed == 0 {
-    return Report { text: "{move}: no {family.species.food} to eat.", is_trouble: true }
+    return Report { text: "{move}: no {plan.band.species.food} to eat.", is_trouble: true }
   }
 
   Report { text: "{move}: {food} for {fed} of {mouths}.", is_trouble: true }
@@ -48,12 +50,15 @@ fn nursing(now: Reserve, family: Herd) -> Report {
   calves = family.calf_count()
   if calves == 0 { return Report { text: "No calves this year." } }
   weaning = calendar.month_of(family.species.calving + species.nursing_turns)
-  grass = now.outlook(family.species).grass
-  unfed = family.adults[family.fed_by(grass)..]
   Report {
     text: "{calves} newborn: mothers need lush grass until {weaning}.",
-    is_trouble: grass.richness() != :lush or unfed.any(adult => adult.calf is not none),
+    is_trouble: now.plans(family.species).any(leaves_a_mother_short),
   }
+}
+
+fn leaves_a_mother_short(plan: Plan) -> Bool {
+  lush_meals = if plan.richness == :lush { plan.fed } else { 0 }
+  plan.band.adults[lush_meals..].any(adult => adult.calf is not none)
 }
 
 fn calving(family: Herd) -> Report {

@@ -7,7 +7,10 @@ test "once they've settled, the animals in the picture are those of the herds" {
       drawn = crowd.from_back_to_front().filter(walker => walker.species == family.species)
       expect drawn.size == family.adults.size
       expect drawn.count(walker => walker.has_calf) == family.calf_count()
-      expect drawn.all(walker => walker.spot.distance_to(plain.center_of(family.place)) < 0.8)
+      for adult in family.adults {
+        center = plain.center_of(family.places[adult.band])
+        expect drawn.any(walker => walker.id == adult.id and walker.spot.distance_to(center) < 0.8)
+      }
     }
   }
 }

@@ -16,20 +16,19 @@ table arrow_colors(species: Species) -> (Str, Str) {
   :gazelle    => ("#d9620f", "#ffffff")
 }
 
-// An arrow shows where each herd will go next, unless it's staying.
+// An arrow shows where each band will go next, unless it's staying.
 pub fn draw_intentions(pen: Pen, now: Reserve) {
-  for family in now.herds {
-    destination = now.destination(family.species)
-    if destination == family.place { continue }
-    (from, to) = (stage.center_of(family.place), stage.center_of(destination))
+  for plan in Species.all.flat_map(kind => now.plans(kind)) {
+    if plan.destination == plan.band.place { continue }
+    (from, to) = (stage.center_of(plan.band.place), stage.center_of(plan.destination))
     middle = from.toward(to, 0.68)
-    (fill, edge) = arrow_colors(family.species)
+    (fill, edge) = arrow_colors(plan.band.species)
     pen.save()
     pen.translate(middle.x, middle.y)
     pen.rotate((to.y - from.y).atan2(to.x - from.x))
 
     // Each has a lane of its own, in case two go the same way.
-    pen.translate(0, 18 * (Int(family.species) - 1))
+    pen.translate(0, 18 * (Int(plan.band.species) - 1))
     brush.stroke_path(pen, Path2D(arrow), edge, 4)
     brush.shape(pen, arrow, fill)
     pen.restore()

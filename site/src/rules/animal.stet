@@ -1,5 +1,6 @@
 // One grown animal, and what a turn's meal does to it.
 import json { Json }
+import ./band { Tag }
 import ./pasture { Richness }
 import ./rulebook
 
@@ -18,7 +19,7 @@ pub type Strength = Int where 0 <= it <= full_strength
 pub type Id = Int where it >= 0
 
 // A calf is a part of its mother's record, so it has no way to be anywhere that she isn't.
-pub data Adult { id: Id, strength: Strength, calf: Id? = none }
+pub data Adult { id: Id, strength: Strength, calf: Id? = none, band: Tag = 0 }
 
 pub Adult is Json
 
@@ -47,7 +48,7 @@ pub table nourishment(meal: Richness?, is_nursing: Bool) -> Int {
 claim every richness: Richness { (nourishment(richness, true) >= 0) == (richness == :lush) }
 
 pub fn Adult.after_meal(self, meal: Richness?, is_nursing_time: Bool, is_thirsty: Bool) -> Adult {
-  claim result.id == @id and result.calf == @calf
+  claim result.id == @id and result.calf == @calf and result.band == @band
   claim result.strength == rulebook.strength_after(self, meal, is_nursing_time, is_thirsty)
   claim if meal is none { result.strength <= @strength }
   claim if is_nursing_time and @calf is not none and meal != some(:lush) {

@@ -1,8 +1,14 @@
+import ./herd { Herd }
+
 // Every herd here stands on pasture 18, in the middle, between 17 and 19.
-fn choice_of(herd: Herd, patches: [(Place, Pasture)], open: List<water.WaterPoint> = []) -> Place {
+fn choice_of(
+  family: Herd,
+  patches: [(Place, Pasture)],
+  open: List<water.WaterPoint> = [],
+) -> Place {
   var pastures = List.filled(plain.pasture_count, Pasture { lawn: 60 })
   for (place, grass) in patches { pastures[place] = grass }
-  choose(herd, pastures, Water { open })
+  choose(family.bands()[0], pastures, Water { open })
 }
 
 const zebras = Herd(:zebra, 18)
@@ -39,7 +45,9 @@ test "a dry meal for all beats a lush one for a few" {
   expect choice_of(zebras, [(17, Pasture { tall: 9, leafy: 51, moisture: 8 }), (19, dry_hay)]) == 19
 }
 
-fn appeal(grass: Pasture, walk: Steps?) -> Int { Prospect { grass, walk }.appeal_to(zebras) }
+fn appeal(grass: Pasture, walk: Steps?) -> Int {
+  Prospect { grass, walk }.appeal_to(zebras.bands()[0])
+}
 
 test "a meal for all is worth 50 if it's dry, 75 if it's green and 100 if it's lush" {
   green_hay = Pasture { tall: 60, moisture: 4 }

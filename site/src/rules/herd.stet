@@ -1,6 +1,7 @@
-// A family, which walks and grazes as one.
+// A family, which keeps one register however many bands it lives in.
 import json { Json }
 import ./animal { Adult, Id }
+import ./band { Band, Tag, most_bands }
 import ./calendar { Turn }
 import ./pasture { Pasture, Richness }
 import ./plain { Place }
@@ -24,22 +25,41 @@ const founders: List<Adult> = [
   Adult { id: 6, strength: 8 },
 ]
 
+// `places` has each band's pasture under its tag, and means nothing for a tag that nobody wears.
 pub type Herd {
   pub readonly species: Species,
-  pub readonly place: Place,
+  pub readonly places: [Place; most_bands],
   pub readonly adults: List<Adult>,
   pub readonly entries: List<Entry>,
 }
   // The head count always matches the recorded births and departures.
   claim heads(@adults) == founding_count + register.births(@entries) - register.departures(@entries)
   // Every calf is with the mother who bore it.
-  // allow(slow-guard): A pasture only feeds a few dozen adults, so the outer loop stays short.
+  // allow(slow-guard): Three pastures only feed about a hundred adults, so the outer loop stays short.
   claim every adult in @adults { has_own_calf(adult, @entries) }
   claim every method {
     if (old self).is_in_good_order() { @is_in_good_order() }
   }
 
-pub Herd is Json
+pub Herd is Json {
+  version = 2
+  fn upgrade(take old: HerdV1) -> Herd {
+    Herd {
+      species: old.species,
+      places: [old.place; most_bands],
+      adults: old.adults,
+      entries: old.entries,
+    }
+  }
+}
+
+// A family as it was saved before there were bands.
+type HerdV1 { species: Species, place: Place, adults: List<Adult>, entries: List<Entry> }
+  claim heads(@adults) == founding_count + register.births(@entries) - register.departures(@entries)
+  // allow(slow-guard): A pasture only feeds a few dozen adults, so the outer loop stays short.
+  claim every adult in @adults { has_own_calf(adult, @entries) }
+
+pub HerdV1 is Json
 
 fn has_own_calf(adult: Adult, entries: [Entry]) -> Bool {
   calf = adult.calf else return true
@@ -59,7 +79,7 @@ pub spec fn Herd.is_in_good_order(self) -> Bool {
 pub fn Herd.new(species: Species, place: Place) -> Herd {
   claim result.is_in_good_order()
 
-  Herd { species, place, adults: founders, entries: [] }
+  Herd { species, places: [place; most_bands], adults: founders, entries: [] }
 }
 
 pub fn Herd.head_count(self) -> Int { heads(@adults) }
@@ -70,19 +90,31 @@ pub fn Herd.strength(self) -> Int {
   @adults.sum(adult => Int(adult.strength)) / max(@adults.size, 1)
 }
 
-pub fn Herd.walk_to(edit self, place: Place) {
-  require plain.is_nearby(@place, place)
+// The bands, in the order of their eldest adults.
+pub fn Herd.bands(self) -> List<Band> {
+  claim rulebook.are_bands_of(result, self)
 
-  @place = place
+  var bands = List<Band>()
+  for eldest in @adults {
+    tag = eldest.band
+    if bands.any(earlier => earlier.tag == tag) { continue }
+    adults = @adults.filter(adult => adult.band == tag)
+    bands.push(Band { species: @species, tag, place: @places[tag], adults })
+  }
+
+  bands
 }
 
-// How many of the adults a pasture can feed. Calves live on milk.
-pub fn Herd.fed_by(self, grass: Pasture) -> Int { min(@adults.size, grass.meals_for(@species)) }
+pub fn Herd.walk_to(edit self, tag: Tag, place: Place) {
+  require plain.is_nearby(@places[tag], place)
 
-// The adults eat one at a time, each from what the ones before it have left.
-pub fn Herd.graze(edit self, edit grass: Pasture, turn: Turn, is_thirsty: Bool) {
+  @places[tag] = place
+}
+
+// A band's adults eat one at a time, each from what the ones before it have left.
+pub fn Herd.graze(edit self, tag: Tag, edit grass: Pasture, turn: Turn, is_thirsty: Bool) {
   spec species = old @species
-  spec fed = (old self).fed_by(old grass)
+  spec fed = rulebook.meals(old grass, species, rulebook.band_size(old @adults, tag))
   claim grass.food_for(species) == (old grass).food_for(species) - fed * species.appetite
   claim grass.grazed() == (old grass).grazed() + fed * species.appetite
   claim grass.stubble
@@ -95,33 +127,34 @@ pub fn Herd.graze(edit self, edit grass: Pasture, turn: Turn, is_thirsty: Bool) 
   // Those whose meals were taken from the pasture are the only ones to get the good of one.
   claim identical(self, Herd { ..old self, adults: @adults }) and @adults.size == old @adults.size
   claim every i, adult in old @adults {
-    meal: Richness? = if i < fed { (old grass).richness() } else { none }
-    @adults[i] == adult.after_meal(meal, species.is_nursing(turn), is_thirsty)
+    is_fed = rulebook.elders_in_band(old @adults, i) < fed
+    meal: Richness? = if is_fed { (old grass).richness() } else { none }
+    after = adult.after_meal(meal, species.is_nursing(turn), is_thirsty)
+    @adults[i] == if adult.band == tag { after } else { adult }
   }
 
-  claim @adults == rulebook.fed(old @adults, species, old grass, turn, is_thirsty)
-
   for edit adult in @adults {
+    if adult.band != tag { continue }
     meal: Richness? = if grass.serve(@species) { grass.richness() } else { none }
     adult = adult.after_meal(meal, @species.is_nursing(turn), is_thirsty)
   }
 }
 
 // An adult who has no strength left walks out of the reserve, to look for grass elsewhere. Only the
-// youngest such one goes in a turn, which leaves the ranger time to save the rest.
-pub fn Herd.see_off_the_weak(edit self, turn: Turn) {
-  claim @species == old @species and @place == old @place
+// youngest such one in a band goes in a turn, which leaves the ranger time to save the rest.
+pub fn Herd.see_off_the_weak(edit self, tag: Tag, turn: Turn) {
+  claim @species == old @species and @places == old @places
   claim @entries.starts_with(old @entries)
   claim every adult in @adults { (old @adults).has(adult) }
-  claim @adults == rulebook.stayers(old @adults)
-  claim @entries == old @entries + rulebook.departures(old @adults, turn)
+  claim @adults == rulebook.stayers(old @adults, tag)
+  claim @entries == old @entries + rulebook.departures(old @adults, tag, turn)
 
   // A mother either stays with her calf, or both are recorded as leaving on the same turn.
   claim every adult in old @adults {
     @adults.has(adult) or (adult.is_leaving() and records_leaving(@entries, adult, turn))
   }
 
-  position = @adults.find_last_where(adult => adult.is_leaving()) else return
+  position = @adults.find_last_where(adult => adult.band == tag and adult.is_leaving()) else return
   leaver = @adults.remove(position)
   @entries.push(Entry { turn, event: :departure, id: leaver.id })
   if leaver.calf is some(calf) {
@@ -136,9 +169,10 @@ pub spec fn records_leaving(entries: [Entry], adult: Adult, turn: Turn) -> Bool 
   }
 }
 
-// Last year's calves join the adults, and every female who is strong enough has a new one.
+// Last year's calves join the adults of their mothers' bands, and every female who is strong enough
+// has a new one.
 pub fn Herd.calve(edit self, turn: Turn) {
-  claim @species == old @species and @place == old @place
+  claim @species == old @species and @places == old @places
   claim @entries.starts_with(old @entries)
   claim @head_count() == old @head_count() + mothers_to_be(old @adults)
   claim rulebook.has_calved(old @adults, old @entries, self, turn)
@@ -184,7 +218,8 @@ pub fn Herd.calve(edit self, turn: Turn) {
     invariant roll_call.are_calves_in_order(parents, first_id, end_id)
 
     if adult.calf is some(id) {
-      yearlings.push(Adult { id, strength: max(adult.strength, least_yearling_strength) })
+      strength = max(adult.strength, least_yearling_strength)
+      yearlings.push(Adult { id, strength, band: adult.band })
     }
 
     calf: Id? = if adult.can_calve() { founding_count + register.births(@entries) } else { none }

@@ -2,7 +2,7 @@ fn strengths(herd: Herd) -> List<Int> { herd.adults.map(adult => Int(adult.stren
 
 test "those at the back go hungry once the grass is taken" {
   var zebras = Herd(:zebra, 0), grass = Pasture { tall: 14, leafy: 46, moisture: 8 }
-  zebras.graze(edit grass, 0, false)
+  zebras.graze(0, edit grass, 0, false)
   expect strengths(zebras) == [10, 10, 10, 10, 6, 6, 6]
   expect grass == Pasture { tall: 2, stubble: 12, leafy: 46, moisture: 8 }
 }
@@ -10,17 +10,17 @@ test "those at the back go hungry once the grass is taken" {
 test "green grass does for the others, but a nursing mother needs it lush" {
   var zebras = Herd(:zebra, 0)
   var green = Pasture { tall: 60, moisture: 4 }, lush = Pasture { tall: 60, moisture: 5 }
-  zebras.graze(edit green, 4, false)
+  zebras.graze(0, edit green, 4, false)
   expect strengths(zebras) == [7, 7, 9, 7, 9, 9, 9]
-  zebras.graze(edit lush, 7, false)
+  zebras.graze(0, edit lush, 7, false)
   expect strengths(zebras) == [8, 8, 11, 8, 11, 11, 11]
-  zebras.graze(edit green, 8, false)
+  zebras.graze(0, edit green, 8, false)
   expect strengths(zebras) == [9, 9, 12, 9, 12, 12, 12]
 }
 
 test "thirst costs more than the best meal gives" {
   var gazelles = Herd(:gazelle, 0), grass = Pasture { shoots: 60, moisture: 8 }
-  gazelles.graze(edit grass, 0, true)
+  gazelles.graze(0, edit grass, 0, true)
   expect strengths(gazelles) == [7, 7, 7, 7, 7, 7, 7]
 }
 
@@ -28,21 +28,21 @@ test "thirst costs more than the best meal gives" {
 fn feed(edit gazelles: Herd, mouths: Int, turns: Int) {
   for _ in 0..turns {
     var grass = Pasture { shoots: 2 * mouths, lawn: 60 - 2 * mouths, moisture: 8 }
-    gazelles.graze(edit grass, 0, false)
+    gazelles.graze(0, edit grass, 0, false)
   }
 }
 
 test "a mother who leaves takes her calf, and the elders stay with theirs" {
   var gazelles = Herd(:gazelle, 0)
   feed(edit gazelles, 0, 3)
-  gazelles.see_off_the_weak(2)
+  gazelles.see_off_the_weak(0, 2)
   expect gazelles.head_count() == 10
 
   feed(edit gazelles, 0, 1)
-  gazelles.see_off_the_weak(3)
+  gazelles.see_off_the_weak(0, 3)
   expect gazelles.head_count() == 9
 
-  for turn in 4..10 { gazelles.see_off_the_weak(turn) }
+  for turn in 4..10 { gazelles.see_off_the_weak(0, turn) }
   expect gazelles.head_count() == 5 and gazelles.calf_count() == 2
   expect gazelles.entries.map(entry => Int(entry.id)) == [6, 5, 4, 3, 9]
   expect gazelles.entries[4] == Entry { turn: 6, event: :departure, id: 9, mother: 3 }
@@ -66,7 +66,7 @@ fn gazelles_at(strength: Int) -> Herd {
   var gazelles = Herd(:gazelle, 0)
   for _ in strength..8 {
     var grass = Pasture { shoots: 60, moisture: 8 }
-    gazelles.graze(edit grass, 0, true)
+    gazelles.graze(0, edit grass, 0, true)
   }
 
   gazelles

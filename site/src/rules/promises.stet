@@ -1,9 +1,11 @@
 // What must never happen to a herd, which guards against a slip in the rulebook itself. Each lemma
 // requires only what Reserve.advance claims of the herd that `was` and the `family` that it became.
 import ./animal { Adult }
+import ./band { Tag }
 import ./calendar { Turn }
 import ./herd { Herd }
-import ./pasture { Pasture }
+import ./choice { Pastures }
+import ./plan { Plan }
 import ./rulebook
 import ./water { Water }
 
@@ -11,25 +13,19 @@ import ./water { Water }
 pub spec data Passage {
   was: Herd,
   family: Herd,
-  grass: Pasture,
+  plans: [Plan],
+  pastures: Pastures,
   pools: Water,
   turn: Turn,
   next_turn: Turn,
 }
 
 spec fn Passage.is_by_the_book(self) -> Bool {
-  rulebook.has_had_its_turn(@was, @family, @grass, @pools, @turn, @next_turn)
+  rulebook.are_plans_for(@plans, @was, @pastures, @pools)
+    and rulebook.has_had_its_turn(@was, @family, @plans, @turn, @next_turn)
 }
 
-spec fn Passage.grazers(self) -> [Adult] {
-  rulebook.fed(
-    @was.adults,
-    @was.species,
-    @grass,
-    @turn,
-    not rulebook.can_drink(@family.place, @pools),
-  )
-}
+spec fn Passage.grazers(self) -> [Adult] { rulebook.fed(@was.adults, @was.species, @plans, @turn) }
 
 spec fn Passage.keeps(self, adult: Adult) -> Bool {
   @family.adults.any(stayer => stayer.id == adult.id)
@@ -44,18 +40,11 @@ pub proof fn nobody_vanishes(step: Passage, at: Int) {
 
   // The three eldest stay, and so does anyone who had more than half of their strength.
   claim if adult.id < 3 or adult.strength > 6 { step.keeps(adult) }
-
-  if rulebook.leaver(step.grazers()) is some(gone) {
-    if at < gone { prove step.family.adults[at].id == adult.id }
-    if at > gone { prove step.family.adults[at - 1].id == adult.id }
-  } else {
-    prove step.family.adults[at].id == adult.id
-  }
 }
 
-pub proof fn one_adult_goes_at_most_and_no_entry_is_lost(step: Passage) {
+pub proof fn a_band_loses_one_adult_at_most_and_no_entry_is_lost(step: Passage, tag: Tag) {
   require step.is_by_the_book()
-  claim step.family.adults.size >= step.was.adults.size - 1
+  claim rulebook.band_size(step.family.adults, tag) >= rulebook.band_size(step.was.adults, tag) - 1
   claim step.family.entries.starts_with(step.was.entries)
 }
 
@@ -70,10 +59,11 @@ pub proof fn calves_keep_their_mothers(step: Passage) {
 // On any grass but the richest, a nursing mother ends the turn weaker, if she had any strength.
 pub proof fn mothers_need_lush_grass(step: Passage) {
   require step.is_by_the_book() and step.next_turn == step.turn + 1
-  require rulebook.is_nursing_time(step.was.species, step.turn) and step.grass.richness() != :lush
+  require rulebook.is_nursing_time(step.was.species, step.turn)
   claim every adult in step.family.adults {
     adult.calf is none
       or adult.strength == 0
+      or step.pastures[step.family.places[adult.band]].richness() == :lush
       or step.was.adults.any(
         earlier => earlier.id == adult.id and earlier.strength > adult.strength
       )

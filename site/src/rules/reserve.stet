@@ -1,12 +1,14 @@
 // The whole reserve, and what happens on it in a turn.
 import json { Json }
 import random
+import ./band
 import ./calendar { Turn }
 import ./census { Census }
 import ./choice { Pastures, Prospect }
 import ./herd { Herd }
 import ./pasture { Pasture }
 import ./plain { Place }
+import ./plan { Plan }
 import ./rulebook { Sward, sward_of }
 import ./species { Species }
 import ./water { Water, WaterPoint }
@@ -26,7 +28,7 @@ pub type Reserve {
     if (old self).is_in_good_order() { @is_in_good_order() }
   }
 
-pub Reserve is Json
+pub Reserve is Json { is_saved = true }
 
 spec fn Reserve.is_in_good_order(self) -> Bool {
   every family in @herds { family.is_in_good_order() }
@@ -78,18 +80,18 @@ pub fn Reserve.prospect_at(self, place: Place) -> Prospect {
   choice.prospect_at(place, @pastures, @water)
 }
 
-// Where a herd will graze this turn, if the water is left as it is.
-pub fn Reserve.destination(self, species: Species) -> Place {
-  choice.choose(@herd(species), @pastures, @water)
+// What each of a family's bands will do this turn, if the water is left as it is.
+pub fn Reserve.plans(self, species: Species) -> List<Plan> {
+  claim rulebook.are_plans_for(result, @herd(species), @pastures, @water)
+
+  plan.make(@herd(species), @pastures, @water)
 }
 
-pub fn Reserve.outlook(self, species: Species) -> Prospect { @prospect_at(@destination(species)) }
-
-// Whether a herd will go thirsty this turn, if the water is left as it is.
+// Whether any of a family's bands will go thirsty this turn, if the water is left as it is.
 pub fn Reserve.will_thirst(self, species: Species) -> Bool {
-  claim result != rulebook.can_drink(@destination(species), @water)
+  claim result == @plans(species).any(it => not rulebook.can_drink(it.destination, @water))
 
-  @outlook(species).is_too_far_from_water()
+  @plans(species).any(it => it.is_thirsty)
 }
 
 pub fn Reserve.toggle(edit self, point: WaterPoint) {
@@ -101,22 +103,20 @@ pub fn Reserve.toggle(edit self, point: WaterPoint) {
 pub fn Reserve.advance(edit self) {
   claim @turn == old @turn + 1 and @seed == old @seed and @water == old @water
 
-  // Each herd goes where the page said that it would, which is the best that it could reach.
-  claim every species: Species { @herd(species).place == (old self).destination(species) }
-  claim every i, was in old @herds {
-    rulebook.is_best_nearby(@herds[i].place, was, old @pastures, @water)
+  // What the page said of each band is the best that it could reach, and the meals that were left.
+  claim every kind: Species {
+    rulebook.are_plans_for((old self).plans(kind), (old self).herd(kind), old @pastures, @water)
   }
 
   // Each pasture loses just the meals that were eaten on it, and then grows under the new rain.
   claim every place: Place {
     is_raining = weather.rain_on(@seed, @turn).falls_on(place)
-    sward_of(@pastures[place]) == rulebook.grown(grass_left(old self, self, place), is_raining)
+    sward_of(@pastures[place]) == rulebook.grown(grass_left(old self, place), is_raining)
   }
 
-  // Each herd's strengths, departures and births are just those that the rulebook gives.
-  claim every i, family in @herds {
-    grass = (old @pastures)[family.place]
-    rulebook.has_had_its_turn((old @herds)[i], family, grass, @water, old @turn, @turn)
+  // Each band does as the page said, and its strengths, departures and births are the rulebook's.
+  claim every i, was in old @herds {
+    rulebook.has_had_its_turn(was, @herds[i], (old self).plans(was.species), old @turn, @turn)
   }
 
   // The album gains a true count as each year ends, and never changes otherwise.
@@ -126,8 +126,8 @@ pub fn Reserve.advance(edit self) {
     rulebook.is_census_of(@album[@album.size - 1], @herds, @turn / 24)
   }
 
-  @move_herds()
   @feed_herds()
+  @see_off_the_weak()
   if calendar.turn_of_year(@turn + 1) == 0 {
     @album.push(census.take_census(@herds, calendar.year_of(@turn)))
   }
@@ -137,89 +137,29 @@ pub fn Reserve.advance(edit self) {
   @welcome_calves()
 }
 
-// What's left on a pasture once those who began the turn have eaten where they end it.
-spec fn grass_left(before: Reserve, after: Reserve, place: Place) -> Sward {
+// What's left on a pasture once the bands that are bound for it have eaten.
+spec fn grass_left(before: Reserve, place: Place) -> Sward {
   rulebook.grazed(
     before.pastures[place],
-    meals_at(before, after, place, :zebra),
-    meals_at(before, after, place, :wildebeest),
-    meals_at(before, after, place, :gazelle),
+    rulebook.meals_taken(before.plans(:zebra), place),
+    rulebook.meals_taken(before.plans(:wildebeest), place),
+    rulebook.meals_taken(before.plans(:gazelle), place),
   )
-}
-
-spec fn meals_at(before: Reserve, after: Reserve, place: Place, kind: Species) -> Int {
-  if after.herd(kind).place != place { return 0 }
-  rulebook.meals(before.pastures[place], kind, before.herd(kind).adults.size)
-}
-
-fn Reserve.move_herds(edit self) {
-  claim every species: Species { @herd(species).place == (old self).destination(species) }
-  claim every i, family in old @herds {
-    @herds[i].adults == family.adults
-      and @herds[i].entries == family.entries
-      and rulebook.is_best_nearby(@herds[i].place, family, @pastures, @water)
-  }
-
-  for edit family in @herds { family.walk_to(choice.choose(family, @pastures, @water)) }
 }
 
 fn Reserve.feed_herds(edit self) {
-  claim every species: Species { @herd(species).place == (old self).herd(species).place }
+  // Even where bands share a pasture, it loses just the meals that it had for each of them.
+  claim every place: Place { sward_of(@pastures[place]) == grass_left(old self, place) }
 
-  // Even where families share a pasture, it loses just the meals that it had for each of them.
-  claim every family in old @herds { has_lost_meals_to(family, old @pastures, @pastures) }
-  claim every place: Place {
-    sward_of(@pastures[place]) == grass_left(old self, self, place)
-  }
-
-  claim every i, family in old @herds { has_grazed(family, @herds[i], old self) }
-
-  spec before = self
+  plans = Species.all.map(kind => @plans(kind))
   for at, edit family in @herds {
-    invariant every i in 0..at {
-      has_lost_meals_to(before.herds[i], before.pastures, @pastures)
-    }
-
-    invariant every species: Species {
-      every place: Place {
-        Int(species) < at
-          or @pastures[place].food_for(species) == before.pastures[place].food_for(species)
-      }
-    }
-
-    invariant every place: Place {
-      zebras = if at > 0 { meals_at(before, before, place, :zebra) } else { 0 }
-      @pastures[place].stubble == before.pastures[place].stubble + 3 * zebras
-        and @pastures[place].moisture == before.pastures[place].moisture
-    }
-
-    invariant every i in 0..at { has_grazed(before.herds[i], @herds[i], before) }
-
-    place = family.place
-    is_thirsty = choice.prospect_at(place, @pastures, @water).is_too_far_from_water()
-    family.graze(edit @pastures[place], @turn, is_thirsty)
-    family.see_off_the_weak(@turn)
+    plan.carry_out(plans[at], edit family, edit @pastures, @turn)
   }
 }
 
-spec fn has_grazed(was: Herd, family: Herd, before: Reserve) -> Bool {
-  is_thirsty = not rulebook.can_drink(family.place, before.water)
-  fed = rulebook.fed(
-    was.adults,
-    was.species,
-    before.pastures[family.place],
-    before.turn,
-    is_thirsty,
-  )
-  family.adults == rulebook.stayers(fed)
-    and family.entries == was.entries + rulebook.departures(fed, before.turn)
-}
-
-spec fn has_lost_meals_to(family: Herd, before: Pastures, after: Pastures) -> Bool {
-  every place: Place {
-    meals = if place == family.place { family.fed_by(before[place]) } else { 0 }
-    before[place].food_for(family.species) - after[place].food_for(family.species)
-      == meals * family.species.appetite
+fn Reserve.see_off_the_weak(edit self) {
+  for edit family in @herds {
+    for tag in 0..band.most_bands { family.see_off_the_weak(tag, @turn) }
   }
 }
 
@@ -235,7 +175,7 @@ fn Reserve.grow_grass(edit self) {
 
 fn Reserve.welcome_calves(edit self) {
   claim every i, was in old @herds {
-    @herds[i].place == was.place
+    @herds[i].places == was.places
       and if rulebook.is_calving_time(was.species, @turn) {
         rulebook.has_calved(was.adults, was.entries, @herds[i], @turn)
       } else {

@@ -51,16 +51,26 @@ test "the register names just the animals who are there" (seed: u32, moves: List
   })
 }
 
-test "herds go where they were bound, and their meals are gone from there" (
+test "bands go where they were bound, and their meals are gone from there" (
   seed: u32,
   moves: List<Move>,
 ) {
   check_each_turn(seed, moves, (before, after) => {
     var expected = copy before.pastures
     for family in before.herds {
-      place = before.destination(family.species)
-      expect after.herd(family.species).place == place
-      for _ in family.adults { _ = expected[place].serve(family.species) }
+      for it in before.plans(family.species) {
+        for adult in after.herd(family.species).adults {
+          if not it.band.adults.any(was => was.id == adult.id) { continue }
+          expect after.herd(family.species).places[adult.band] == it.destination
+        }
+
+        var fed = 0
+        for _ in it.band.adults {
+          if expected[it.destination].serve(family.species) { fed += 1 }
+        }
+
+        expect fed == it.fed
+      }
     }
 
     for place in plain.places { expected[place].grow(after.rain().falls_on(place)) }
@@ -137,7 +147,8 @@ test "a herd that ends its walk two steps from water goes thirsty, but not at on
   var reserve = Reserve(1)
   reserve.toggle(:baobab)
   reserve.toggle(:fig_tree)
-  expect Species.all.map(kind => reserve.outlook(kind).walk else 8) == [0, 1, 2]
+  destinations = Species.all.map(kind => reserve.plans(kind)[0].destination)
+  expect destinations.map(place => reserve.prospect_at(place).walk else 8) == [0, 1, 2]
   reserve.advance()
   expect reserve.herds.map(family => Int(family.adults[0].strength)) == [10, 10, 7]
 }

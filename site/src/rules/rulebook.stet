@@ -3,12 +3,14 @@
 // It has its own copy of every figure, and shares only the map with the game, so that no one slip
 // can change both. To rebalance the game, change the figure here too.
 import ./animal { Adult, Strength }
+import ./band { Band, Tag }
 import ./calendar { Turn }
 import ./census { Census, Tally }
 import ./choice { Pastures }
 import ./herd { Herd }
 import ./pasture { Pasture, Richness }
 import ./plain { Place }
+import ./plan { Plan }
 import ./register { Entry }
 import ./species { Species }
 import ./water { Water }
@@ -31,13 +33,18 @@ pub spec fn richness(moisture: Int) -> Richness {
   if moisture == 0 { :dry } else if moisture <= 4 { :green } else { :lush }
 }
 
+// The whole meals that a pasture has for one family.
+pub spec fn meals_in(grass: Pasture, kind: Species) -> Int {
+  match kind {
+    :zebra => grass.tall / 3
+    :wildebeest => grass.leafy / 2
+    :gazelle => grass.shoots / 2
+  }
+}
+
 // How many of so many adults get a whole meal.
 pub spec fn meals(grass: Pasture, kind: Species, adults: Int) -> Int {
-  match kind {
-    :zebra => min(adults, grass.tall / 3)
-    :wildebeest => min(adults, grass.leafy / 2)
-    :gazelle => min(adults, grass.shoots / 2)
-  }
+  min(adults, meals_in(grass, kind))
 }
 
 // What's left after so many meals for each family.
@@ -104,7 +111,7 @@ pub spec fn is_nursing_time(kind: Species, turn: Turn) -> Bool {
   month(turn) == calving_month(kind) or month(turn) == calving_month(kind) + 1
 }
 
-// A herd can drink if it's on the bank of an open pool, or next to one.
+// A band can drink if it's on the bank of an open pool, or next to one.
 pub spec fn can_drink(place: Place, pools: Water) -> Bool {
   pools.open.any(point => point.banks.any(bank => plain.is_nearby(place, bank)))
 }
@@ -121,25 +128,84 @@ spec fn steps_to(place: Place, banks: [Place; 3]) -> Int {
   )
 }
 
+pub spec fn band_size(adults: [Adult], tag: Tag) -> Int { adults.count(adult => adult.band == tag) }
+
+// How many of its own band are older than the adult at this position.
+pub spec fn elders_in_band(adults: [Adult], at: Int) -> Int {
+  require 0 <= at < adults.size
+
+  band_size(adults[..at], adults[at].band)
+}
+
+// Where a band's eldest adult stands in its family.
+pub spec fn seniority(adults: [Adult], tag: Tag) -> Int {
+  adults.find_where(adult => adult.band == tag) else adults.size
+}
+
+// Whether these are all of a family's bands, each once, in the order of their eldest adults.
+pub spec fn are_bands_of(bands: [Band], family: Herd) -> Bool {
+  (every adult in family.adults { bands.any(band => band.tag == adult.band) })
+    and every i, band in bands {
+      band.species == family.species
+        and band.place == family.places[band.tag]
+        and band.adults == family.adults.filter(adult => adult.band == band.tag)
+        and every j in 0..i {
+          seniority(family.adults, bands[j].tag) < seniority(family.adults, band.tag)
+        }
+    }
+}
+
+// The meals that these bands eat on one pasture.
+pub spec fn meals_taken(plans: [Plan], place: Place) -> Int {
+  plans.sum(plan => if plan.destination == place { Int(plan.fed) } else { 0 })
+}
+
+// The meals that a pasture still has for a band, once the earlier bands of its family have eaten.
+pub spec fn meals_left(band: Band, earlier: [Plan], pastures: Pastures, place: Place) -> Int {
+  meals_in(pastures[place], band.species) - meals_taken(earlier, place)
+}
+
 // A meal that only some of the adults would get is worth that share of a meal for all.
-pub spec fn appeal(family: Herd, grass: Pasture, steps: Int) -> Int {
-  worth = match richness(grass.moisture) {
+pub spec fn appeal(band: Band, meals_there: Int, moisture: Int, steps: Int) -> Int {
+  worth = match richness(moisture) {
     :dry => 50
     :green => 75
     :lush => 100
   }
 
-  meals(grass, family.species, family.adults.size) * worth / max(family.adults.size, 1) - 40 * steps
+  min(band.adults.size, meals_there) * worth / band.adults.size - 40 * steps
 }
 
-// Whether the herd can reach `chosen` in a turn, and can reach nowhere with more appeal.
-pub spec fn is_best_nearby(chosen: Place, family: Herd, pastures: Pastures, pools: Water) -> Bool {
-  best = appeal(family, pastures[chosen], walk(chosen, pools))
-  plain.is_nearby(family.place, chosen) and every other: Place {
-    if plain.is_nearby(family.place, other) {
-      appeal(family, pastures[other], walk(other, pools)) <= best
+// Whether the band can reach `chosen` in a turn, and can reach nowhere with more appeal.
+pub spec fn is_best_nearby(
+  chosen: Place,
+  band: Band,
+  earlier: [Plan],
+  pastures: Pastures,
+  pools: Water,
+) -> Bool {
+  meals_there = meals_left(band, earlier, pastures, chosen)
+  best = appeal(band, meals_there, pastures[chosen].moisture, walk(chosen, pools))
+  plain.is_nearby(band.place, chosen) and every other: Place {
+    if plain.is_nearby(band.place, other) {
+      other_meals = meals_left(band, earlier, pastures, other)
+      appeal(band, other_meals, pastures[other].moisture, walk(other, pools)) <= best
     }
   }
+}
+
+// Whether this is what a band has to do, after those plans of the earlier bands of its family.
+pub spec fn is_plan(plan: Plan, earlier: [Plan], pastures: Pastures, pools: Water) -> Bool {
+  meals_there = meals_left(plan.band, earlier, pastures, plan.destination)
+  is_best_nearby(plan.destination, plan.band, earlier, pastures, pools)
+    and plan.richness == richness(pastures[plan.destination].moisture)
+    and plan.fed == min(plan.band.adults.size, meals_there)
+    and plan.is_thirsty != can_drink(plan.destination, pools)
+}
+
+pub spec fn are_plans_for(plans: [Plan], family: Herd, pastures: Pastures, pools: Water) -> Bool {
+  are_bands_of(plans.map(plan => plan.band), family)
+    and every i, plan in plans { is_plan(plan, plans[..i], pastures, pools) }
 }
 
 // The meal is none if nothing was left.
@@ -160,45 +226,53 @@ pub spec fn strength_after(
   min(max(adult.strength + gain - (if is_thirsty { 3 } else { 0 }), 0), 12)
 }
 
-// The adults after grazing, where those at the front eat first.
-pub spec fn fed(
-  adults: [Adult],
-  kind: Species,
-  grass: Pasture,
-  turn: Turn,
-  is_thirsty: Bool,
-) -> [Adult] {
+// The adults after grazing, where those at the front of each band eat first.
+pub spec fn fed(adults: [Adult], kind: Species, plans: [Plan], turn: Turn) -> [Adult] {
   claim result.size == adults.size
 
-  range_list(0, adults.size).map(i => {
-    meal: Richness? = if i < meals(grass, kind, adults.size) {
-      richness(grass.moisture)
-    } else {
-      none
-    }
-
-    Adult {
-      ..adults[i],
-      strength: strength_after(adults[i], meal, is_nursing_time(kind, turn), is_thirsty),
-    }
-  })
+  range_list(0, adults.size).map(i => after_grazing(adults, i, kind, plans, turn))
 }
 
-// The one who leaves is the furthest back of those with no strength, and never an elder.
-pub spec fn leaver(adults: [Adult]) -> Int? {
-  adults.find_last_where(adult => adult.strength == 0 and adult.id > 2)
+// An adult is as it was until its band has a plan.
+pub spec fn after_grazing(
+  adults: [Adult],
+  at: Int,
+  kind: Species,
+  plans: [Plan],
+  turn: Turn,
+) -> Adult {
+  require 0 <= at < adults.size
+
+  plan = plans.first_where(plan => plan.band.tag == adults[at].band) else return adults[at]
+  meal: Richness? = if elders_in_band(adults, at) < plan.fed { plan.richness } else { none }
+  strength = strength_after(adults[at], meal, is_nursing_time(kind, turn), plan.is_thirsty)
+  Adult { ..adults[at], strength }
 }
 
-pub spec fn stayers(adults: [Adult]) -> [Adult] {
-  at = leaver(adults) else return adults
+// The one who leaves a band is its furthest back with no strength, and never a family's elder.
+pub spec fn leaver(adults: [Adult], tag: Tag) -> Int? {
+  adults.find_last_where(adult => adult.band == tag and adult.strength == 0 and adult.id > 2)
+}
+
+pub spec fn stayers(adults: [Adult], tag: Tag) -> [Adult] {
+  at = leaver(adults, tag) else return adults
   adults[..at] + adults[at + 1..]
 }
 
-pub spec fn departures(adults: [Adult], turn: Turn) -> [Entry] {
-  at = leaver(adults) else return []
+pub spec fn departures(adults: [Adult], tag: Tag, turn: Turn) -> [Entry] {
+  at = leaver(adults, tag) else return []
   own = Entry { turn, event: :departure, id: adults[at].id }
   calf = adults[at].calf else return [own]
   [own, Entry { turn, event: :departure, id: calf, mother: adults[at].id }]
+}
+
+// Each of the three bands that a family may have loses its own leaver.
+pub spec fn all_stayers(adults: [Adult]) -> [Adult] { stayers(stayers(stayers(adults, 0), 1), 2) }
+
+pub spec fn all_departures(adults: [Adult], turn: Turn) -> [Entry] {
+  departures(adults, 0, turn)
+    + departures(stayers(adults, 0), 1, turn)
+    + departures(stayers(stayers(adults, 0), 1), 2, turn)
 }
 
 // Whether `family` is what a calving makes of these adults and this register.
@@ -214,6 +288,7 @@ pub spec fn has_calved(adults: [Adult], entries: [Entry], family: Herd, turn: Tu
 pub spec fn is_after_calving(was: Adult, adult: Adult) -> Bool {
   adult.id == was.id
     and adult.strength == was.strength
+    and adult.band == was.band
     and (adult.calf is not none) == (was.id % 3 < 2 and was.strength >= 7)
 }
 
@@ -221,6 +296,7 @@ pub spec fn yearlings(adults: [Adult]) -> [Adult] {
   adults.filter_map(mother => mother.calf.map(id => Adult {
     id,
     strength: max(mother.strength, 4),
+    band: mother.band,
   }))
 }
 
@@ -233,22 +309,22 @@ pub spec fn births(parents: [Adult], turn: Turn) -> [Entry] {
   }))
 }
 
-// A herd's whole turn, once it has walked to `grass`. Calves arrive as the next turn begins.
+// A family's turn, in which each band follows its plan. Calves arrive as the next turn begins.
 pub spec fn has_had_its_turn(
   was: Herd,
   family: Herd,
-  grass: Pasture,
-  pools: Water,
+  plans: [Plan],
   turn: Turn,
   next_turn: Turn,
 ) -> Bool {
-  grazers = fed(was.adults, was.species, grass, turn, not can_drink(family.place, pools))
-  entries = was.entries + departures(grazers, turn)
-  if is_calving_time(was.species, next_turn) {
-    has_calved(stayers(grazers), entries, family, next_turn)
-  } else {
-    family.adults == stayers(grazers) and family.entries == entries
-  }
+  grazers = fed(was.adults, was.species, plans, turn)
+  entries = was.entries + all_departures(grazers, turn)
+  (every plan in plans { family.places[plan.band.tag] == plan.destination })
+    and if is_calving_time(was.species, next_turn) {
+      has_calved(all_stayers(grazers), entries, family, next_turn)
+    } else {
+      family.adults == all_stayers(grazers) and family.entries == entries
+    }
 }
 
 // Whether a page of the album counts these herds, as they are at the end of that year.

@@ -62,6 +62,17 @@ test "a save is refused if it has a pool twice, a family out of place or one mis
   expect read(text) is not none and read(text.replace(from, to)) is none
 }
 
+// The last version without bands wrote this, after following the rain for 100 turns.
+const before_bands: Str = embed "before_bands.json"
+
+test "a reserve that was saved before there were bands opens with one band to a family" {
+  now = read(before_bands) else panic("it wasn't read")
+  bands = now.herds.flat_map(family => family.bands())
+  expect bands.map(band => (Int(band.place), Int(band.adults.size)))
+    == [(15, 32), (23, 21), (31, 16)]
+  expect now.turn == 100 and now.album.size == 4 and read(json.encode(now)) == now
+}
+
 test "a game of a hundred years is read back" {
   set_time_limit(120s)
   played = following_the_rain(2400)
