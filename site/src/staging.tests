@@ -97,6 +97,15 @@ pub fn two_bands_on_a_bank(green_tufts: Int) -> Setting {
   }
 }
 
+// The ticket's 34 zebras, in a save from before there were bands.
+pub fn old_save_of_34_zebras() -> Text {
+  zebras = Family { species: :zebra, places: [6], bands: sized(34), strength: 12 }
+  Setting { families: [zebras], open: [:salt_lick], ground: mixed_grass }.as_saved()
+    .replace(`"stet_version":2,`, "")
+    .replace(`"places":[6,0,0]`, `"place":6`)
+    .replace(`,"band":0`, "")
+}
+
 // The first band can't get nearer to Old Well than one step, nor the second than two.
 pub const one_band_too_far = Setting {
   families: [

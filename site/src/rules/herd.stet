@@ -1,7 +1,7 @@
 // A family, which keeps one register however many bands it lives in.
 import json { Json }
 import ./animal { Adult, Id }
-import ./band { Band, Tag, most_bands }
+import ./band { Band, Regrouping, Tag, most_bands }
 import ./calendar { Turn }
 import ./pasture { Pasture, Richness }
 import ./plain { Place }
@@ -26,11 +26,13 @@ const founders: List<Adult> = [
 ]
 
 // `places` has each band's pasture under its tag, and means nothing for a tag that nobody wears.
+// `regroupings` has just those of the last turn.
 pub type Herd {
   pub readonly species: Species,
   pub readonly places: [Place; most_bands],
   pub readonly adults: List<Adult>,
   pub readonly entries: List<Entry>,
+  pub readonly regroupings: List<Regrouping> = [],
 }
   // The head count always matches the recorded births and departures.
   claim heads(@adults) == founding_count + register.births(@entries) - register.departures(@entries)
@@ -231,4 +233,49 @@ pub fn Herd.calve(edit self, turn: Turn) {
   }
 
   @adults = parents + yearlings
+}
+
+// Small bands join, and then a large one splits. Each happens once at most.
+pub fn Herd.regroup(edit self) {
+  claim rulebook.has_regrouped(old self, self)
+
+  @regroupings.clear()
+  @join_small_bands()
+  @split_largest_band()
+}
+
+fn Herd.join_small_bands(edit self) {
+  claim rulebook.has_joined(old self, self)
+
+  bands = @bands()
+  pairs = [(0, 1), (0, 2), (1, 2)]
+  (first, second) =
+    pairs.first_where(((i, j)) => j < bands.size and bands[i].can_join(bands[j])) else return
+  (host, guest) = (bands[first], bands[second])
+  for edit adult in @adults {
+    if adult.band == guest.tag { adult.band = host.tag }
+  }
+
+  @regroupings.push(:join(leader: host.leader(), other: guest.leader()))
+}
+
+fn Herd.split_largest_band(edit self) {
+  claim rulebook.has_split(old self, self)
+
+  bands = @bands()
+  new_tag = band.tags.first_where(tag => bands.all(other => other.tag != tag)) else return
+
+  // Of those that tie, this gives the earliest.
+  largest = bands.min_by(other => -other.adults.size) else return
+  if largest.adults.size < band.least_to_split { return }
+
+  @places[new_tag] = largest.place
+  var does_stay = true
+  for edit adult in @adults {
+    if adult.band != largest.tag { continue }
+    if not does_stay { adult.band = new_tag }
+    does_stay = not does_stay
+  }
+
+  @regroupings.push(:split(leader: largest.leader(), other: largest.adults[1].id))
 }

@@ -115,8 +115,12 @@ pub fn Reserve.advance(edit self) {
   }
 
   // Each band does as the page said, and its strengths, departures and births are the rulebook's.
+  // Only once that's settled do bands join and split.
   claim every i, was in old @herds {
-    rulebook.has_had_its_turn(was, @herds[i], (old self).plans(was.species), old @turn, @turn)
+    any settled: Herd {
+      rulebook.has_had_its_turn(was, settled, (old self).plans(was.species), old @turn, @turn)
+        and rulebook.has_regrouped(settled, @herds[i])
+    }
   }
 
   // The album gains a true count as each year ends, and never changes otherwise.
@@ -135,6 +139,7 @@ pub fn Reserve.advance(edit self) {
   @turn += 1
   @grow_grass()
   @welcome_calves()
+  for edit family in @herds { family.regroup() }
 }
 
 // What's left on a pasture once the bands that are bound for it have eaten.
@@ -159,7 +164,7 @@ fn Reserve.feed_herds(edit self) {
 
 fn Reserve.see_off_the_weak(edit self) {
   for edit family in @herds {
-    for tag in 0..band.most_bands { family.see_off_the_weak(tag, @turn) }
+    for tag in band.tags { family.see_off_the_weak(tag, @turn) }
   }
 }
 

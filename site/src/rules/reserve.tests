@@ -1,3 +1,5 @@
+import codec
+import sha256
 import ./save
 
 type Move = toggle(WaterPoint) | wait | follow_rain
@@ -93,6 +95,35 @@ test "a calf stays with its mother until the next calving" (seed: u32, moves: Li
 test "whatever play leads to can be saved and read back" (seed: u32, moves: List<Move>) {
   set_time_limit(120s)
   check_each_turn(seed, moves, (_, after) => { expect save.read(json.encode(after)) == after })
+}
+
+// A digest of each turn of a game, up to the one on which a family first has 16 adults.
+fn story(seed: u32, turns_between_moves: Int) -> (Int, Text) {
+  var now = Reserve(seed), told = ""
+  for turn in 0..96 {
+    now.play(if turn % turns_between_moves == 0 { :follow_rain } else { :wait })
+    now.advance()
+    told.add(json.encode(now.pastures) + json.encode(now.album))
+    for family in now.herds {
+      told.add("{family.bands()[0].place} {json.encode(family.entries)}")
+      for adult in family.adults {
+        told.add(" {adult.id}:{adult.strength}:{adult.calf else -1}")
+      }
+    }
+
+    if now.herds.any(family => family.adults.size >= 16) { break }
+  }
+
+  (now.turn, codec.hex(sha256.sha256(told)[..6]))
+}
+
+// The digests came from the last version without bands.
+test "until a family splits, the game plays as it did before there were bands" {
+  expect story(1, 1) == (52, "d218b6628136")
+  expect story(2, 1) == (52, "07efb473fb35")
+  expect story(3, 5) == (52, "02abf80daf25")
+  expect story(4, 9) == (96, "b02d3e93e301")
+  expect story(5, 14) == (96, "636dff2bb30c")
 }
 
 test "with every point closed, the herds weaken on the best of grass" {

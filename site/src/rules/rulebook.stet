@@ -327,6 +327,88 @@ pub spec fn has_had_its_turn(
     }
 }
 
+// Whether a later band could join an earlier one.
+spec fn can_join(family: Herd, host: Tag, guest: Tag) -> Bool {
+  seniority(family.adults, host) < seniority(family.adults, guest) < family.adults.size
+    and family.places[host] == family.places[guest]
+    and band_size(family.adults, host) + band_size(family.adults, guest) <= 12
+}
+
+// The first band is tried with the second, then with the third, and then the second with the third.
+pub spec fn is_first_to_join(family: Herd, host: Tag, guest: Tag) -> Bool {
+  can_join(family, host, guest) and every one: Tag {
+    every other: Tag {
+      if can_join(family, one, other) {
+        seniority(family.adults, host) <= seniority(family.adults, one)
+          and seniority(family.adults, guest) <= seniority(family.adults, other)
+      }
+    }
+  }
+}
+
+pub spec fn has_joined(was: Herd, family: Herd) -> Bool {
+  family.entries == was.entries
+    and family.places == was.places
+    and if every host: Tag {
+      every guest: Tag { not can_join(was, host, guest) }
+    } {
+      family.adults == was.adults
+    } else {
+      any host: Tag {
+        any guest: Tag {
+          is_first_to_join(was, host, guest)
+            and family.adults == was.adults.map(adult => if adult.band == guest {
+              Adult { ..adult, band: host }
+            } else {
+              adult
+            })
+        }
+      }
+    }
+}
+
+// Whether no band has more adults than this one, and none before it has as many.
+pub spec fn is_largest(adults: [Adult], tag: Tag) -> Bool {
+  every other: Tag {
+    lead = band_size(adults, tag) - band_size(adults, other)
+    lead > 0 or (lead == 0 and seniority(adults, tag) <= seniority(adults, other))
+  }
+}
+
+// By age, the 2nd, 4th, 6th and so on of a band go to the new one.
+pub spec fn halved(adults: [Adult], tag: Tag, new_tag: Tag) -> [Adult] {
+  claim result.size == adults.size
+
+  range_list(0, adults.size).map(i => {
+    does_go = adults[i].band == tag and elders_in_band(adults, i) % 2 == 1
+    if does_go { Adult { ..adults[i], band: new_tag } } else { adults[i] }
+  })
+}
+
+pub spec fn has_split(was: Herd, family: Herd) -> Bool {
+  has_room = any tag: Tag { band_size(was.adults, tag) == 0 }
+  has_large_band = any tag: Tag { band_size(was.adults, tag) >= 16 }
+  family.entries == was.entries
+    and if has_room and has_large_band {
+      any tag: Tag {
+        any new_tag: Tag {
+          is_largest(was.adults, tag)
+            and band_size(was.adults, new_tag) == 0
+            and family.adults == halved(was.adults, tag, new_tag)
+            and every other: Tag {
+              family.places[other] == was.places[if other == new_tag { tag } else { other }]
+            }
+        }
+      }
+    } else {
+      family.adults == was.adults and family.places == was.places
+    }
+}
+
+pub spec fn has_regrouped(was: Herd, family: Herd) -> Bool {
+  any joined: Herd { has_joined(was, joined) and has_split(joined, family) }
+}
+
 // Whether a page of the album counts these herds, as they are at the end of that year.
 pub spec fn is_census_of(page: Census, herds: [Herd], year: Int) -> Bool {
   page.year == year
