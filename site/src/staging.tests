@@ -97,6 +97,17 @@ pub fn two_bands_on_a_bank(green_tufts: Int) -> Setting {
   }
 }
 
+// A reserve on the last turn of a year, whose families have so many adults. A third have calves.
+pub fn on_new_years_eve(adults: [Int; 3]) -> Setting {
+  families = Species.all.map(species => {
+    size = adults[Int(species)]
+    mothers = List.filled_by(size / 3, i => 3 * i)
+    Family { species, places: [18], bands: sized(size), mothers }
+  })
+
+  Setting { families, turn: 23 }
+}
+
 // The ticket's 34 zebras, in a save from before there were bands.
 pub fn old_save_of_34_zebras() -> Text {
   zebras = Family { species: :zebra, places: [6], bands: sized(34), strength: 12 }

@@ -21,7 +21,7 @@ pub fn draw(pen: Pen, count: Census) {
   draw_evening(pen, count.year)
   cast = Figures()
   for row, family in count.families {
-    ground = 364.0 + 100.0 * F64(row)
+    ground = ground_of(row)
     poses = line_up(family, ground)
     for pose in poses.sorted_by(pose => pose.at.y) { cast.draw(pen, family.species, pose) }
     for pose in calves_among(poses, family.calves) {
@@ -33,6 +33,8 @@ pub fn draw(pen: Pen, count: Census) {
 
   draw_caption(pen, count)
 }
+
+fn ground_of(row: Int) -> F64 { 364.0 + 100.0 * F64(row) }
 
 // A large family stands in two ranks, and further off, so that all of it fits.
 fn line_up(family: Tally, ground: F64) -> List<Pose> {

@@ -46,6 +46,8 @@ pub table Rank    | title: Str            | least: Int {
   procession      | "A Procession"        | 55
   migration       | "A Migration"         | 80
   great_migration | "The Great Migration" | 105
+  river_of_hooves | "A River of Hooves"   | 160
+  endless_plain   | "The Endless Plain"   | 220
 }
 
 pub fn Census.rank(self) -> Rank {

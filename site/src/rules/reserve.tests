@@ -165,13 +165,13 @@ test "each year's census adds up, and begins where the last one ended" (
 }
 
 test "the highest rank can be reached" {
-  var reserve = Reserve(0)
-  for _ in 0..6 * 24 {
+  var reserve = Reserve(5)
+  for _ in 0..12 * 24 {
     reserve.play(:follow_rain)
     reserve.advance()
   }
 
-  expect reserve.album.any(page => page.rank() == :great_migration and page.next_rank() is none)
+  expect reserve.album.any(page => page.rank() == :endless_plain and page.next_rank() is none)
 }
 
 test "a herd that ends its walk two steps from water goes thirsty, but not at one step" {

@@ -1,6 +1,7 @@
 import test_tabs { TestColor, css, wait }
 import ../art/stage { Point }
 import ../helpers { color_at, following_the_rain, open_on, text_of, without_water }
+import ../staging { on_new_years_eve }
 
 with test_tabs
 
@@ -84,4 +85,19 @@ test "a portrait of three wildebeest has three in it" {
   })
 
   expect has_coat == [false, true, true, true, false]
+}
+
+test "a portrait of 250 is The Endless Plain, with nothing further to aim for" {
+  tab = open_on(on_new_years_eve([51, 69, 68]).after_a_turn())
+  tab.click("Portraits")
+  expect tab.name_of(css("#portrait")) == "The Endless Plain: 68 zebras, 92 wildebeest, 90 gazelles"
+  expect text_of(tab, "#verdict")
+    == "250 animals That's about all that one rain can feed. Well done, ranger."
+}
+
+test "a portrait of 159 is one short of A River of Hooves" {
+  tab = open_on(on_new_years_eve([41, 40, 39]).after_a_turn())
+  tab.click("Portraits")
+  expect tab.name_of(css("#portrait")).starts_with("The Great Migration: ")
+  expect text_of(tab, "#verdict") == "159 animals With 1 more, they'd be A River of Hooves."
 }
