@@ -120,17 +120,25 @@ pub fn Advice.point(self) -> WaterPoint? {
   }
 }
 
+fn do_all_thirst(now: Reserve, kind: Species) -> Bool {
+  now.plans(kind).all(plan => plan.is_thirsty)
+}
+
 pub fn in_words(now: Reserve) -> Text {
   price = now.water.next_to_close().map(point => " That will close {point.title}.") else ""
   match advise(now) {
     :open_ahead(point) =>
       "The rain is heading for {point.title}. Click its pool to draw the zebras on.{price}"
-    :open_for_thirst(point, kind) =>
-      "The {kind.many} are about to go thirsty. You could open {point.title}.{price}"
+    :open_for_thirst(point, kind) => {
+      who = if do_all_thirst(now, kind) { "The" } else { "Some of the" }
+      "{who} {kind.many} are about to go thirsty. You could open {point.title}.{price}"
+    }
     :close_behind(point) =>
       "The rain has left {point.title} behind. Close it to move the stragglers on, thirsty or not."
     :warn_of_thirst(kinds) => {
-      families = kinds.map(kind => "the {kind.many}").join(" and ")
+      families = kinds
+        .map(kind => "{if do_all_thirst(now, kind) { "the" } else { "some of the" }} {kind.many}")
+        .join(" and ")
       "There's water open for the rain, but {families} are about to go thirsty."
     }
     :carry_on =>

@@ -1,4 +1,5 @@
 import ./helpers { following_the_rain }
+import ./staging { Family, Setting, mixed_grass, one_band_too_far }
 
 fn obeying(seed: u32, turns: Int) -> Reserve {
   var now = Reserve(seed)
@@ -77,4 +78,30 @@ test "a pool that the rain has yet to reach isn't said to be left behind" {
 test "the advice tells of a thirsty herd, even when it has no pump to offer" {
   expect in_words(with_open(Reserve(1), [:fig_tree, :salt_lick]))
     == "There's water open for the rain, but the gazelles are about to go thirsty."
+}
+
+test "the advice heeds a later band's thirst, and doesn't say that the whole family has it" {
+  // The rain is heading for Red Bank, and the second band can get no nearer than Reed Bed.
+  zebras = Family { species: :zebra, places: [21, 33], bands: "aaabbb" }
+  setting = Setting { families: [zebras], open: [:red_bank], ground: mixed_grass }
+  expect in_words(setting.reserve())
+    == "Some of the zebras are about to go thirsty. You could open Reed Bed."
+  expect in_words(Setting { ..setting, open: [:red_bank, :lion_rock] }.reserve())
+    == "There's water open for the rain, but some of the zebras are about to go thirsty."
+}
+
+test "with one band a step from water and another two steps, the advice doesn't say to carry on" {
+  var now = Setting { ..one_band_too_far, turn: each(0..24) }.reserve()
+  expect advise(now) != :carry_on and heed(edit now).size <= 3
+}
+
+test "a pool is closed on a later band that the rain has left behind" {
+  zebras = Family { species: :zebra, places: [21, 23], bands: "aaabbb" }
+  now = Setting { families: [zebras], open: [:red_bank, :baobab], ground: mixed_grass }.reserve()
+  expect advise(now) == :close_behind(:baobab)
+}
+
+test "a ranger who only takes the advice has A River of Hooves within ten years" {
+  set_time_limit(120s)
+  expect obeying(u32(each(0..5)), 240).album.any(page => page.rank() == :river_of_hooves)
 }
