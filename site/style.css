@@ -15,10 +15,12 @@
 html, body, main { background: var(--sand); color: var(--ink); }
 p { margin: 0; }
 
-/* The plain is as large as it can be while the whole game still fits the window. */
+/* The plain is as large as it can be while the whole game still fits the window. The cards
+   take any width that it leaves. */
 main {
+  --plain: max(42rem, (100dvh - 12.5rem) * 1.5);
   display: grid;
-  grid-template-columns: minmax(0, max(42rem, (100dvh - 12.5rem) * 1.5)) clamp(20rem, 26vw, 26rem);
+  grid-template-columns: minmax(0, var(--plain)) clamp(20rem, max(26vw, 100% - var(--plain) - 1rem), 28rem);
   grid-template-areas: "header time" "field herds";
   justify-content: center;
   align-items: start;

@@ -1,5 +1,6 @@
 // Every animal has a name, which follows from its number in its herd.
 import ./rules/animal { Id }
+import ./rules/band { Band }
 import ./rules/species { Species }
 
 table names_for(kind: Species) -> Str {
@@ -14,6 +15,11 @@ pub fn of(kind: Species, id: Id) -> Text {
   (name, round) = (names[id % names.size], id / names.size + 1)
   if round == 1 { name } else { "{name} {round}" }
 }
+
+pub fn of_band(band: Band) -> Text { "{of(band.species, band.leader())}'s band" }
+
+// A letter ties a band's line on its card to its bars, and to its badge on the plain.
+pub fn letter_at(position: Int) -> Text { ["A", "B", "C"][position] }
 
 test "no two animals have the same name" {
   everyone = Species.all.flat_map(kind => List.filled_by(100, id => of(kind, id)))

@@ -1,28 +1,34 @@
 // The sentences in which the page tells the ranger how things stand.
+import ./names
+import ./rules/band { Regrouping }
 import ./rules/calendar { Turn }
 import ./rules/herd { Herd }
 import ./rules/plain
 import ./rules/plan { Plan }
-import ./rules/register
 import ./rules/reserve { Reserve }
-import ./rules/species
+import ./rules/species { Species }
 
 // `is_trouble` marks something that the ranger may want to put right.
 pub data Report { text: Text, is_trouble: Bool = false }
 
+// A family that has split leaves its bands to speak for themselves.
 pub fn on_herd(now: Reserve, family: Herd) -> List<Report> {
-  var lines = List<Report>()
-  for plan in now.plans(family.species) {
-    lines.push(next_meal(plan))
-    if plan.is_thirsty {
-      lines.push(Report { text: "Too far from water.", is_trouble: true })
-    }
-  }
-
+  plans = now.plans(family.species)
+  var lines = if plans is [only] { on_band(only) } else { List<Report>() }
   lines.push(
-    if family.species.is_nursing(now.turn) { nursing(now, family) } else { calving(family) }
+    if family.species.is_nursing(now.turn) { nursing(family, plans) } else { calving(family) }
   )
   if departures(family, now.turn) is some(line) { lines.push(line) }
+  for change in family.regroupings { lines.push(regrouping(family.species, change)) }
+  lines
+}
+
+pub fn on_band(plan: Plan) -> List<Report> {
+  var lines: List<Report> = [next_meal(plan)]
+  if plan.is_thirsty {
+    lines.push(Report { text: "Too far from water.", is_trouble: true })
+  }
+
   lines
 }
 
@@ -46,13 +52,13 @@ fn next_meal(plan: Plan) -> Report {
   Report { text: "{move}: {food} for {fed} of {mouths}.", is_trouble: true }
 }
 
-fn nursing(now: Reserve, family: Herd) -> Report {
+fn nursing(family: Herd, plans: [Plan]) -> Report {
   calves = family.calf_count()
   if calves == 0 { return Report { text: "No calves this year." } }
   weaning = calendar.month_of(family.species.calving + species.nursing_turns)
   Report {
     text: "{calves} newborn: mothers need lush grass until {weaning}.",
-    is_trouble: now.plans(family.species).any(leaves_a_mother_short),
+    is_trouble: plans.any(leaves_a_mother_short),
   }
 }
 
@@ -70,9 +76,23 @@ fn calving(family: Herd) -> Report {
 }
 
 fn departures(family: Herd, turn: Turn) -> Report? {
-  match register.departures(family.entries.filter(entry => entry.turn == turn - 1)) {
-    0 => none
-    1 => Report { text: "One has just left the reserve.", is_trouble: true }
-    else => Report { text: "A mother and her calf have just left.", is_trouble: true }
+  text = match family.entries.filter(
+    entry => entry.event == :departure and entry.turn == turn - 1
+  ) {
+    [] => return none
+    [_] => "One has just left the reserve."
+    [_, second] if second.mother is not none => "A mother and her calf have just left."
+    gone => "{gone.size} have just left the reserve."
   }
+
+  Report { text, is_trouble: true }
+}
+
+fn regrouping(kind: Species, change: Regrouping) -> Report {
+  (leader, other, verb) = match change {
+    :join(leader, other) => (leader, other, "joined")
+    :split(leader, other) => (leader, other, "split from")
+  }
+
+  Report { text: "{names.of(kind, other)}'s band has just {verb} {names.of(kind, leader)}'s." }
 }

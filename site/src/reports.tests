@@ -1,6 +1,7 @@
 import json
 import ./helpers { following_the_rain, without_water }
 import ./rules/pasture { Pasture }
+import ./staging { Family, Setting, mixed_grass, sized }
 
 fn covered_in(grass: Pasture, now: Reserve) -> Reserve {
   everywhere = json.encode(List.filled(plain.pasture_count, grass))
@@ -56,4 +57,36 @@ test "the line about mothers is trouble just when the meal then weakens one of t
   })
 
   expect on_herd(before, was).last()?.is_trouble == is_any_weaker
+}
+
+// The first band has a lush pasture to itself, and the second has this one.
+fn are_mothers_in_trouble(mothers: List<Int>, grass: Pasture) -> Bool {
+  now = Setting {
+    families: [Family { species: :zebra, places: [0, 36], bands: sized(3, b: 5), mothers }],
+    turn: 5,
+    open: [],
+    patches: [(0, mixed_grass), (36, grass)],
+  }.reserve()
+
+  on_herd(now, now.herd(:zebra))[0].is_trouble
+}
+
+test "the warning about mothers covers every band, and only their mothers" {
+  (green, lush_for_two) =
+    (Pasture { tall: 60, moisture: 4 }, Pasture { tall: 6, lawn: 54, moisture: 8 })
+  expect are_mothers_in_trouble([0, 3], green) and not are_mothers_in_trouble([0, 1], green)
+  expect are_mothers_in_trouble([0, 6], lush_for_two)
+  expect not are_mothers_in_trouble([0, 4], lush_for_two)
+}
+
+fn news_of_leavers(weak: List<Int>, mothers: List<Int>) -> Text? {
+  families = [Family { species: :zebra, places: [17, 18], bands: "ababababab", weak, mothers }]
+  zebra_news(Setting { families }.after_a_turn()).last()
+}
+
+test "a card counts those who have just left, and doesn't take two adults for a mother and calf" {
+  expect news_of_leavers([7], [7]) == "A mother and her calf have just left."
+  expect news_of_leavers([6, 7], []) == "2 have just left the reserve."
+  expect news_of_leavers([6, 7], [7]) == "3 have just left the reserve."
+  expect news_of_leavers([6, 7], [6, 7]) == "4 have just left the reserve."
 }

@@ -108,6 +108,24 @@ pub fn on_new_years_eve(adults: [Int; 3]) -> Setting {
   Setting { families, turn: 23 }
 }
 
+// The cards have about as much to say as they can. All nine bands are thirsty, most have long names,
+// and each family has just had departures, a join and a split.
+pub fn with_the_most_news() -> Reserve {
+  weak = List.filled_by(30, i => 45 + i)
+  families = Species.all.map(species => Family {
+    species,
+    places: [30, 31, 31],
+    bands: sized(66, b: 5, c: 5),
+    weak,
+    mothers: [0, 1, 3, 64],
+  })
+
+  ground = Pasture { tall: 30, leafy: 16, shoots: 14, moisture: 4 }
+  now = Setting { families, turn: 8, open: [:salt_lick, :crane_pool], ground }.after_a_turn()
+  news = `"regroupings":[{"join":[231,232]},{"split":[233,229]}]`
+  save.read(json.encode(now).replace(`"regroupings":[]`, news)) else panic("it isn't in order")
+}
+
 // The ticket's 34 zebras, in a save from before there were bands.
 pub fn old_save_of_34_zebras() -> Text {
   zebras = Family { species: :zebra, places: [6], bands: sized(34), strength: 12 }

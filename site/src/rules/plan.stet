@@ -15,7 +15,7 @@ pub data Plan { band: Band, destination: Place, richness: Richness, fed: Size, i
 pub fn make(family: Herd, pastures: Pastures, water: Water) -> List<Plan> {
   claim rulebook.are_plans_for(result, family, pastures, water)
 
-  var plans = List<Plan>(), left = copy pastures
+  var plans = List<Plan>(), left: Pastures = copy pastures
   for band in family.bands() {
     destination = choice.choose(band, left, water)
     prospect = choice.prospect_at(destination, left, water)

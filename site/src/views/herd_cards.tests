@@ -1,6 +1,7 @@
-import test_tabs { css, wait }
+import test_tabs { BrowserTab, css, wait }
 import ../helpers { following_the_rain, open_on, text_of, without_water }
 import ../rules/reserve { Reserve }
+import ../staging { Family, Setting, mixed_grass, sized }
 
 with test_tabs
 
@@ -114,4 +115,85 @@ test "a card warns when nursing mothers are being drawn off the lush grass" {
   tab.click("Hippo Pan")
   for _ in 0..2 { tab.press("n") }
   expect text_of(tab, ".zebra .trouble").ends_with("mothers need lush grass until May.")
+}
+
+test "each band's line counts only the grass that earlier bands will leave" {
+  (green_tufts, second) = each(
+    (30, "Going west: green tall grass for all."),
+    (9, "Staying put: lush tall grass for 3 of 10."),
+  )
+  tab = open_on(staging.two_bands_on_a_bank(green_tufts).reserve())
+  expect tab.texts(css(".zebra .bands strong")) == ["Amani's band.", "Dalila's band."]
+  expect tab.texts(css(".zebra .bands span")) == ["Staying put: lush tall grass for all.", second]
+  expect text_of(tab, ".zebra .reports") == "15 of 15 females fit to calve in March."
+  expect tab.count(css(".gazelle .bands, .gazelle .letter")) == 0
+}
+
+test "only the line of the band that's too far from water warns of it" {
+  tab = open_on(staging.one_band_too_far.reserve())
+  expect text_of(tab, ".zebra li:first-child .trouble") == ""
+  expect text_of(tab, ".zebra li:last-child .trouble") == "Too far from water."
+  expect not text_of(tab, "#advice").contains("take the next turn")
+}
+
+// The number of bars after each band's letter.
+fn bar_groups(tab: BrowserTab, family: Str) -> List<Int> {
+  from_each = List.filled_by(
+    tab.count(css("{family} .gauge b")) + 1,
+    i => Int(tab.count(css("{family} .gauge b:nth-of-type({i + 1}) ~ span"))),
+  )
+  List.filled_by(from_each.size - 1, i => from_each[i] - from_each[i + 1])
+}
+
+test "an old save's zebras split twice, and Undo and a reload keep track of their bands" {
+  set_time_limit(120s)
+  tab = open_on(Reserve(1))
+  tab.store(:local, "reserve", staging.old_save_of_34_zebras())
+  tab.reload()
+  expect tab.count(css(".zebra .gauge span")) == 34 and bar_groups(tab, ".zebra") == []
+  tab.press("n")
+  expect bar_groups(tab, ".zebra") == [17, 17]
+  tab.press("n")
+  expect bar_groups(tab, ".zebra") == [9, 17, 8]
+  expect text_of(tab, ".zebra .bands strong") == "Amani's band. | Zuri's band. | Jabari's band."
+  expect text_of(tab, ".zebra .reports :last-child") == "Jabari's band has just split from Amani's."
+  tab.press("n")
+  expect bar_groups(tab, ".zebra") == [9, 17, 8] and not tab.has_text(css(".zebra.herd"), "split")
+  for _ in 0..2 { tab.press("u") }
+  expect bar_groups(tab, ".zebra") == [17, 17]
+  tab.reload()
+  expect bar_groups(tab, ".zebra") == [17, 17]
+  expect text_of(tab, ".zebra .reports :last-child") == "Zuri's band has just split from Amani's."
+}
+
+test "a card tells of a join, and Undo takes it back" {
+  families = [Family { species: :wildebeest, places: [18, 18], bands: sized(7, b: 5) }]
+  tab = open_on(Setting { families, open: [] }.reserve())
+  tab.press("n")
+  expect text_of(tab, ".wildebeest .reports :last-child")
+    == "Tumaini's band has just joined Mvua's."
+  expect tab.count(css(".bands")) == 0
+  tab.press("u")
+  expect bar_groups(tab, ".wildebeest") == [7, 5] and not tab.has_text(css("aside"), "joined")
+}
+
+test "the arrow keys go along the bars band by band, from wherever a split has put the focus" {
+  families = [Family { species: :zebra, places: [18], bands: sized(16) }]
+  tab = open_on(Setting { families, ground: mixed_grass }.reserve())
+  tab.press_in(css(".zebra .gauge :first-child"), "right")
+  tab.press("n")
+  expect tab.name_of(css(":focus")) == "Zuri: strength 10"
+  tab.press("right")
+  expect tab.name_of(css(":focus")) == "Neema: strength 10"
+  for _ in 0..2 { tab.press("left") }
+  expect tab.name_of(css(":focus")) == "Faraji: strength 6"
+}
+
+test "at 1280 by 720, nine bands' lines fit without scrolling" {
+  set_time_limit(120s)
+  tab = open_on(each(following_the_rain(200), staging.with_the_most_news()))
+  tab.resize(1280, 720)
+  expect tab.count(css(".bands li")) == 9 and not tab.overflows_horizontally(css("html"))
+  page = tab.bounding_box(css("main"))
+  expect page.y + page.height <= 720.0
 }
