@@ -1,10 +1,10 @@
 // Where each animal is in the picture. The rules only say which pasture a band is on, so this gives
 // each adult a spot there and walks it over.
 import ../rules/animal { Id }
-import ../rules/band { Band }
 import ../rules/plain { Spot }
 import ../rules/reserve { Reserve }
 import ../rules/species { Species }
+import ./patches
 import ./stage { scatter }
 
 // This is in pasture widths a second.
@@ -33,16 +33,14 @@ pub fn Crowd.from_back_to_front(self) -> List<Walker> {
 }
 
 pub fn Crowd.follow(edit self, now: Reserve, seconds: F64) {
-  bands = now.herds.flat_map(family => family.bands())
-  for band in bands {
-    // A large band is drawn smaller, so that it keeps to its own pasture.
-    size = max(0.47 - 0.006 * F64(band.adults.size), 0.3)
+  for patch in patches.on(now) {
+    (band, size) = (patch.band, patch.animal_size())
     for index, adult in band.adults {
-      goal = spot_for(bands, band, index)
+      goal = patch.spot_for(index)
       newcomer = Walker { species: band.species, id: adult.id, spot: goal, size }
       edit walker = @walkers.get_or_insert((band.species, adult.id), newcomer)
       walker.has_calf = adult.calf is not none
-      walker.size = approach(walker.size, size, 0.03 * seconds)
+      walker.size = approach(walker.size, size, 0.1 * seconds)
       walker.opacity = 1.0
       walker.walk_toward(goal, seconds)
     }
@@ -54,19 +52,6 @@ pub fn Crowd.follow(edit self, now: Reserve, seconds: F64) {
   }
 
   @walkers.retain((_, walker) => walker.opacity > 0.0)
-}
-
-fn spot_for(bands: [Band], band: Band, index: Int) -> Spot {
-  // Families that share a pasture each keep to one side of it.
-  is_shared = bands.count(other => other.place == band.place) > 1
-  center = stage.spread(
-    plain.center_of(band.place),
-    if is_shared { 0.4 } else { 0.0 },
-    Int(band.species),
-    3,
-  )
-  radius = 0.34 + 0.04 * F64(band.adults.size).sqrt()
-  stage.spread(center, radius, index, band.adults.size)
 }
 
 fn Walker.walk_toward(edit self, goal: Spot, seconds: F64) {

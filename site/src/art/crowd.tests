@@ -1,3 +1,5 @@
+import ../helpers { following_the_rain }
+
 test "once they've settled, the animals in the picture are those of the herds" {
   var now = Reserve(1), crowd = Crowd()
   for _ in 0..30 {
@@ -11,6 +13,18 @@ test "once they've settled, the animals in the picture are those of the herds" {
         center = plain.center_of(family.places[adult.band])
         expect drawn.any(walker => walker.id == adult.id and walker.spot.distance_to(center) < 0.8)
       }
+    }
+  }
+}
+
+test "each band's animals settle on that band's own pasture" {
+  now = following_the_rain(each(60, 130, 200))
+  var crowd = Crowd()
+  crowd.follow(now, 0.0)
+  for family in now.herds {
+    for adult in family.adults {
+      spot = crowd.walkers[(family.species, adult.id)].spot
+      expect spot.distance_to(plain.center_of(family.places[adult.band])) < 0.5
     }
   }
 }

@@ -4,16 +4,28 @@ import ../rules/plain { Place }
 import ../rules/reserve { Reserve }
 import ../rules/species { Species }
 import ./brush { Pen }
+import ./patches
 import ./stage
 
 // It points east, from the middle of its length.
 const arrow = "M-24-2.5 6-5.5 4-14 26 0 4 14 6 5.5-24 2.5Z"
 
 // Each family's fill and edge.
-table arrow_colors(species: Species) -> (Str, Str) {
+table colors(species: Species) -> (Str, Str) {
   :zebra      => ("#ffffff", "#23201e")
   :wildebeest => ("#3f4259", "#ffffff")
   :gazelle    => ("#d9620f", "#ffffff")
+}
+
+// Bands that share a pasture each have their slice of it marked out, in their family's color.
+pub fn draw_patches(pen: Pen, now: Reserve) {
+  for patch in patches.on(now) {
+    if not patch.is_shared() { continue }
+    (fill, _) = colors(patch.band.species)
+    brush.ring(pen, patch.outline().map(stage.project), fill, 2.5)
+    pen.fill_style = "{fill}48"
+    pen.fill()
+  }
 }
 
 // An arrow shows where each band will go next, unless it's staying.
@@ -22,7 +34,7 @@ pub fn draw_intentions(pen: Pen, now: Reserve) {
     if plan.destination == plan.band.place { continue }
     (from, to) = (stage.center_of(plan.band.place), stage.center_of(plan.destination))
     middle = from.toward(to, 0.68)
-    (fill, edge) = arrow_colors(plan.band.species)
+    (fill, edge) = colors(plan.band.species)
     pen.save()
     pen.translate(middle.x, middle.y)
     pen.rotate((to.y - from.y).atan2(to.x - from.x))

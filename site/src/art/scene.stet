@@ -57,9 +57,14 @@ pub fn Scene.draw(edit self, now: Reserve, highlight: Place?, lens: Species?, el
   @draw_land(now.pastures, seconds)
   storm.draw_shadow(@pen, rain)
   if highlight is some(place) { markings.draw_highlight(@pen, place) }
-  @draw_pools(now.water, seconds)
+  markings.draw_patches(@pen, now)
+  @fill_pools(now.water, seconds)
+  @draw_pools(level => level == 0.0)
   storm.draw_forecast(@pen, now)
   for walker in @crowd.from_back_to_front() { @draw_walker(walker) }
+
+  // Not even a band that's walking past can hide open water.
+  @draw_pools(level => level > 0.0)
   storm.draw(@pen, rain, @clock)
   markings.draw_intentions(@pen, now)
   if lens is some(kind) { markings.draw_meals(@pen, now, kind) }
@@ -73,11 +78,16 @@ fn drifted(from: Rain, to: Rain, seconds: F64) -> Rain {
   }
 }
 
-fn Scene.draw_pools(edit self, supply: Water, seconds: F64) {
+fn Scene.fill_pools(edit self, supply: Water, seconds: F64) {
   for i, point in WaterPoint.all {
     flow = if supply.open.has(point) { 3.0 } else { -3.0 }
     @pool_levels[i] = (@pool_levels[i] + flow * seconds).clamp(0.0, 1.0)
-    pools.draw(@pen, point, @pool_levels[i], @clock)
+  }
+}
+
+fn Scene.draw_pools(self, is_wanted: fn(F64) -> Bool) {
+  for i, point in WaterPoint.all {
+    if is_wanted(@pool_levels[i]) { pools.draw(@pen, point, @pool_levels[i], @clock) }
   }
 }
 

@@ -1,6 +1,7 @@
 import test_tabs { BrowserTab, TestColor, css, wait }
 import ../helpers { color_at, open_on, open_points, text_of }
 import ../rules/reserve { Reserve }
+import ../staging { Family, Setting, sized }
 
 with test_tabs
 
@@ -22,6 +23,20 @@ test "two points can be open, and their pools are the ones with water in them" {
   tab.click("Salt Lick")
   wait(2s)
   expect open_points(tab) == "Red Bank" and full_pools(tab) == [:red_bank]
+}
+
+test "an open pool shows even with crowds on all of its banks" {
+  families = [
+    Family { species: :zebra, places: [10, 17, 18], bands: "abc".repeat(30) },
+    Family { species: :gazelle, places: [10, 17, 18], bands: "abc".repeat(30) },
+  ]
+  tab = open_on(Setting { families }.reserve())
+  wait(2s)
+  pool = stage.project(WaterPoint.old_well.spot())
+  for (x, y) in [(-24.0, 0.0), (0.0, -10.0), (24.0, 0.0), (0.0, 10.0)] {
+    color = color_at(tab, pool.plus(x, y))
+    expect color.b > color.r + 20
+  }
 }
 
 test "the wildebeest's arrow swings toward the water that's opened" {
