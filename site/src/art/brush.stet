@@ -70,7 +70,7 @@ pub fn stroke_path(pen: Pen, path: Path2D, color: Str, width: F64) {
   pen.stroke(path)
 }
 
-pub fn label(pen: Pen, text: Str, center: Point, size: Int, color: Str) {
+pub fn label(pen: Pen, text: Str, center: Point, size: F64, color: Str) {
   pen.font = "bold {size}px system-ui, sans-serif"
   pen.text_align = :center
   pen.text_baseline = :middle

@@ -5,6 +5,7 @@ import ../rules/reserve { Reserve }
 import ../rules/species { Species }
 import ./brush { Pen }
 import ./patches
+import ./room { Area, Room }
 import ./stage
 
 // It points east, from the middle of its length.
@@ -50,6 +51,12 @@ pub fn draw_intentions(pen: Pen, now: Reserve) {
 pub fn draw_highlight(pen: Pen, place: Place) {
   brush.ring(pen, stage.outline_of(place, size: 0.97), "rgb(60 45 20 / 0.5)", 6)
   brush.ring(pen, stage.outline_of(place, size: 0.97), "white", 3)
+}
+
+pub fn leave_room_for_meals(edit space: Room) {
+  for place in plain.places {
+    space.set_aside(Area { center: stage.center_of(place), across: 20, down: 16 })
+  }
 }
 
 // Each pasture gets its number of meals for one family, on white if that would feed them all.

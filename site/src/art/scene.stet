@@ -12,8 +12,9 @@ import ./figures { Figures, Pose }
 import ./land
 import ./markings
 import ./pools
+import ./room { Room }
 import ./stage
-import ./storm
+import ./storm { Forecast }
 
 const seconds_to_fade = 1.2
 
@@ -54,20 +55,25 @@ pub fn Scene.draw(edit self, now: Reserve, highlight: Place?, lens: Species?, el
   rain = drifted(@rain else now.rain(), now.rain(), seconds)
   @rain = rain
 
+  var space = Room(F64(@pen.canvas.client_width))
+  if lens is not none { markings.leave_room_for_meals(edit space) }
+  forecast = Forecast(now, edit space)
+
   @draw_land(now.pastures, seconds)
   storm.draw_shadow(@pen, rain)
   if highlight is some(place) { markings.draw_highlight(@pen, place) }
   markings.draw_patches(@pen, now)
   @fill_pools(now.water, seconds)
   @draw_pools(level => level == 0.0)
-  storm.draw_forecast(@pen, now)
   for walker in @crowd.from_back_to_front() { @draw_walker(walker) }
+  forecast.draw_trail(@pen)
 
   // Not even a band that's walking past can hide open water.
   @draw_pools(level => level > 0.0)
   storm.draw(@pen, rain, @clock)
   markings.draw_intentions(@pen, now)
   if lens is some(kind) { markings.draw_meals(@pen, now, kind) }
+  forecast.draw_clouds(@pen)
 }
 
 fn drifted(from: Rain, to: Rain, seconds: F64) -> Rain {

@@ -4,10 +4,12 @@ import math { tau }
 import ../rules/reserve { Reserve }
 import ../rules/weather { Rain, forecast_turns }
 import ./brush { Pen }
+import ./room { Area, Room }
 import ./stage { Point, scatter }
 
 const cloud_base = 122.0
 const drop_count = 130
+const forecast_color = "#47607c"
 
 // Each puff's x, y and radius, in a cloud that reaches from -1 to 1.
 const puffs = [
@@ -24,19 +26,41 @@ pub fn draw_shadow(pen: Pen, rain: Rain) {
   brush.glow(pen, ground, 1.15 * across, across, "25 55 85", 0.2)
 }
 
-// A numbered trail shows where the middle of the rain will be in each of the next few turns.
-pub fn draw_forecast(pen: Pen, now: Reserve) {
+// A trail shows where the middle of the rain will be in each of the next few turns. Each stop has a
+// numbered cloud, which stands aside if something else is there.
+pub data Forecast { trail: List<Point>, clouds: List<Point>, zoom: F64 }
+
+pub fn Forecast.new(now: Reserve, edit space: Room) -> Forecast {
   trail =
     List.filled_by(forecast_turns + 1, ahead => stage.project(now.rain(turns_ahead: ahead).center))
+  var clouds = List<Point>()
+  for stop in trail[1..] { clouds.push(space.find(cloud_at(stop, space.zoom))) }
+  Forecast { trail, clouds, zoom: space.zoom }
+}
+
+pub fn cloud_at(center: Point, zoom: F64) -> Area {
+  Area { center, across: 22.0 * zoom, down: 17.0 * zoom }
+}
+
+pub fn Forecast.draw_trail(self, pen: Pen) {
   pen.begin_path()
-  for point in trail { pen.line_to(point.x, point.y) }
+  for point in @trail { pen.line_to(point.x, point.y) }
   pen.save()
   pen.set_line_dash([1, 9])
-  brush.stroke(pen, "#47607c", 3.5)
+  brush.stroke(pen, forecast_color, 3.5)
   pen.restore()
-  for ahead in 1..=forecast_turns {
-    draw_puffs(pen, trail[ahead].plus(0, 6), 20, 36, "#47607c")
-    brush.label(pen, "{ahead}", trail[ahead], 14, "white")
+
+  // A line ties each cloud to its stop.
+  for i, cloud in @clouds {
+    brush.ring(pen, [cloud, @trail[i + 1]], forecast_color, 2.0 * @zoom)
+    brush.oval(pen, @trail[i + 1], 4.0 * @zoom, 4.0 * @zoom, forecast_color)
+  }
+}
+
+pub fn Forecast.draw_clouds(self, pen: Pen) {
+  for i, cloud in @clouds {
+    draw_puffs(pen, cloud.plus(0, 8.0 * @zoom), 20.0 * @zoom, 38.0 * @zoom, forecast_color)
+    brush.label(pen, "{i + 1}", cloud.plus(0, 1.0 * @zoom), 17.0 * @zoom, "white")
   }
 }
 

@@ -24,6 +24,7 @@ canvas { display: block; width: 100%; aspect-ratio: 3 / 2; }
 
 canvas:not(:focus-visible) + .hint { display: none; }
 
+/* art/room.stet keeps the marks on the canvas clear of a pool and its label, by these sizes. */
 .pool {
   position: absolute;
   width: max(7cqw, 40px);
@@ -36,17 +37,25 @@ canvas:not(:focus-visible) + .hint { display: none; }
   cursor: pointer;
 }
 
-.pool.advised { box-shadow: 0 0 0 2px white, 0 0 10px 3px #fff3b0; }
+/* On a phone the button is larger than its pool, and a ring that large would cross the forecast. */
+.pool::before {
+  content: "";
+  position: absolute;
+  inset: calc(50% - 2.2cqw) calc(50% - 3.5cqw);
+  border-radius: 50%;
+}
+
+.pool.advised::before { box-shadow: 0 0 0 2px white, 0 0 10px 3px #fff3b0; }
 
 @media (prefers-reduced-motion: no-preference) {
-  .pool.advised { animation: beckon 1.6s ease-in-out 4; }
+  .pool.advised::before { animation: beckon 1.6s ease-in-out 4; }
 }
 
 @keyframes beckon {
   50% { box-shadow: 0 0 0 5px white, 0 0 20px 10px #fff3b0; }
 }
 
-.pool:hover { box-shadow: 0 0 0 2px white; }
+.pool:hover::before { box-shadow: 0 0 0 2px white; }
 
 .pool span {
   position: absolute;

@@ -56,7 +56,7 @@ test "the forecast marks where the rain then goes, and the ground there turns gr
   target = stage.project(later.rain().center)
 
   tab = open_on(Reserve(1))
-  expect color_at(tab, target.plus(-10, 0)) == TestColor { r: 71, g: 96, b: 124, a: 255 }
+  expect color_at(tab, target) == TestColor { r: 71, g: 96, b: 124, a: 255 }
   parched = color_at(tab, target.plus(0, 30))
   for _ in 0..4 { tab.click("Next turn") }
   wait(3s)

@@ -1,0 +1,59 @@
+import test_tabs { css, wait }
+import ../helpers { color_at, following_the_rain, open_on }
+import ../rules/reserve { Reserve }
+import ../staging { Setting }
+import ./markings
+import ./storm { Forecast }
+
+test "no forecast cloud touches a pool, a label or another cloud, on any screen" {
+  set_time_limit(120s)
+  (pixels_wide, has_lens) = (each(344.0, 780.0, 1400.0), each(false, true))
+  for seed in 0..8 {
+    var now = Reserve(u32(seed))
+    for _ in 0..48 {
+      var space = Room(pixels_wide)
+      var others = copy space.taken
+      if has_lens { markings.leave_room_for_meals(edit space) }
+      forecast = Forecast(now, edit space)
+      for i, center in forecast.clouds {
+        cloud = storm.cloud_at(center, space.zoom)
+        expect cloud.is_in_picture() and not others.any(other => other.overlaps(cloud))
+        others.push(cloud)
+
+        // With nothing but the pools to avoid, a cloud is within half a pasture of its stop. On a
+        // phone, where it and the labels are larger, it may be about a whole one away.
+        furthest = if space.zoom == 1.0 { 72.0 } else { 160.0 }
+        expect has_lens or center.distance_to(forecast.trail[i + 1]) < furthest
+      }
+
+      now.advance()
+    }
+  }
+}
+
+test "the pools' labels are within the room that's left for them" with test_tabs {
+  tab = open_on(Reserve(1))
+  tab.resize(each(360, 700, 1280), 720)
+  picture = tab.bounding_box(css("#plain"))
+  (space, scale) = (Room(picture.width), stage.width / picture.width)
+  for i, point in WaterPoint.all {
+    (box, area) = (tab.bounding_box(css(".pool span", text: point.title)), space.taken[2 * i + 1])
+    (x, y) = (box.x - picture.x + box.width / 2.0, box.y - picture.y + box.height / 2.0)
+    expect (x * scale - area.center.x).abs() + box.width / 2.0 * scale < area.across + 1.0
+    expect (y * scale - area.center.y).abs() + box.height / 2.0 * scale < area.down + 1.0
+  }
+}
+
+test "each forecast cloud shows, however many animals are about" with test_tabs {
+  set_time_limit(120s)
+  now = following_the_rain(200)
+  tab = open_on(now)
+  tab.resize(each(360, 1280), 720)
+  wait(1s)
+  var space = Room(tab.bounding_box(css("#plain")).width)
+  for cloud in Forecast(now, edit space).clouds {
+    // A phone scales the picture down, which blurs a color by a shade.
+    color = color_at(tab, cloud.plus(-11.0 * space.zoom, 2.0 * space.zoom))
+    expect (Int(color.r) - 71).abs() + (Int(color.g) - 96).abs() + (Int(color.b) - 124).abs() <= 6
+  }
+}
