@@ -108,8 +108,8 @@ pub fn on_new_years_eve(adults: [Int; 3]) -> Setting {
   Setting { families, turn: 23 }
 }
 
-// The cards have about as much to say as they can. All nine bands are thirsty, most have long names,
-// and each family has just had departures, a join and a split.
+// The cards have about as much to say as they can. All nine bands are thirsty, most have long
+// names, and each family has just had departures, a join and a split.
 pub fn with_the_most_news() -> Reserve {
   weak = List.filled_by(30, i => 45 + i)
   families = Species.all.map(species => Family {

@@ -9,7 +9,7 @@ import ./stage
 
 // These are in pasture widths. An animal stands `margin` inside its patch's edge, since it's drawn
 // on all sides of its spot.
-const radius = 0.52
+const radius = 0.5
 const lane = 0.05
 const margin = 0.07
 

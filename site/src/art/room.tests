@@ -1,7 +1,6 @@
 import test_tabs { css, wait }
 import ../helpers { color_at, following_the_rain, open_on }
 import ../rules/reserve { Reserve }
-import ../staging { Setting }
 import ./markings
 import ./storm { Forecast }
 

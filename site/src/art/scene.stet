@@ -58,6 +58,7 @@ pub fn Scene.draw(edit self, now: Reserve, highlight: Place?, lens: Species?, el
   var space = Room(F64(@pen.canvas.client_width))
   if lens is not none { markings.leave_room_for_meals(edit space) }
   forecast = Forecast(now, edit space)
+  marks = markings.marks_for(now, edit space)
 
   @draw_land(now.pastures, seconds)
   storm.draw_shadow(@pen, rain)
@@ -71,7 +72,7 @@ pub fn Scene.draw(edit self, now: Reserve, highlight: Place?, lens: Species?, el
   // Not even a band that's walking past can hide open water.
   @draw_pools(level => level > 0.0)
   storm.draw(@pen, rain, @clock)
-  markings.draw_intentions(@pen, now)
+  for mark in marks { mark.draw(@pen, space.zoom) }
   if lens is some(kind) { markings.draw_meals(@pen, now, kind) }
   forecast.draw_clouds(@pen)
 }
