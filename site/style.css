@@ -21,7 +21,8 @@ main {
   --plain: max(42rem, (100dvh - 12.5rem) * 1.5);
   display: grid;
   grid-template-columns: minmax(0, var(--plain)) clamp(20rem, max(26vw, 100% - var(--plain) - 1rem), 28rem);
-  grid-template-areas: "header time" "field herds";
+  grid-template-areas: "header time" "field herds" "guide herds";
+  grid-template-rows: auto auto 1fr;
   justify-content: center;
   align-items: start;
   gap: 0.6rem 1rem;
@@ -47,7 +48,7 @@ h1 em { color: var(--water); font-weight: 400; }
 .field { grid-area: field; display: grid; grid-template-columns: minmax(0, 1fr); gap: 0.5rem; }
 
 @media (max-width: 60rem) {
-  main { grid-template-columns: minmax(0, 1fr); grid-template-areas: "header" "field" "time" "herds"; padding: 0.5rem; }
+  main { grid-template-columns: minmax(0, 1fr); grid-template-areas: "header" "field" "time" "herds" "guide"; grid-template-rows: none; padding: 0.5rem; }
 }
 
 /* A portrait and its figures fit a laptop's window without scrolling. */

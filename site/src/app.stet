@@ -28,8 +28,8 @@ view Page() {
       }
       <PlainView/>
       <YearStrip turn={game.now.turn}/>
-      <GrassGuide/>
     </div>
+    <GrassGuide/>
     <HerdCards/>
     match game.overlay {
       some(:album) => <Album pages={game.now.album} on.close={game.close_overlay()}/>

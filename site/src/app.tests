@@ -88,6 +88,13 @@ test "the page fits a phone" {
   expect not tab.overflows_horizontally(css("dialog"))
 }
 
+test "on a phone, the turn buttons and the cards come before the grass guide" {
+  tab = open_on(Reserve(1))
+  tab.resize(390, 800)
+  boxes = [".field", ".time", "aside", ".guide"].map(part => tab.bounding_box(css(part)))
+  for i in 1..4 { expect boxes[i - 1].y + boxes[i - 1].height <= boxes[i].y }
+}
+
 test "random clicks and keys break nothing" {
   set_time_limit(120s)
   open_on(following_the_rain(22)).run_random_steps(40)

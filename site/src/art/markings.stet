@@ -109,12 +109,14 @@ pub fn leave_room_for_meals(edit space: Room) {
   }
 }
 
-// Each pasture gets its number of meals for one family, on white if that would feed them all.
+// Each pasture gets its number of meals for one family, on white if that would feed its largest
+// band.
 pub fn draw_meals(pen: Pen, now: Reserve, species: Species) {
+  bands = now.herd(species).bands()
   for place in plain.places {
     meals = now.pastures[place].meals_for(species)
     if meals == 0 { continue }
-    is_enough = meals >= now.herd(species).adults.size
+    is_enough = bands.all(band => meals >= band.adults.size)
     center = stage.center_of(place)
     brush.oval(pen, center, 20, 16, if is_enough { "white" } else { "#5c4c33" })
     brush.label(pen, "{meals}", center.plus(0, 1), 18, if is_enough { "#24552c" } else { "white" })

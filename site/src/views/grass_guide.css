@@ -1,4 +1,4 @@
-.guide { display: grid; grid-template-columns: repeat(4, 1fr); gap: 0.5rem; }
+.guide { grid-area: guide; display: grid; grid-template-columns: repeat(4, 1fr); gap: 0.5rem; }
 .guide > * { min-height: 4.2rem; }
 #pasture { align-content: center; }
 

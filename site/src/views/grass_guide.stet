@@ -41,7 +41,12 @@ pub view GrassGuide() {
         </small>
       } else if gaze.lens is some(kind) {
         <strong>"Meals for {kind.many}"</strong>
-        <small>"A number on white would feed the whole herd."</small>
+        whom = if game.now.herd(kind).bands().size > 1 {
+          "the largest band"
+        } else {
+          "the whole herd"
+        }
+        <small>"A number on white would feed {whom}."</small>
       } else {
         <strong>"Read the grass"</strong>
         <small>"Point at a pasture, or pick a grass to map its meals."</small>

@@ -3,6 +3,7 @@ import ../art/stage
 import ../helpers { color_at, open_on, text_of }
 import ../rules/plain { Place }
 import ../rules/reserve { Reserve }
+import ../staging
 
 with test_tabs
 
@@ -82,4 +83,14 @@ test "picking a grass marks the pastures that would feed its whole herd" {
   expect white_badges(tab).has(23)
   tab.click(css(".grass.gazelle"))
   expect white_badges(tab) == []
+}
+
+test "for a family that has split, white marks what would feed its largest band" {
+  set_time_limit(120s)
+
+  // The bands have 12 and 10 adults. Pasture 18 has 15 meals, and pasture 17 has 11.
+  tab = open_on(staging.two_bands_on_a_bank(33).reserve())
+  tab.click(css(".grass.zebra"))
+  expect white_badges(tab) == [18]
+  expect text_of(tab, "#pasture small") == "A number on white would feed the largest band."
 }

@@ -2,6 +2,7 @@
 import widgets/dialog
 import widgets/shortcuts
 import ../rules/animal
+import ../rules/band
 import ../rules/census { Rank }
 import ../rules/pasture { Richness }
 import ./controls
@@ -21,12 +22,12 @@ pub view Help(on.close) {
     <header><h2>"How to play"</h2><button on.click={on.close()}>"Close"</button></header>
     <p class="aim">
       "You can't drive the herds. You can only open water. Lead them after the rain, year by "
-      "year, until thirty animals are a great migration of {Rank.great_migration.least}."
+      "year, until thirty animals are {Rank.endless_plain.least}, spread in bands across the plain."
     </p>
     <div class="topics">
       <Topic title="Water">
         "Click a pool to open or close it. There are two pumps, so opening a third closes the "
-        "one that's been open longest. Each turn a herd stays or walks one pasture, weighing "
+        "one that's been open longest. Each turn a band stays or walks one pasture, weighing "
         "the food it can use against the walk to water. Its arrow shows what it has in mind."
       </Topic>
       <Topic title="Rain">
@@ -41,12 +42,26 @@ pub view Help(on.close) {
         "gazelles."
       </Topic>
       <Topic title="Strength and calves">
-        "The eldest eat first, so the young go hungry if a pasture runs out. "
+        "A band's eldest eat first, so the young go hungry if a pasture runs out. "
         "A meal changes an animal's strength: {effects_of_meals(false)}. For two months after "
         "calving, a mother needs more: {effects_of_meals(true)}. Grazing two or more steps from "
         "water costs {animal.cost_of_thirst}. A female calves at {animal.strength_to_calve} or "
-        "more. At 0, all but the {animal.elder_count} eldest leave, one a turn, and take their "
-        "calves."
+        "more. At 0, all but the {animal.elder_count} eldest of a family leave, one a turn from "
+        "each band, and take their calves."
+      </Topic>
+      <Topic title="Bands">
+        "A family begins as one band, and can have up to {band.most_bands}. Its largest splits in "
+        "two at {band.least_to_split} adults, and two on one pasture join if they have "
+        "{band.most_to_join} or fewer between them. Each is named after its eldest, and lettered in "
+        "their order of age. A chooses and eats first, and B and C count only the grass that will "
+        "be left for them."
+      </Topic>
+      <Topic title="The aim">
+        "Each year ends with a portrait. {Rank.great_migration.least} animals are "
+        "{Rank.great_migration.title}, {Rank.river_of_hooves.least} are "
+        "{Rank.river_of_hooves.title}, and {Rank.endless_plain.least} are "
+        "{Rank.endless_plain.title}. One pasture can't feed a big family, so keep water open "
+        "where its bands can spread out."
       </Topic>
     </div>
     <details>

@@ -15,3 +15,12 @@ test "the help stops the clock, and gives what each meal is worth" {
   tab.click("Close")
   expect text_of(tab, "#date") == "Late January, year 1"
 }
+
+test "the help explains bands and the aim" {
+  tab = open_on(Reserve(1))
+  tab.click("How to play")
+  expect tab.has_text(css(".aim"), "until thirty animals are 220")
+  expect tab.has_text(css(".topics"), "up to 3. Its largest splits in two at 16 adults, and two on")
+  expect tab.has_text(css(".topics"), "join if they have 12 or fewer between them")
+  expect tab.has_text(css(".topics"), "160 are A River of Hooves, and 220 are The Endless Plain.")
+}
