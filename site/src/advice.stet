@@ -27,6 +27,10 @@ fn is_left_behind(point: WaterPoint, now: Reserve) -> Bool {
 }
 
 fn is_rain_due(point: WaterPoint, now: Reserve) -> Bool {
+  claim result or every turns_ahead in 1..=4 {
+    every bank in point.banks { not now.rain(turns_ahead).falls_on(bank) }
+  }
+
   for turns_ahead in 1..=weather.forecast_turns {
     if point.banks.any(bank => now.rain(turns_ahead).falls_on(bank)) { return true }
   }

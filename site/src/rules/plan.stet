@@ -1,11 +1,13 @@
 // What each band of a family is about to do. Its card says so, and the turn then carries it out.
-import ./band { Band }
+import ./animal { Adult }
+import ./band { Band, Tag }
 import ./calendar { Turn }
 import ./choice { Pastures }
 import ./herd { Herd }
 import ./pasture { Pasture, Richness }
 import ./plain { Place }
 import ./rulebook
+import ./species { Species }
 import ./water { Water }
 
 // `fed` is how many of the band's adults will get a meal.
@@ -14,9 +16,23 @@ pub data Plan { band: Band, destination: Place, richness: Richness, fed: Size, i
 // The bands choose in their order, and each counts only the grass that earlier ones will leave.
 pub fn make(family: Herd, pastures: Pastures, water: Water) -> List<Plan> {
   claim rulebook.are_plans_for(result, family, pastures, water)
+  claim can_be_carried_out(result, family, pastures)
 
   var plans = List<Plan>(), left: Pastures = copy pastures
-  for band in family.bands() {
+  bands = family.bands()
+  for at, band in bands {
+    invariant plans.size == at
+    invariant every i, plan in plans {
+      plan.band == bands[i] and rulebook.is_plan(plan, plans[..i], pastures, water)
+    }
+
+    // `left` has lost just the meals that are in the plans so far.
+    invariant every place: Place {
+      left[place].moisture == pastures[place].moisture
+        and rulebook.meals_in(left[place], family.species)
+          == rulebook.meals_in(pastures[place], family.species) - rulebook.meals_taken(plans, place)
+    }
+
     destination = choice.choose(band, left, water)
     prospect = choice.prospect_at(destination, left, water)
     plans.push(Plan {
@@ -30,6 +46,7 @@ pub fn make(family: Herd, pastures: Pastures, water: Water) -> List<Plan> {
     set_aside_meals(edit left[destination], band)
   }
 
+  prove plans.map(plan => plan.band) == bands
   plans
 }
 
@@ -41,10 +58,84 @@ fn set_aside_meals(edit grass: Pasture, band: Band) {
   for _ in band.adults { _ = grass.serve(band.species) }
 }
 
+// Whether the plans are for different bands of this family, and the grass has just the meals that
+// they count on. Other families' grazing doesn't change that.
+pub spec fn can_be_carried_out(plans: [Plan], family: Herd, pastures: Pastures) -> Bool {
+  every i, plan in plans {
+    meals = rulebook.meals_in(pastures[plan.destination], family.species)
+      - rulebook.meals_taken(plans[..i], plan.destination)
+    plan.band.place == family.places[plan.band.tag]
+      and plan.fed == min(rulebook.band_size(family.adults, plan.band.tag), meals)
+      and plan.richness == rulebook.richness(pastures[plan.destination].moisture)
+      and every j in 0..i { plans[j].band.tag != plan.band.tag }
+  }
+}
+
 // Each band walks to its pasture, and eats from the grass that's really there.
 pub fn carry_out(plans: [Plan], edit family: Herd, edit pastures: Pastures, turn: Turn) {
-  for plan in plans {
+  proved require can_be_carried_out(plans, family, pastures)
+  claim family.species == old family.species and family.entries == old family.entries
+  claim if (old family).is_in_good_order() { family.is_in_good_order() }
+
+  // Each band goes where its plan said, and just as many eat as it said.
+  claim every plan in plans { family.places[plan.band.tag] == plan.destination }
+  claim family.adults == rulebook.fed(old family.adults, family.species, plans, turn)
+  claim every place: Place {
+    meals = rulebook.meals_taken(plans, place)
+    has_lost_meals((old pastures)[place], pastures[place], family.species, meals)
+  }
+
+  spec was = family
+  spec before = pastures
+  for at, plan in plans {
+    invariant family.species == was.species and family.entries == was.entries
+    invariant if was.is_in_good_order() { family.is_in_good_order() }
+    invariant family.adults.size == was.adults.size
+
+    // The earlier bands have walked and eaten, and the later ones haven't.
+    invariant every i, other in plans {
+      family.places[other.band.tag] == if i < at { other.destination } else { other.band.place }
+    }
+
+    invariant every i, adult in family.adults {
+      adult == rulebook.after_grazing(was.adults, i, was.species, plans[..at], turn)
+    }
+
+    invariant every place: Place {
+      meals = rulebook.meals_taken(plans[..at], place)
+      has_lost_meals(before[place], pastures[place], was.species, meals)
+    }
+
+    prove every i, adult in family.adults { adult.band == was.adults[i].band }
+    proof same_tags_same_bands(family.adults, was.adults)
+    prove rulebook.meals(
+      pastures[plan.destination],
+      was.species,
+      rulebook.band_size(family.adults, plan.band.tag),
+    ) == plan.fed
+
     family.walk_to(plan.band.tag, plan.destination)
     family.graze(plan.band.tag, edit pastures[plan.destination], turn, plan.is_thirsty)
+  }
+}
+
+// Whether a pasture has lost so many of one family's meals, and nothing else.
+pub spec fn has_lost_meals(was: Pasture, grass: Pasture, kind: Species, meals: Int) -> Bool {
+  rulebook.sward_of(grass) == rulebook.grazed(
+    was,
+    if kind == :zebra { meals } else { 0 },
+    if kind == :wildebeest { meals } else { 0 },
+    if kind == :gazelle { meals } else { 0 },
+  )
+}
+
+pub proof fn same_tags_same_bands(one: [Adult], other: [Adult]) {
+  require one.size == other.size and every i, adult in one { adult.band == other[i].band }
+  claim every tag: Tag {
+    rulebook.band_size(one, tag) == rulebook.band_size(other, tag)
+  }
+
+  claim every i in 0..one.size {
+    rulebook.elders_in_band(one, i) == rulebook.elders_in_band(other, i)
   }
 }

@@ -1,17 +1,19 @@
 // What must never happen to a herd, which guards against a slip in the rulebook itself. Each lemma
 // requires only what Reserve.advance claims of the herd that `was` and the `family` that it became.
 import ./animal { Adult }
-import ./band { Tag }
+import ./band { Band, Tag }
 import ./calendar { Turn }
-import ./herd { Herd }
 import ./choice { Pastures }
+import ./herd { Herd, records_leaving }
+import ./plain { Place }
 import ./plan { Plan }
-import ./rulebook
+import ./rulebook { band_size, stayers }
 import ./water { Water }
 
-// One herd's turn, with all that went into it.
+// One herd's turn, with all that went into it. `settled` is the herd before any join or split.
 pub spec data Passage {
   was: Herd,
+  settled: Herd,
   family: Herd,
   plans: [Plan],
   pastures: Pastures,
@@ -22,7 +24,8 @@ pub spec data Passage {
 
 spec fn Passage.is_by_the_book(self) -> Bool {
   rulebook.are_plans_for(@plans, @was, @pastures, @pools)
-    and rulebook.has_had_its_turn(@was, @family, @plans, @turn, @next_turn)
+    and rulebook.has_had_its_turn(@was, @settled, @plans, @turn, @next_turn)
+    and rulebook.has_regrouped(@settled, @family)
 }
 
 spec fn Passage.grazers(self) -> [Adult] { rulebook.fed(@was.adults, @was.species, @plans, @turn) }
@@ -31,21 +34,92 @@ spec fn Passage.keeps(self, adult: Adult) -> Bool {
   @family.adults.any(stayer => stayer.id == adult.id)
 }
 
+// A calf is a part of its mother's record, so it's in just her band too.
+pub proof fn every_adult_is_in_exactly_one_band(bands: [Band], family: Herd) {
+  require rulebook.are_bands_of(bands, family)
+  claim every adult in family.adults { bands.any(band => band.adults.has(adult)) }
+  claim every i, band in bands {
+    every adult in band.adults {
+      family.adults.has(adult) and every j, other in bands { j == i or not other.adults.has(adult) }
+    }
+  }
+}
+
+// Joining and splitting move nobody to another pasture, and change nothing but who is in which
+// band.
+pub proof fn regrouping_changes_only_the_bands(was: Herd, family: Herd) {
+  require rulebook.has_regrouped(was, family)
+  claim is_only_regrouped(was, family)
+
+  prove every joined: Herd {
+    if rulebook.has_joined(was, joined) { is_only_regrouped(was, joined) }
+  }
+
+  prove every joined: Herd {
+    if rulebook.has_split(joined, family) { is_only_regrouped(joined, family) }
+  }
+}
+
+pub spec fn is_only_regrouped(was: Herd, family: Herd) -> Bool {
+  family.entries == was.entries
+    and family.adults.size == was.adults.size
+    and every i, adult in family.adults {
+      earlier = was.adults[i]
+      adult.id == earlier.id
+        and adult.strength == earlier.strength
+        and adult.calf == earlier.calf
+        and family.places[adult.band] == was.places[earlier.band]
+    }
+}
+
+// Between them, a family's bands never eat more meals on a pasture than it has.
+pub proof fn no_meal_is_eaten_twice(step: Passage, place: Place) {
+  require step.is_by_the_book()
+  claim rulebook.meals_taken(step.plans, place)
+    <= rulebook.meals_in(step.pastures[place], step.was.species)
+
+  prove every count in 0..=step.plans.size {
+    rulebook.meals_taken(step.plans[..count], place)
+      <= rulebook.meals_in(step.pastures[place], step.was.species)
+  }
+}
+
 // An adult is either still there, or written down as leaving on this turn along with any calf.
 pub proof fn nobody_vanishes(step: Passage, at: Int) {
   require step.is_by_the_book() and 0 <= at < step.was.adults.size
 
   spec adult = step.was.adults[at]
-  claim step.keeps(adult) or herd.records_leaving(step.family.entries, adult, step.turn)
+  claim step.keeps(adult) or records_leaving(step.family.entries, adult, step.turn)
 
   // The three eldest stay, and so does anyone who had more than half of their strength.
   claim if adult.id < 3 or adult.strength > 6 { step.keeps(adult) }
+
+  spec grazer = step.grazers()[at]
+  spec left = rulebook.all_stayers(step.grazers())
+  regrouping_changes_only_the_bands(step.settled, step.family)
+  only_the_weak_leave(step.grazers(), step.turn)
+  prove grazer.id == adult.id
+    and grazer.calf == adult.calf
+    and grazer.strength >= adult.strength - 6
+  if left.find(grazer) is some(position) {
+    prove step.settled.adults[position].id == adult.id
+    prove step.family.adults[position].id == adult.id
+  } else {
+    prove records_leaving(rulebook.all_departures(step.grazers(), step.turn), grazer, step.turn)
+    prove records_leaving(step.settled.entries, grazer, step.turn)
+  }
 }
 
 pub proof fn a_band_loses_one_adult_at_most_and_no_entry_is_lost(step: Passage, tag: Tag) {
   require step.is_by_the_book()
-  claim rulebook.band_size(step.family.adults, tag) >= rulebook.band_size(step.was.adults, tag) - 1
+  claim band_size(step.settled.adults, tag) >= band_size(step.was.adults, tag) - 1
   claim step.family.entries.starts_with(step.was.entries)
+
+  spec left = rulebook.all_stayers(step.grazers())
+  regrouping_changes_only_the_bands(step.settled, step.family)
+  only_the_weak_leave(step.grazers(), step.turn)
+  plan.same_tags_same_bands(step.grazers(), step.was.adults)
+  plan.same_tags_same_bands(step.settled.adults[..left.size], left)
 }
 
 // Between calvings, no calf is lost, gained or swapped by an adult who stays.
@@ -54,6 +128,9 @@ pub proof fn calves_keep_their_mothers(step: Passage) {
   claim every adult in step.family.adults {
     step.was.adults.any(earlier => earlier.id == adult.id and earlier.calf == adult.calf)
   }
+
+  regrouping_changes_only_the_bands(step.settled, step.family)
+  only_the_weak_leave(step.grazers(), step.turn)
 }
 
 // On any grass but the richest, a nursing mother ends the turn weaker, if she had any strength.
@@ -67,5 +144,46 @@ pub proof fn mothers_need_lush_grass(step: Passage) {
       or step.was.adults.any(
         earlier => earlier.id == adult.id and earlier.strength > adult.strength
       )
+  }
+
+  regrouping_changes_only_the_bands(step.settled, step.family)
+  only_the_weak_leave(step.grazers(), step.turn)
+  prove step.settled.adults == rulebook.all_stayers(step.grazers())
+  prove every adult in step.was.adults { step.plans.any(it => it.band.tag == adult.band) }
+  prove every i, adult in step.grazers() {
+    adult.id == step.was.adults[i].id
+      and (adult.calf is none
+        or adult.strength == 0
+        or step.pastures[step.settled.places[adult.band]].richness() == :lush
+        or step.was.adults[i].strength > adult.strength)
+  }
+}
+
+proof fn only_the_weak_leave(adults: [Adult], turn: Turn) {
+  spec left = rulebook.all_stayers(adults)
+  claim every adult in left { adults.has(adult) }
+  claim every tag: Tag { band_size(left, tag) >= band_size(adults, tag) - 1 }
+  claim every adult in adults {
+    left.has(adult)
+      or (adult.is_leaving()
+        and records_leaving(rulebook.all_departures(adults, turn), adult, turn))
+  }
+
+  one_leaves_a_band(adults, 0, turn)
+  one_leaves_a_band(stayers(adults, 0), 1, turn)
+  one_leaves_a_band(stayers(stayers(adults, 0), 1), 2, turn)
+}
+
+proof fn one_leaves_a_band(adults: [Adult], tag: Tag, turn: Turn) {
+  spec left = stayers(adults, tag)
+  claim every adult in left { adults.has(adult) }
+  claim every other: Tag {
+    band_size(left, other) >= band_size(adults, other) - (if other == tag { 1 } else { 0 })
+  }
+
+  claim every adult in adults {
+    left.has(adult)
+      or (adult.is_leaving()
+        and records_leaving(rulebook.departures(adults, tag, turn), adult, turn))
   }
 }

@@ -83,6 +83,7 @@ pub fn Reserve.prospect_at(self, place: Place) -> Prospect {
 // What each of a family's bands will do this turn, if the water is left as it is.
 pub fn Reserve.plans(self, species: Species) -> List<Plan> {
   claim rulebook.are_plans_for(result, @herd(species), @pastures, @water)
+  claim plan.can_be_carried_out(result, @herd(species), @pastures)
 
   plan.make(@herd(species), @pastures, @water)
 }
@@ -139,7 +140,12 @@ pub fn Reserve.advance(edit self) {
   @turn += 1
   @grow_grass()
   @welcome_calves()
-  for edit family in @herds { family.regroup() }
+  spec settled = @herds
+  prove every i, was in old @herds {
+    rulebook.has_had_its_turn(was, settled[i], (old self).plans(was.species), old @turn, @turn)
+  }
+
+  @regroup()
 }
 
 // What's left on a pasture once the bands that are bound for it have eaten.
@@ -156,16 +162,52 @@ fn Reserve.feed_herds(edit self) {
   // Even where bands share a pasture, it loses just the meals that it had for each of them.
   claim every place: Place { sward_of(@pastures[place]) == grass_left(old self, place) }
 
-  plans = Species.all.map(kind => @plans(kind))
-  for at, edit family in @herds {
-    plan.carry_out(plans[at], edit family, edit @pastures, @turn)
+  claim every i, was in old @herds {
+    has_grazed(was, @herds[i], (old self).plans(was.species), @turn)
   }
+
+  (zebras, wildebeest, gazelles) = (@plans(:zebra), @plans(:wildebeest), @plans(:gazelle))
+  plan.carry_out(zebras, edit @herds[0], edit @pastures, @turn)
+  plan.carry_out(wildebeest, edit @herds[1], edit @pastures, @turn)
+  plan.carry_out(gazelles, edit @herds[2], edit @pastures, @turn)
+}
+
+spec fn has_grazed(was: Herd, family: Herd, plans: [Plan], turn: Turn) -> Bool {
+  family.adults == rulebook.fed(was.adults, was.species, plans, turn)
+    and family.entries == was.entries
+    and every it in plans { family.places[it.band.tag] == it.destination }
 }
 
 fn Reserve.see_off_the_weak(edit self) {
-  for edit family in @herds {
-    for tag in band.tags { family.see_off_the_weak(tag, @turn) }
+  claim every i, was in old @herds { has_lost_its_weak(was, @herds[i], @turn) }
+
+  for edit family in @herds { see_off_each_band(edit family, @turn) }
+}
+
+fn see_off_each_band(edit family: Herd, turn: Turn) {
+  claim has_lost_its_weak(old family, family, turn)
+  claim if (old family).is_in_good_order() { family.is_in_good_order() }
+
+  for tag in 0..band.most_bands { family.see_off_the_weak(tag, turn) }
+}
+
+spec fn has_lost_its_weak(was: Herd, family: Herd, turn: Turn) -> Bool {
+  family.species == was.species
+    and family.places == was.places
+    and family.adults == rulebook.all_stayers(was.adults)
+    and family.entries == was.entries + rulebook.all_departures(was.adults, turn)
+}
+
+fn Reserve.regroup(edit self) {
+  claim every i, was in old @herds { rulebook.has_regrouped(was, @herds[i]) }
+  claim every i, was in old @herds {
+    family = @herds[i]
+    family.entries == was.entries
+      and family.adults.size == was.adults.size
+      and family.calf_count() == was.calf_count()
   }
+
+  for edit family in @herds { family.regroup() }
 }
 
 fn Reserve.grow_grass(edit self) {

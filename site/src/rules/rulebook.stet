@@ -144,15 +144,19 @@ pub spec fn seniority(adults: [Adult], tag: Tag) -> Int {
 
 // Whether these are all of a family's bands, each once, in the order of their eldest adults.
 pub spec fn are_bands_of(bands: [Band], family: Herd) -> Bool {
-  (every adult in family.adults { bands.any(band => band.tag == adult.band) })
-    and every i, band in bands {
-      band.species == family.species
-        and band.place == family.places[band.tag]
-        and band.adults == family.adults.filter(adult => adult.band == band.tag)
-        and every j in 0..i {
-          seniority(family.adults, bands[j].tag) < seniority(family.adults, band.tag)
-        }
-    }
+  are_in_order(bands, family)
+    and every adult in family.adults { bands.any(band => band.tag == adult.band) }
+}
+
+pub spec fn are_in_order(bands: [Band], family: Herd) -> Bool {
+  every i, band in bands {
+    band.species == family.species
+      and band.place == family.places[band.tag]
+      and band.adults == family.adults.filter(adult => adult.band == band.tag)
+      and every j in 0..i {
+        seniority(family.adults, bands[j].tag) < seniority(family.adults, band.tag)
+      }
+  }
 }
 
 // The meals that these bands eat on one pasture.
@@ -328,7 +332,7 @@ pub spec fn has_had_its_turn(
 }
 
 // Whether a later band could join an earlier one.
-spec fn can_join(family: Herd, host: Tag, guest: Tag) -> Bool {
+pub spec fn can_join(family: Herd, host: Tag, guest: Tag) -> Bool {
   seniority(family.adults, host) < seniority(family.adults, guest) < family.adults.size
     and family.places[host] == family.places[guest]
     and band_size(family.adults, host) + band_size(family.adults, guest) <= 12
@@ -346,6 +350,10 @@ pub spec fn is_first_to_join(family: Herd, host: Tag, guest: Tag) -> Bool {
   }
 }
 
+pub spec fn merged(adults: [Adult], host: Tag, guest: Tag) -> [Adult] {
+  adults.map(adult => if adult.band == guest { Adult { ..adult, band: host } } else { adult })
+}
+
 pub spec fn has_joined(was: Herd, family: Herd) -> Bool {
   family.entries == was.entries
     and family.places == was.places
@@ -356,12 +364,7 @@ pub spec fn has_joined(was: Herd, family: Herd) -> Bool {
     } else {
       any host: Tag {
         any guest: Tag {
-          is_first_to_join(was, host, guest)
-            and family.adults == was.adults.map(adult => if adult.band == guest {
-              Adult { ..adult, band: host }
-            } else {
-              adult
-            })
+          is_first_to_join(was, host, guest) and family.adults == merged(was.adults, host, guest)
         }
       }
     }
