@@ -103,9 +103,7 @@ pub proof fn nobody_vanishes(step: Passage, at: Int) {
     and grazer.strength >= adult.strength - 6
   if left.find(grazer) is some(position) {
     prove step.settled.adults[position].id == adult.id
-    prove step.family.adults[position].id == adult.id
   } else {
-    prove records_leaving(rulebook.all_departures(step.grazers(), step.turn), grazer, step.turn)
     prove records_leaving(step.settled.entries, grazer, step.turn)
   }
 }
@@ -116,7 +114,6 @@ pub proof fn a_band_loses_one_adult_at_most_and_no_entry_is_lost(step: Passage, 
   claim step.family.entries.starts_with(step.was.entries)
 
   spec left = rulebook.all_stayers(step.grazers())
-  regrouping_changes_only_the_bands(step.settled, step.family)
   only_the_weak_leave(step.grazers(), step.turn)
   plan.same_tags_same_bands(step.grazers(), step.was.adults)
   plan.same_tags_same_bands(step.settled.adults[..left.size], left)
@@ -148,7 +145,6 @@ pub proof fn mothers_need_lush_grass(step: Passage) {
 
   regrouping_changes_only_the_bands(step.settled, step.family)
   only_the_weak_leave(step.grazers(), step.turn)
-  prove step.settled.adults == rulebook.all_stayers(step.grazers())
   prove every adult in step.was.adults { step.plans.any(it => it.band.tag == adult.band) }
   prove every i, adult in step.grazers() {
     adult.id == step.was.adults[i].id
@@ -169,6 +165,7 @@ proof fn only_the_weak_leave(adults: [Adult], turn: Turn) {
         and records_leaving(rulebook.all_departures(adults, turn), adult, turn))
   }
 
+  // The three bands lose their leavers one after another.
   one_leaves_a_band(adults, 0, turn)
   one_leaves_a_band(stayers(adults, 0), 1, turn)
   one_leaves_a_band(stayers(stayers(adults, 0), 1), 2, turn)
