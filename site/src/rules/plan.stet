@@ -36,7 +36,7 @@ pub fn make(family: Herd, pastures: Pastures, water: Water) -> List<Plan> {
     destination = choice.choose(band, left, water)
     prospect = choice.prospect_at(destination, left, water)
     plans.push(Plan {
-      band: band,
+      band,
       destination,
       richness: prospect.grass.richness(),
       fed: band.fed_by(prospect.grass),

@@ -39,9 +39,10 @@ fn expect_good_order(now: Reserve) {
   }
 }
 
+// At turn 52 the zebras have just split.
 test "a save with any one number changed is refused, or is in good order and stays so" {
   set_time_limit(120s)
-  text = json.encode(each(following_the_rain(50), without_water(24)))
+  text = json.encode(each(following_the_rain(50), following_the_rain(52), without_water(24)))
   wrong = each("0", "11", "47", "9223372036854775807")
   for (start, end) in numbers_in(text) {
     var now = read("{text[..start]}{wrong}{text[end..]}") else continue
