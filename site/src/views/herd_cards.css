@@ -78,16 +78,16 @@ h2 { color: var(--coat); font-size: 1.3rem; }
 .zebra .letter { background: white; color: var(--coat); box-shadow: inset 0 0 0 1px var(--coat); }
 
 /* Once there are bands, the cards close up to make room for as many as nine lines. */
-@media (min-width: 60.01rem) and (max-height: 60rem) {
+@media (min-width: 60.01rem) and (max-height: 75rem) {
   aside:has(.banded) { gap: 0.3rem; }
   aside:has(.banded) #advice { min-height: 3.1rem; padding: 0.25rem 0.7rem; font-size: 0.9rem; line-height: 1.2; }
-  aside:has(.banded) .herd { grid-template-columns: 1.5rem 1fr auto; align-content: space-evenly; gap: 0.1rem 0.5rem; padding: 0.2rem 0.7rem; }
+  aside:has(.banded) .herd { grid-template-columns: max(1.5rem, 12dvh - 4rem) 1fr auto; align-content: space-evenly; gap: 0.1rem 0.5rem; padding: 0.2rem 0.7rem; }
   aside:has(.banded) canvas { padding: 0.1rem; border-radius: 6px; }
   aside:has(.banded) hgroup { display: flex; flex-flow: row wrap; align-items: baseline; gap: 0 0.6rem; }
   aside:has(.banded) h2 { line-height: 1; }
   aside:has(.banded) .heads { font-size: 1.5rem; line-height: 1; }
   aside:has(.banded) .gauge { height: 1rem; }
-  aside:has(.banded) :is(.strength, .bands, .reports) { font-size: 0.78rem; line-height: 1.2; }
+  aside:has(.banded) :is(.strength, .bands, .reports) { font-size: clamp(0.78rem, 1.5dvh, 1rem); line-height: 1.2; }
 }
 
 @media (max-width: 60rem) {

@@ -189,11 +189,12 @@ test "the arrow keys go along the bars band by band, from wherever a split has p
   expect tab.name_of(css(":focus")) == "Faraji: strength 6"
 }
 
-test "at 1280 by 720, nine bands' lines fit without scrolling" {
+test "at 1280 by 720, and on a larger screen, nine bands' lines fit without scrolling" {
   set_time_limit(120s)
   tab = open_on(each(following_the_rain(200), staging.with_the_most_news()))
-  tab.resize(1280, 720)
+  (width, height) = each((1280, 720), (1920, 970))
+  tab.resize(width, height)
   expect tab.count(css(".bands li")) == 9 and not tab.overflows_horizontally(css("html"))
   page = tab.bounding_box(css("main"))
-  expect page.y + page.height <= 720.0
+  expect page.y + page.height <= F64(height)
 }
