@@ -5,7 +5,7 @@ as leaves for wildebeest, whose mowing brings up shoots for gazelles. One rain c
 each year, and all that you can do is open water.
 
 - **Click a pool** to open or close it. Two can be open at once. The arrows and the cards show at
-  once where each herd will go and what it will eat.
+  once where each band will go and what it will eat.
 - **Next turn** passes half a month, **Play** lets time run, and **Undo** takes a turn back.
 - Point at a pasture to count its grass, or at a herd's bar to meet that animal. Tab and the arrow
   keys do both too. Pick a grass to map its meals.
@@ -37,6 +37,9 @@ only been tried in Chromium.
 - Then, if the family has fewer than three bands, its largest splits if it has 16 adults or more. On
   a tie it's the earlier one. By age, the 1st, 3rd, 5th and so on stay, and the rest form a new band
   on the same pasture. A family has at most one join and one split in a turn.
+- A split family's bands are lettered A, B and C in their order, on its card and on the plain. Bands
+  that share a pasture each have a slice of it. A forecast cloud or an arrow stands aside for a pool,
+  a label or another mark, with a line back to where it belongs.
 
 ## The rules, and what's proved
 
@@ -44,25 +47,32 @@ rules/rulebook.stet says what a turn has to do, with its own copy of each figure
 page takes, `Reserve.advance`, is proved to do just that, for every call that returns. So a change of
 balance has to be made in both places.
 
-- **Herds choose among nearby pastures by their own food and the walk to water.** A herd ends each
-  turn on its own pasture or a neighbor, and none of those had more appeal to it. A meal for all is
-  worth 50, 75 or 100, and each step of the shortest walk to open water costs 40. Grass that it can't
-  eat makes no difference. Which pastures are neighbors, where the pools lie, and which pasture wins
-  a tie are only tested.
+- **Bands choose among nearby pastures by their own food and the walk to water.** In the order of
+  their eldest adults, each takes its own pasture or a neighbor, and none of those had more appeal to
+  it, counting only the meals that its family's earlier bands leave. A meal for all is worth 50, 75 or
+  100, and each step of the shortest walk to open water costs 40. Grass that it can't eat makes no
+  difference. Which pastures are neighbors, where the pools lie, and which pasture wins a tie are only
+  tested.
+- **Each band goes where its plan said, and feeds just as many.** Its line and its arrow are made
+  from that plan. That they show it truly is only tested.
 - **No animal eats grass that another has taken.** In a turn, each pasture loses just the meals that
-  were eaten there, even if families share it. The eldest eat first, and an adult only gets the good
-  of a meal that was there for it.
+  were eaten there, even if bands or families share it. A band's eldest eat first, and an adult only
+  gets the good of a meal that was there for it.
+- **Every adult is in exactly one band,** of three at most. A calf is a part of its mother's record,
+  and as a yearling it starts in her band.
+- **Bands join and split just as the rules above say.** That moves no animal to another pasture, and
+  changes no strength, calf, head count, birth or departure. The card's news of it is only tested.
 - **Grazing changes what grows next.** What's left grows back and ages by exactly the rulebook's
   shares, which depend on how wet the ground is. Where the rain falls is only tested.
-- **Mothers need the richest forage.** Each adult's strength changes by just what its meal and any
-  thirst give. For the two months after her family calves, any meal but a lush one weakens a mother
+- **Mothers need the richest forage.** Each adult's strength changes by just what its meal and its
+  band's thirst give. For the two months after her family calves, any meal but a lush one weakens a mother
   who has strength to lose.
 - **Calves stay with their mothers.** Every calf is with the mother who bore it until the next
   calving, when it joins the adults, and each female with a strength of 7 or more has a new one. If
   a mother leaves, her calf goes too, and both are recorded on that turn.
-- **Only the weakest leave.** If any adults but the three eldest have no strength, the youngest of
-  them leaves. Nobody else does, apart from her calf.
-- **Head counts match recorded births and departures.** A herd always numbers its first ten, plus its
+- **Only the weakest leave.** In each band, the youngest adult with no strength leaves, unless it's
+  one of the family's three eldest. Nobody else does, apart from her calf.
+- **Head counts match recorded births and departures.** A family always numbers its first ten, plus its
   births, less its departures. The register names exactly the animals who are there, and never loses
   an entry in a turn. Each year ends with a census of the herds as they are, and of that year's
   entries. That it begins where the last one ended is only tested.
@@ -70,7 +80,7 @@ balance has to be made in both places.
   closes the pool that the rain is heading for. Which pool that is, and that the advice does the herds
   any good, are only tested.
 - **The advice heeds the forecast and thirst.** It never calls a pool left behind if the four-turn
-  forecast has rain for its banks, and never just says to carry on while a herd is about to go
+  forecast has rain for its banks, and never just says to carry on while any band is about to go
   thirsty. The forecast itself and the advice's wording are only tested.
 - **An arrow key moves to the next pasture in its direction,** and stops at the plain's edge. Which
   key gives which direction is only tested.
@@ -84,8 +94,10 @@ mothers or its portraits disagree with its register. The check of the animals, t
 portraits is only tested, both for what it refuses and for what it accepts.
 
 All the rest is only tested: how a reserve begins, that order and spacing matter, the weather, the
-ranks, saving, Undo, two tabs, and what the page says. Drawings are checked at sample pixels, and
-otherwise by eye.
+ranks, saving, opening a save from before bands, Undo, two tabs, the layout, and what the page says.
+The turn is also compared with a slow model, ties included, and with five games that the last version
+without bands played, up to their first split. Drawings are checked at sample pixels, and otherwise by
+eye.
 
 ## Where the brief was silent
 
@@ -96,9 +108,13 @@ otherwise by eye.
 - Each family calves in a different month, so that each has its turn at needing the lush grass.
 - The advice keeps one pump for the rain, and would sooner have stragglers thirsty than left behind.
   When it has no pool to offer a thirsty herd, it only warns.
+- If only some of a family's bands will go thirsty, the advice says "some of", and the card says which.
+- On the map of a split family's meals, white marks what would feed its largest band.
 - Holding a key repeats Next turn and Undo, but not Play or a pool.
 - If a save can't be read, the page says so and offers a new reserve. The first move replaces the
   save, and keeps its text in the browser's storage as "reserve.unread".
+- The page from before bands can't read a save that this one has written. A tab that's still open on
+  it says so, and should be reloaded before any move.
 - A browser that's killed can lose its last minute of turns.
 - Undo goes back up to a year, and is forgotten at a reload. Two tabs share one reserve, and a move
   in one pauses the other. Undo never takes back another tab's turns.
@@ -106,9 +122,11 @@ otherwise by eye.
 ## The code
 
 In site/src, rules/ has the game and its claims, with no vars or views. There, rulebook.stet,
-promises.stet and roll_call.stet are only for the proofs. game.stet holds the state, art/ draws on the
-canvases, and views/ has the markup.
+promises.stet and roll_call.stet are only for the proofs. A family keeps its adults in one list, in
+order of age, and each wears its band's tag. plan.stet works out what the bands will do, for both the
+cards and the turn. game.stet holds the state, art/ draws on the canvases, and views/ has the markup.
+staging.tests sets up a reserve for a test.
 
 The page uses Stet's look, icons, dialogs, tabs, tooltips, shortcuts, list keys, data table and undo.
 It leaves out toasts, since news belongs on its herd's card, where Undo takes it back too. It leaves
-out extra/zoomable, since play depends on seeing the rain and all three herds at once.
+out extra/zoomable, since play depends on seeing the rain and all the bands at once.
