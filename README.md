@@ -20,6 +20,27 @@ only been tried in Chromium.
     stet prove --thorough
     stet test --thorough --scripts    # the page tests need Chromium
 
+## A question for the owner
+
+**When zebras and wildebeest share a pasture, who gets its leafy grass?** The ticket for making do
+doesn't say, and none of its cases has both. For now the wildebeest do, and zebras make do with what
+they leave. That way a wildebeest never loses a meal on that turn to a zebra, and chooses its pasture
+just as it did. If zebras went first, wildebeest would have to choose by what the zebras will leave.
+
+## Making do
+
+- A zebra who gets no meal of tall grass eats 3 tufts of leafy grass on its band's pasture, if there
+  are 3 left once the wildebeest there have eaten. It has one meal at most, which is never part tall
+  and part leafy. The tufts become stubble, as cropped tall grass does.
+- The eldest of a band's hungry go first. Zebra bands that share a pasture make do in their usual
+  order, so an earlier band's youngest comes before a later band's eldest.
+- It's a poorer meal, for nursing mothers too. On a lush pasture it does what a green meal does, and
+  on a green or a dry one what a dry meal does. Thirst costs the same.
+- The band's line says how many will make do, after its meal and before any thirst. That sentence
+  isn't in the warning color, since the meal's own sentence already is.
+- Zebras choose a pasture by its tall grass and the walk to water alone, and the grass guide and the
+  map of meals count only tall grass for them. They never eat shoots, and no other family makes do.
+
 ## Bands
 
 - A family lives in one to three bands, each with a pasture. They're ordered by their eldest adults,
