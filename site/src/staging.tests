@@ -144,3 +144,36 @@ pub const one_band_too_far = Setting {
   ],
   ground: mixed_grass,
 }
+
+// The rest of it is grazed, and it's lush unless it's given less moisture.
+pub fn bank_with(tall: Int, leafy: Int, moisture: Int = 8) -> Pasture {
+  Pasture { tall, leafy, lawn: 60 - tall - leafy, moisture }
+}
+
+pub fn ten_zebras_on(bank: Pasture) -> Setting {
+  Setting {
+    families: [Family { species: :zebra, places: [18], bands: sized(10) }],
+    patches: [(18, bank)],
+  }
+}
+
+pub fn seven_on(bank: Pasture, species: Species) -> Setting {
+  Setting { families: [Family { species, places: [18], bands: sized(7) }], patches: [(18, bank)] }
+}
+
+// The next bank has ten times the leaves.
+pub const zebras_among_shoots = Setting {
+  families: [Family { species: :zebra, places: [18], bands: sized(10) }],
+  patches: [(18, Pasture { leafy: 6, lawn: 14, shoots: 40, moisture: 8 }), (17, bank_with(0, 60))],
+}
+
+// Three bands have a lush bank each. The only mother is last in the third, whose bank has so much
+// tall grass and one meal of leaves.
+pub fn youngest_zebra_nursing(tall: Int) -> Setting {
+  bands = sized(5, b: 5, c: 4)
+  Setting {
+    families: [Family { species: :zebra, places: [10, 17, 18], bands, mothers: [13] }],
+    turn: 5,
+    patches: [(10, bank_with(15, 0)), (17, bank_with(15, 0)), (18, bank_with(tall, 3))],
+  }
+}

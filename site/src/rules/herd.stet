@@ -3,8 +3,9 @@ import json { Json }
 import ./animal { Adult, Id }
 import ./band { Band, Regrouping, Tag, most_bands }
 import ./calendar { Turn }
-import ./pasture { Pasture, Richness }
+import ./pasture { Pasture }
 import ./plain { Place }
+import ./plan
 import ./register { Entry }
 import ./roll_call { next_id, times_born, times_left, times_present }
 import ./rulebook
@@ -133,27 +134,22 @@ pub fn Herd.walk_to(edit self, tag: Tag, place: Place) {
 pub fn Herd.graze(edit self, tag: Tag, edit grass: Pasture, turn: Turn, is_thirsty: Bool) {
   spec species = old @species
   spec fed = rulebook.meals(old grass, species, rulebook.band_size(old @adults, tag))
-  claim grass.food_for(species) == (old grass).food_for(species) - fed * species.appetite
-  claim grass.grazed() == (old grass).grazed() + fed * species.appetite
-  claim grass.stubble
-    == old grass.stubble + (if species == :zebra { fed * species.appetite } else { 0 })
-  claim grass.moisture == old grass.moisture
-  claim every other: Species {
-    other == species or grass.food_for(other) == (old grass).food_for(other)
-  }
+  spec hungry = rulebook.band_size(old @adults, tag) - fed
+  spec making_do = min(hungry, rulebook.poorer_meals_in(old grass.leafy, species))
+  claim plan.has_lost_meals(old grass, grass, species, fed, making_do)
 
   // Those whose meals were taken from the pasture are the only ones to get the good of one.
   claim identical(self, Herd { ..old self, adults: @adults }) and @adults.size == old @adults.size
   claim every i, adult in old @adults {
-    is_fed = rulebook.elders_in_band(old @adults, i) < fed
-    meal: Richness? = if is_fed { (old grass).richness() } else { none }
+    elders = rulebook.elders_in_band(old @adults, i)
+    meal = rulebook.meal_after(elders, fed, making_do, (old grass).richness())
     after = adult.after_meal(meal, species.is_nursing(turn), is_thirsty)
     @adults[i] == if adult.band == tag { after } else { adult }
   }
 
   for edit adult in @adults {
     if adult.band != tag { continue }
-    meal: Richness? = if grass.serve(@species) { grass.richness() } else { none }
+    meal = grass.feed(@species)
     adult = adult.after_meal(meal, @species.is_nursing(turn), is_thirsty)
   }
 }

@@ -1,10 +1,10 @@
 fn strengths(herd: Herd) -> List<Int> { herd.adults.map(adult => Int(adult.strength)) }
 
 test "those at the back go hungry once the grass is taken" {
-  var zebras = Herd(:zebra, 0), grass = Pasture { tall: 14, leafy: 46, moisture: 8 }
+  var zebras = Herd(:zebra, 0), grass = Pasture { tall: 14, shoots: 46, moisture: 8 }
   zebras.graze(0, edit grass, 0, false)
   expect strengths(zebras) == [10, 10, 10, 10, 6, 6, 6]
-  expect grass == Pasture { tall: 2, stubble: 12, leafy: 46, moisture: 8 }
+  expect grass == Pasture { tall: 2, stubble: 12, shoots: 46, moisture: 8 }
 }
 
 test "green grass does for the others, but a nursing mother needs it lush" {

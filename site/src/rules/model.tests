@@ -26,7 +26,9 @@ fn model_of(family: Herd) -> Model {
   Model { kind: family.species, groups, entries }
 }
 
-fn Model.graze(edit self, now: Reserve, edit pastures: List<Pasture>) {
+// Each band walks, and eats its own grass. This returns what each adult had, by its number.
+fn Model.graze(edit self, now: Reserve, edit pastures: List<Pasture>) -> Map<Int, Richness> {
+  var meals = Map<Int, Richness>()
   for edit group in @groups {
     (kind, mouths, from) = (@kind, group.adults.size, group.place)
     nearby = plain.places.filter(place => plain.is_nearby(from, place))
@@ -37,11 +39,31 @@ fn Model.graze(edit self, now: Reserve, edit pastures: List<Pasture>) {
     })
 
     group.place = ranked[0]
-    is_thirsty = (now.water.walk_from(group.place) else 2) > 1
     edit grass = pastures[group.place]
+    for adult in group.adults {
+      if grass.serve(kind) { meals[adult.id] = grass.richness() }
+    }
+  }
+
+  meals
+}
+
+fn Model.make_do(self, edit meals: Map<Int, Richness>, edit pastures: List<Pasture>) {
+  for group in @groups {
+    edit grass = pastures[group.place]
+    for adult in group.adults {
+      if meals.has(adult.id) or grass.leafy < 3 { continue }
+      grass = Pasture { ..grass, leafy: grass.leafy - 3, stubble: grass.stubble + 3 }
+      meals[adult.id] = if grass.richness() == :lush { :green } else { :dry }
+    }
+  }
+}
+
+fn Model.digest(edit self, now: Reserve, meals: Map<Int, Richness>) {
+  for edit group in @groups {
+    is_thirsty = (now.water.walk_from(group.place) else 2) > 1
     for edit adult in group.adults {
-      meal: Richness? = if grass.serve(kind) { grass.richness() } else { none }
-      adult = adult.after_meal(meal, kind.is_nursing(now.turn), is_thirsty)
+      adult = adult.after_meal(meals.get(adult.id), @kind.is_nursing(now.turn), is_thirsty)
     }
   }
 }
@@ -111,8 +133,13 @@ fn Model.put_in_order(edit self) {
 
 fn advance_and_compare(edit now: Reserve) {
   var models = now.herds.map(model_of), pastures: List<Pasture> = copy now.pastures
-  for edit model in models {
-    model.graze(now, edit pastures)
+  var meals = List<Map<Int, Richness>>()
+  for edit model in models { meals.push(model.graze(now, edit pastures)) }
+
+  // Once every family has had its own grass, the zebras make do with what's left.
+  models[0].make_do(edit meals[0], edit pastures)
+  for i, edit model in models {
+    model.digest(now, meals[i])
     model.leave(now.turn)
     if (now.turn + 1) % 24 == model.kind.calving { model.calve(now.turn + 1) }
     model.join()

@@ -3,6 +3,7 @@
 //     tall --zebras--> stubble --rain--> leafy --wildebeest--> lawn --rain--> shoots
 //
 // Gazelles nibble shoots back to lawn. Left alone, shoots turn leafy and leaves turn tall.
+// Zebras who find no tall grass make do with leaves, and crop those to stubble too.
 import json { Json }
 import ./rulebook
 import ./species { Species }
@@ -20,6 +21,12 @@ pub table Richness | worth: Int | regrowth: Int | aging: Int {
   dry              | 50         | 10            | 20
   green            | 75         | 50            | 10
   lush             | 100        | 70            | 10
+}
+
+// The meal that making do is as good as, on ground of this richness.
+pub table poorer(ground: Richness) -> Richness {
+  :lush          => :green
+  :green or :dry => :dry
 }
 
 table richness_at(moisture: Moisture) -> Richness {
@@ -52,6 +59,11 @@ pub fn Pasture.food_for(self, species: Species) -> Tufts {
 
 pub fn Pasture.meals_for(self, species: Species) -> Int { @food_for(species) / species.appetite }
 
+// How many of this family could make do here, if they found none of their own grass.
+pub fn Pasture.poorer_meals_for(self, species: Species) -> Int {
+  if species == :zebra { @leafy / species.appetite } else { 0 }
+}
+
 // The tufts that have been eaten and haven't grown back. They're nobody's food.
 pub fn Pasture.grazed(self) -> Int { @stubble + @lawn }
 
@@ -77,6 +89,23 @@ pub fn Pasture.serve(edit self, species: Species) -> Bool {
   }
 
   true
+}
+
+// One hungry adult makes do with leafy grass. Returns false, and takes nothing, if it can't.
+pub fn Pasture.serve_poorer(edit self, species: Species) -> Bool {
+  claim result == (species == :zebra and old @leafy >= 3)
+  claim rulebook.sward_of(self) == rulebook.grazed(old self, 0, 0, 0, if result { 1 } else { 0 })
+
+  if @poorer_meals_for(species) == 0 { return false }
+  meal = species.appetite
+  self = Pasture { ..self, leafy: @leafy - meal, stubble: @stubble + meal }
+  true
+}
+
+// One adult has the best meal that's left for it. This is what that's as good as, or none.
+pub fn Pasture.feed(edit self, species: Species) -> Richness? {
+  if @serve(species) { return @richness() }
+  if @serve_poorer(species) { poorer(@richness()) } else { none }
 }
 
 // Half a month passes, in which no tuft moves on by more than one stage.

@@ -10,12 +10,21 @@ import ./rulebook
 import ./species { Species }
 import ./water { Water }
 
-// `fed` is how many of the band's adults will get a meal.
-pub data Plan { band: Band, destination: Place, richness: Richness, fed: Size, is_thirsty: Bool }
+// `fed` is how many of the band's adults will get a meal of their own grass, and `making_do` is how
+// many more will get a poorer one.
+pub data Plan {
+  band: Band,
+  destination: Place,
+  richness: Richness,
+  fed: Size,
+  making_do: Size,
+  is_thirsty: Bool,
+}
 
 // The bands choose in their order, and each counts only the grass that earlier ones will leave.
 pub fn make(family: Herd, pastures: Pastures, water: Water) -> List<Plan> {
   claim rulebook.are_plans_for(result, family, pastures, water)
+  claim rulebook.are_making_do(result, family.species, [], pastures)
   claim can_be_carried_out(result, family, pastures)
 
   var plans = List<Plan>(), left: Pastures = copy pastures
@@ -26,12 +35,10 @@ pub fn make(family: Herd, pastures: Pastures, water: Water) -> List<Plan> {
       plan.band == bands[i] and rulebook.is_plan(plan, plans[..i], pastures, water)
     }
 
+    invariant rulebook.are_making_do(plans, family.species, [], pastures)
+
     // `left` has lost just the meals that are in the plans so far.
-    invariant every place: Place {
-      left[place].moisture == pastures[place].moisture
-        and rulebook.meals_in(left[place], family.species)
-          == rulebook.meals_in(pastures[place], family.species) - rulebook.meals_taken(plans, place)
-    }
+    invariant is_left_by(plans, family.species, pastures, left)
 
     destination = choice.choose(band, left, water)
     prospect = choice.prospect_at(destination, left, water)
@@ -40,6 +47,7 @@ pub fn make(family: Herd, pastures: Pastures, water: Water) -> List<Plan> {
       destination,
       richness: prospect.grass.richness(),
       fed: band.fed_by(prospect.grass),
+      making_do: band.making_do_on(prospect.grass),
       is_thirsty: prospect.is_too_far_from_water(),
     })
 
@@ -50,22 +58,36 @@ pub fn make(family: Herd, pastures: Pastures, water: Water) -> List<Plan> {
   plans
 }
 
-fn set_aside_meals(edit grass: Pasture, band: Band) {
-  claim grass.moisture == old grass.moisture
-  claim grass.meals_for(band.species)
-    == (old grass).meals_for(band.species) - band.fed_by(old grass)
+// The grass that will be left once a family has done as it plans.
+pub fn left_after(plans: [Plan], take pastures: Pastures) -> Pastures {
+  for plan in plans { set_aside_meals(edit pastures[plan.destination], plan.band) }
+  pastures
+}
 
-  for _ in band.adults { _ = grass.serve(band.species) }
+fn set_aside_meals(edit grass: Pasture, band: Band) {
+  claim has_lost_meals(
+    old grass,
+    grass,
+    band.species,
+    band.fed_by(old grass),
+    band.making_do_on(old grass),
+  )
+
+  for _ in band.adults { _ = grass.feed(band.species) }
 }
 
 // Whether the plans are for different bands of this family, and the grass has just the meals that
-// they count on. Other families' grazing doesn't change that.
+// they count on.
 pub spec fn can_be_carried_out(plans: [Plan], family: Herd, pastures: Pastures) -> Bool {
   every i, plan in plans {
     meals = rulebook.meals_in(pastures[plan.destination], family.species)
       - rulebook.meals_taken(plans[..i], plan.destination)
+    poorer_meals = rulebook.poorer_meals_in(pastures[plan.destination].leafy, family.species)
+      - rulebook.poorer_meals_taken(plans[..i], plan.destination)
+    mouths = rulebook.band_size(family.adults, plan.band.tag)
     plan.band.place == family.places[plan.band.tag]
-      and plan.fed == min(rulebook.band_size(family.adults, plan.band.tag), meals)
+      and plan.fed == min(mouths, meals)
+      and plan.making_do == min(mouths - plan.fed, poorer_meals)
       and plan.richness == rulebook.richness(pastures[plan.destination].moisture)
       and every j in 0..i { plans[j].band.tag != plan.band.tag }
   }
@@ -80,10 +102,7 @@ pub fn carry_out(plans: [Plan], edit family: Herd, edit pastures: Pastures, turn
   // Each band goes where its plan said, and just as many eat as it said.
   claim every plan in plans { family.places[plan.band.tag] == plan.destination }
   claim family.adults == rulebook.fed(old family.adults, family.species, plans, turn)
-  claim every place: Place {
-    meals = rulebook.meals_taken(plans, place)
-    has_lost_meals((old pastures)[place], pastures[place], family.species, meals)
-  }
+  claim is_left_by(plans, family.species, old pastures, pastures)
 
   spec was = family
   spec before = pastures
@@ -101,10 +120,7 @@ pub fn carry_out(plans: [Plan], edit family: Herd, edit pastures: Pastures, turn
       adult == rulebook.after_grazing(was.adults, i, was.species, plans[..at], turn)
     }
 
-    invariant every place: Place {
-      meals = rulebook.meals_taken(plans[..at], place)
-      has_lost_meals(before[place], pastures[place], was.species, meals)
-    }
+    invariant is_left_by(plans[..at], was.species, before, pastures)
 
     prove every i, adult in family.adults { adult.band == was.adults[i].band }
     proof same_tags_same_bands(family.adults, was.adults)
@@ -119,13 +135,29 @@ pub fn carry_out(plans: [Plan], edit family: Herd, edit pastures: Pastures, turn
   }
 }
 
+// Whether each pasture has lost the meals that are in one family's plans, and nothing else.
+pub spec fn is_left_by(plans: [Plan], kind: Species, before: Pastures, left: Pastures) -> Bool {
+  every place: Place {
+    meals = rulebook.meals_taken(plans, place)
+    making_do = rulebook.poorer_meals_taken(plans, place)
+    has_lost_meals(before[place], left[place], kind, meals, making_do)
+  }
+}
+
 // Whether a pasture has lost so many of one family's meals, and nothing else.
-pub spec fn has_lost_meals(was: Pasture, grass: Pasture, kind: Species, meals: Int) -> Bool {
+pub spec fn has_lost_meals(
+  was: Pasture,
+  grass: Pasture,
+  kind: Species,
+  meals: Int,
+  making_do: Int,
+) -> Bool {
   rulebook.sward_of(grass) == rulebook.grazed(
     was,
     if kind == :zebra { meals } else { 0 },
     if kind == :wildebeest { meals } else { 0 },
     if kind == :gazelle { meals } else { 0 },
+    if kind == :zebra { making_do } else { 0 },
   )
 }
 

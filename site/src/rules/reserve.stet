@@ -83,9 +83,14 @@ pub fn Reserve.prospect_at(self, place: Place) -> Prospect {
 // What each of a family's bands will do this turn, if the water is left as it is.
 pub fn Reserve.plans(self, species: Species) -> List<Plan> {
   claim rulebook.are_plans_for(result, @herd(species), @pastures, @water)
-  claim plan.can_be_carried_out(result, @herd(species), @pastures)
 
-  plan.make(@herd(species), @pastures, @water)
+  plan.make(@herd(species), @grass_for(species), @water)
+}
+
+// Wildebeest have first call on leafy grass, so zebras can only count on what they'll leave.
+fn Reserve.grass_for(self, species: Species) -> Pastures {
+  if species != :zebra { return @pastures }
+  plan.left_after(plan.make(@herd(:wildebeest), @pastures, @water), @pastures)
 }
 
 // Whether any of a family's bands will go thirsty this turn, if the water is left as it is.
@@ -107,6 +112,16 @@ pub fn Reserve.advance(edit self) {
   // What the page said of each band is the best that it could reach, and the meals that were left.
   claim every kind: Species {
     rulebook.are_plans_for((old self).plans(kind), (old self).herd(kind), old @pastures, @water)
+  }
+
+  // Only zebras make do, and only with leafy grass that the wildebeest leave.
+  claim every kind: Species {
+    rulebook.are_making_do(
+      (old self).plans(kind),
+      kind,
+      (old self).plans(:wildebeest),
+      old @pastures,
+    )
   }
 
   // Each pasture loses just the meals that were eaten on it, and then grows under the new rain.
@@ -155,6 +170,7 @@ spec fn grass_left(before: Reserve, place: Place) -> Sward {
     rulebook.meals_taken(before.plans(:zebra), place),
     rulebook.meals_taken(before.plans(:wildebeest), place),
     rulebook.meals_taken(before.plans(:gazelle), place),
+    rulebook.poorer_meals_taken(before.plans(:zebra), place),
   )
 }
 
@@ -167,8 +183,10 @@ fn Reserve.feed_herds(edit self) {
   }
 
   (zebras, wildebeest, gazelles) = (@plans(:zebra), @plans(:wildebeest), @plans(:gazelle))
-  plan.carry_out(zebras, edit @herds[0], edit @pastures, @turn)
+
+  // The wildebeest go first, so that no zebra makes do with a meal of theirs.
   plan.carry_out(wildebeest, edit @herds[1], edit @pastures, @turn)
+  plan.carry_out(zebras, edit @herds[0], edit @pastures, @turn)
   plan.carry_out(gazelles, edit @herds[2], edit @pastures, @turn)
 }
 

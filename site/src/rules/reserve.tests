@@ -75,6 +75,16 @@ test "bands go where they were bound, and their meals are gone from there" (
       }
     }
 
+    for it in before.plans(:zebra) {
+      hungry = it.band.adults.size - it.fed
+      var making_do = 0
+      for _ in 0..hungry {
+        if expected[it.destination].serve_poorer(:zebra) { making_do += 1 }
+      }
+
+      expect making_do == it.making_do
+    }
+
     for place in plain.places { expected[place].grow(after.rain().falls_on(place)) }
     expect after.pastures == expected
   })
@@ -97,12 +107,51 @@ test "whatever play leads to can be saved and read back" (seed: u32, moves: List
   check_each_turn(seed, moves, (_, after) => { expect save.read(json.encode(after)) == after })
 }
 
+// A turn as it was before zebras made do. They eat first, with the leaves hidden from them.
+fn Reserve.advance_without_making_do(edit self) {
+  for kind in Species.all {
+    plans = plan.make(@herd(kind), @pastures, @water)
+    for it in plans {
+      edit grass = @pastures[it.destination]
+      hidden = if kind == :zebra { Int(grass.leafy) } else { 0 }
+      grass = Pasture { ..grass, leafy: grass.leafy - hidden, lawn: grass.lawn + hidden }
+      @herds[Int(kind)].walk_to(it.band.tag, it.destination)
+      @herds[Int(kind)].graze(it.band.tag, edit grass, @turn, it.is_thirsty)
+      grass = Pasture { ..grass, leafy: grass.leafy + hidden, lawn: grass.lawn - hidden }
+    }
+  }
+
+  @see_off_the_weak()
+  @turn += 1
+  if @turn % 24 == 0 { @album.push(census.take_census(@herds, @turn / 24)) }
+  @grow_grass()
+  @welcome_calves()
+  @regroup()
+}
+
+test "making do changes nothing in a turn but the zebras who do it, and their pastures" (
+  seed: u32,
+  moves: List<Move>,
+) {
+  set_time_limit(120s)
+  check_each_turn(seed, moves, (before, after) => {
+    var without = copy before
+    without.advance_without_making_do()
+    places = before.plans(:zebra).filter(it => it.making_do > 0).map(it => it.destination)
+    if places.is_empty() { expect after == without }
+    expect after.herds[1..] == without.herds[1..]
+    for place in plain.places {
+      expect places.has(place) or after.pastures[place] == without.pastures[place]
+    }
+  })
+}
+
 // A digest of each turn of a game, up to the one on which a family first has 16 adults.
 fn story(seed: u32, turns_between_moves: Int) -> (Int, Text) {
   var now = Reserve(seed), told = ""
   for turn in 0..96 {
     now.play(if turn % turns_between_moves == 0 { :follow_rain } else { :wait })
-    now.advance()
+    now.advance_without_making_do()
     told.add(json.encode(now.pastures) + json.encode(now.album))
     for family in now.herds {
       told.add("{family.bands()[0].place} {json.encode(family.entries)}")
@@ -118,7 +167,7 @@ fn story(seed: u32, turns_between_moves: Int) -> (Int, Text) {
 }
 
 // The digests came from the last version without bands.
-test "until a family splits, the game plays as it did before there were bands" {
+test "but for making do, the game plays as it did before there were bands, until a family splits" {
   expect story(1, 1) == (52, "d218b6628136")
   expect story(2, 1) == (52, "07efb473fb35")
   expect story(3, 5) == (52, "02abf80daf25")

@@ -47,12 +47,23 @@ pub spec fn meals(grass: Pasture, kind: Species, adults: Int) -> Int {
   min(adults, meals_in(grass, kind))
 }
 
-// What's left after so many meals for each family.
-pub spec fn grazed(grass: Pasture, zebras: Int, wildebeest: Int, gazelles: Int) -> Sward {
+// Only a zebra can make do, and it takes three leafy tufts.
+pub spec fn poorer_meals_in(leafy: Int, kind: Species) -> Int {
+  if kind == :zebra { leafy / 3 } else { 0 }
+}
+
+// What's left after so many meals of each family's own grass, and so many zebras' making do.
+pub spec fn grazed(
+  grass: Pasture,
+  zebras: Int,
+  wildebeest: Int,
+  gazelles: Int,
+  making_do: Int,
+) -> Sward {
   Sward {
     tall: grass.tall - 3 * zebras,
-    stubble: grass.stubble + 3 * zebras,
-    leafy: grass.leafy - 2 * wildebeest,
+    stubble: grass.stubble + 3 * zebras + 3 * making_do,
+    leafy: grass.leafy - 2 * wildebeest - 3 * making_do,
     lawn: grass.lawn + 2 * wildebeest + 2 * gazelles,
     shoots: grass.shoots - 2 * gazelles,
     moisture: grass.moisture,
@@ -159,9 +170,14 @@ pub spec fn are_in_order(bands: [Band], family: Herd) -> Bool {
   }
 }
 
-// The meals that these bands eat on one pasture.
+// The meals of their own grass that these bands eat on one pasture.
 pub spec fn meals_taken(plans: [Plan], place: Place) -> Int {
   plans.sum(plan => if plan.destination == place { Int(plan.fed) } else { 0 })
+}
+
+// How many from these bands make do on one pasture.
+pub spec fn poorer_meals_taken(plans: [Plan], place: Place) -> Int {
+  plans.sum(plan => if plan.destination == place { Int(plan.making_do) } else { 0 })
 }
 
 // The meals that a pasture still has for a band, once the earlier bands of its family have eaten.
@@ -212,6 +228,27 @@ pub spec fn are_plans_for(plans: [Plan], family: Herd, pastures: Pastures, pools
     and every i, plan in plans { is_plan(plan, plans[..i], pastures, pools) }
 }
 
+// Whether each band's hungry make do for as long as the wildebeest and earlier bands leave enough.
+pub spec fn are_making_do(
+  plans: [Plan],
+  kind: Species,
+  wildebeest: [Plan],
+  pastures: Pastures,
+) -> Bool {
+  every i, plan in plans {
+    leafy = pastures[plan.destination].leafy - 2 * meals_taken(wildebeest, plan.destination)
+    spare = poorer_meals_in(leafy, kind) - poorer_meals_taken(plans[..i], plan.destination)
+    plan.making_do == min(plan.band.adults.size - plan.fed, spare)
+  }
+}
+
+// What an adult's meal is as good as, when so many of its band have eaten before it.
+pub spec fn meal_after(elders: Int, fed: Int, making_do: Int, ground: Richness) -> Richness? {
+  if elders < fed { return ground }
+  if elders >= fed + making_do { return none }
+  if ground == :lush { Richness.green } else { Richness.dry }
+}
+
 // The meal is none if nothing was left.
 pub spec fn strength_after(
   adult: Adult,
@@ -248,7 +285,7 @@ pub spec fn after_grazing(
   require 0 <= at < adults.size
 
   plan = plans.first_where(plan => plan.band.tag == adults[at].band) else return adults[at]
-  meal: Richness? = if elders_in_band(adults, at) < plan.fed { plan.richness } else { none }
+  meal = meal_after(elders_in_band(adults, at), plan.fed, plan.making_do, plan.richness)
   strength = strength_after(adults[at], meal, is_nursing_time(kind, turn), plan.is_thirsty)
   Adult { ..adults[at], strength }
 }

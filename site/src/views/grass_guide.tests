@@ -31,12 +31,12 @@ test "the counts show what the zebras have taken, and what has come back" {
   point_at(tab, 23)
   tab.press("n")
 
-  // They take 18 of 20 tall tufts, and 13 come back leafy. Of 24 leaves 3 turn tall, and of 16
-  // shoots 2 turn leafy.
-  expect text_of(tab, "#pasture small") == "Beside water, with 5 of 60 tufts grazed."
+  // They take 18 of 20 tall tufts and 3 of 24 leaves, and 15 come back leafy. Of the other leaves 3
+  // turn tall, and of 16 shoots 2 turn leafy.
+  expect text_of(tab, "#pasture small") == "Beside water, with 6 of 60 tufts grazed."
   expect tab.texts(css(".grass small")) == [
     "5 tufts, enough for 1 zebra.",
-    "36 tufts, enough for 18 wildebeest.",
+    "35 tufts, enough for 17 wildebeest.",
     "14 tufts, enough for 7 gazelles.",
   ]
 }

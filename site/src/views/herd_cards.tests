@@ -24,12 +24,17 @@ test "each adult has a bar of strength, and the figure is their average" {
   tab = open_on(Reserve(1))
   tab.click("Next turn")
 
-  // Six zebras rise from 8 to 10, and the one who went hungry falls to 6.
+  // Six zebras rise from 8 to 10, and the one who made do to 9.
   expect text_of(tab, ".strength .figure") == "9 of 12 | 10 of 12 | 10 of 12"
   expect tab.count(css(".zebra .gauge span")) == 7
-  expect tab.attribute(css(".weak"), "data-tip") == "Asha: strength 6"
+  expect tab.attribute(css(".zebra .gauge :last-child"), "data-tip") == "Asha: strength 9"
   expect tab.attribute(css(".zebra .gauge :first-child"), "data-tip")
     == "Amani, with her calf Tatu: strength 10"
+}
+
+test "the bar of a zebra who went hungry is the only weak one in its band" {
+  tab = open_on(staging.ten_zebras_on(staging.bank_with(18, 9)).after_a_turn())
+  expect tab.attribute(css(".zebra .weak"), "data-tip") == "Nuru: strength 6"
 }
 
 test "the keyboard can find out each adult's name, calf and strength" {

@@ -1,0 +1,105 @@
+import ../staging { Family, Setting, bank_with, sized, ten_zebras_on }
+import ./choice { Pastures }
+import ./pasture { Pasture }
+import ./plan
+import ./register { Entry }
+import ./reserve { Reserve }
+import ./save
+import ./species { Species }
+
+fn strengths(now: Reserve, kind: Species = :zebra) -> List<Int> {
+  now.herd(kind).adults.map(adult => Int(adult.strength))
+}
+
+// Pasture 18 once this family has eaten, and before anything grows back.
+fn bank_after(setting: Setting, kind: Species = :zebra) -> Pasture {
+  now = setting.reserve()
+  var family = copy now.herd(kind), pastures: Pastures = copy now.pastures
+  plan.carry_out(now.plans(kind), edit family, edit pastures, now.turn)
+  pastures[18]
+}
+
+test "zebras who get no tall grass make do with leaves, and crop them to stubble" {
+  setting = ten_zebras_on(bank_with(18, 12))
+  expect strengths(setting.after_a_turn()) == [10, 10, 10, 10, 10, 10, 9, 9, 9, 9]
+  expect bank_after(setting) == Pasture { stubble: 30, lawn: 30, moisture: 8 }
+}
+
+test "the eldest of the hungry go first, and no meal is part tall and part leafy" {
+  setting = ten_zebras_on(bank_with(20, 8))
+  expect strengths(setting.after_a_turn()) == [10, 10, 10, 10, 10, 10, 9, 9, 6, 6]
+  expect bank_after(setting) == Pasture { tall: 2, leafy: 2, stubble: 24, lawn: 32, moisture: 8 }
+}
+
+test "a zebra who has had tall grass leaves the leaves alone" {
+  expect bank_after(ten_zebras_on(bank_with(30, 30)))
+    == Pasture { leafy: 30, stubble: 30, moisture: 8 }
+}
+
+test "on a green or a dry pasture, making do does what a dry meal does" {
+  expect strengths(ten_zebras_on(bank_with(18, 12, moisture: 4)).after_a_turn())
+    == [9, 9, 9, 9, 9, 9, 7, 7, 7, 7]
+  expect strengths(ten_zebras_on(bank_with(18, 12, moisture: 0)).after_a_turn())
+    == List.filled(10, 7)
+}
+
+test "thirst costs a zebra who makes do the same as any other" {
+  setting = Setting { ..ten_zebras_on(bank_with(18, 12)), open: [] }
+  expect strengths(setting.after_a_turn()) == [7, 7, 7, 7, 7, 7, 6, 6, 6, 6]
+}
+
+test "a nursing mother who makes do on a lush pasture is weakened, as by a green meal" {
+  (tall, strength) = each((9, 7), (12, 9))
+  expect strengths(staging.youngest_zebra_nursing(tall).after_a_turn())
+    == List.filled(13, 10) + [strength]
+}
+
+test "leaves don't draw zebras to another pasture, and they never eat shoots" {
+  expect strengths(staging.zebras_among_shoots.after_a_turn()) == [9, 9, 6, 6, 6, 6, 6, 6, 6, 6]
+  expect bank_after(staging.zebras_among_shoots)
+    == Pasture { stubble: 6, lawn: 14, shoots: 40, moisture: 8 }
+}
+
+fn after_youngest_at_one(moisture: Int) -> Reserve {
+  text = ten_zebras_on(bank_with(18, 12, moisture: moisture))
+    .as_saved()
+    .replace(`"id":9,"strength":8`, `"id":9,"strength":1`)
+  var now = save.read(text) else panic("it isn't in order")
+  now.advance()
+  now
+}
+
+test "making do keeps the weakest zebra on a lush pasture, but not on a green one" {
+  (lush, green) = (after_youngest_at_one(8), after_youngest_at_one(4))
+  expect strengths(lush)[9] == 2 and lush.herd(:zebra).entries == []
+  expect strengths(green).size == 9
+  expect green.herd(:zebra).entries == [Entry { turn: 12, event: :departure, id: 9 }]
+}
+
+test "wildebeest and gazelles never make do" {
+  (kind, grass) = each(
+    (Species.wildebeest, Pasture { tall: 30, shoots: 30, moisture: 8 }),
+    (Species.gazelle, bank_with(30, 30)),
+  )
+  setting = staging.seven_on(grass, kind)
+  expect strengths(setting.after_a_turn(), kind: kind) == List.filled(7, 6)
+  expect bank_after(setting, kind: kind) == grass
+}
+
+test "zebras make do with only the leaves that wildebeest leave" {
+  // The seven wildebeest walk over from the next bank, and want 14 tufts.
+  (leafy, youngest_four) = each((14, [6, 6, 6, 6]), (19, [9, 6, 6, 6]), (26, [9, 9, 9, 9]))
+  var setting = ten_zebras_on(bank_with(18, leafy))
+  setting.families.push(Family { species: :wildebeest, places: [17], bands: sized(7) })
+  expect setting.reserve().plans(:zebra)[0].making_do == youngest_four.count(it => it == 9)
+  expect strengths(setting.after_a_turn())[6..] == youngest_four
+  expect strengths(setting.after_a_turn(), kind: :wildebeest) == List.filled(7, 10)
+}
+
+test "bands that share a pasture make do in their order" {
+  families = [Family { species: :zebra, places: [18, 18], bands: "abbbaa" }]
+  setting = Setting { families, patches: [(18, bank_with(3, 9))] }
+  expect setting.reserve().plans(:zebra).map(it => (Int(it.fed), Int(it.making_do)))
+    == [(1, 2), (0, 1)]
+  expect strengths(setting.after_a_turn()) == [10, 9, 6, 6, 9, 9]
+}
