@@ -25,6 +25,11 @@ pub fn on_herd(now: Reserve, family: Herd) -> List<Report> {
 
 pub fn on_band(plan: Plan) -> List<Report> {
   var lines: List<Report> = [next_meal(plan)]
+  if plan.making_do > 0 {
+    verb = if plan.making_do == 1 { "makes" } else { "make" }
+    lines.push(Report { text: "{plan.making_do} {verb} do with leafy grass." })
+  }
+
   if plan.is_thirsty {
     lines.push(Report { text: "Too far from water.", is_trouble: true })
   }

@@ -1,7 +1,7 @@
 import json
 import ./helpers { following_the_rain, without_water }
 import ./rules/pasture { Pasture }
-import ./staging { Family, Setting, mixed_grass, sized }
+import ./staging { Family, Setting, bank_with, mixed_grass, sized, ten_zebras_on }
 
 fn covered_in(grass: Pasture, now: Reserve) -> Reserve {
   everywhere = json.encode(List.filled(plain.pasture_count, grass))
@@ -23,6 +23,33 @@ test "a meal is trouble if it's dry, or if anyone goes without" {
     == ("Staying put: lush tall grass for 1 of 7.", true)
   expect meal_on(Pasture { tall: 2, lawn: 58, moisture: 8 })
     == ("Staying put: no tall grass to eat.", true)
+}
+
+fn line_of(setting: Setting, kind: Species = :zebra) -> Text {
+  on_band(setting.reserve().plans(kind)[0]).map(line => line.text).join(" ")
+}
+
+test "a band's line says how many will make do, if any will" {
+  (tall, leafy, ending) = each(
+    (18, 12, " 4 make do with leafy grass."),
+    (20, 8, " 2 make do with leafy grass."),
+    (20, 5, " 1 makes do with leafy grass."),
+    (20, 2, ""),
+  )
+  expect line_of(ten_zebras_on(bank_with(tall, leafy)))
+    == "Staying put: lush tall grass for 6 of 10.{ending}"
+}
+
+test "making do comes after the meal and before thirst" {
+  expect line_of(Setting { ..ten_zebras_on(bank_with(18, 12)), open: [] })
+    == "Staying put: lush tall grass for 6 of 10. 4 make do with leafy grass. Too far from water."
+  expect line_of(staging.zebras_among_shoots)
+    == "Staying put: no tall grass to eat. 2 make do with leafy grass."
+}
+
+test "hungry wildebeest aren't said to make do" {
+  setting = staging.seven_on(Pasture { tall: 30, shoots: 30, moisture: 8 }, :wildebeest)
+  expect line_of(setting, kind: :wildebeest) == "Staying put: no leafy grass to eat."
 }
 
 fn zebra_news(now: Reserve) -> List<Text> { on_herd(now, now.herd(:zebra)).map(line => line.text) }
@@ -77,6 +104,13 @@ test "the warning about mothers covers every band, and only their mothers" {
   expect are_mothers_in_trouble([0, 3], green) and not are_mothers_in_trouble([0, 1], green)
   expect are_mothers_in_trouble([0, 6], lush_for_two)
   expect not are_mothers_in_trouble([0, 4], lush_for_two)
+}
+
+test "a nursing mother who makes do is in trouble, even on a lush pasture" {
+  (tall, is_trouble) = each((9, true), (12, false))
+  now = staging.youngest_zebra_nursing(tall).reserve()
+  expect on_herd(now, now.herd(:zebra))[0]
+    == Report { text: "1 newborn: mothers need lush grass until May.", is_trouble }
 }
 
 fn news_of_leavers(weak: List<Int>, mothers: List<Int>) -> Text? {

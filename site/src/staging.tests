@@ -109,10 +109,10 @@ pub fn on_new_years_eve(adults: [Int; 3]) -> Setting {
 }
 
 // The cards have about as much to say as they can. All nine bands are thirsty, most have long
-// names, and each family has just had departures, a join and a split.
-pub fn with_the_most_news() -> Reserve {
+// names, and each family has just had departures, a join and a split. `zebras` replaces theirs.
+pub fn with_the_most_news(zebras: Family? = none) -> Reserve {
   weak = List.filled_by(30, i => 45 + i)
-  families = Species.all.map(species => Family {
+  var families = Species.all.map(species => Family {
     species,
     places: [30, 31, 31],
     bands: sized(66, b: 5, c: 5),
@@ -120,10 +120,25 @@ pub fn with_the_most_news() -> Reserve {
     mothers: [0, 1, 3, 64],
   })
 
+  if zebras is some(family) { families[0] = family }
   ground = Pasture { tall: 30, leafy: 16, shoots: 14, moisture: 4 }
   now = Setting { families, turn: 8, open: [:salt_lick, :crane_pool], ground }.after_a_turn()
   news = `"regroupings":[{"join":[231,232]},{"split":[233,229]}]`
   save.read(json.encode(now).replace(`"regroupings":[]`, news)) else panic("it isn't in order")
+}
+
+// The same, but the zebras' bands are far from the wildebeest and too large for any pasture.
+pub fn with_three_bands_making_do() -> Reserve {
+  var now = with_the_most_news(zebras: Family {
+    species: :zebra,
+    places: [36, 34, 14],
+    bands: sized(33, b: 20, c: 23),
+    weak: [32, 52, 75],
+    mothers: [0, 1, 3, 64],
+  })
+
+  for point in copy now.water.open { now.toggle(point) }
+  now
 }
 
 // The ticket's 34 zebras, in a save from before there were bands.

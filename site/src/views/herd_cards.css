@@ -60,7 +60,7 @@ h2 { color: var(--coat); font-size: 1.3rem; }
 .bands { margin: 0; padding: 0; list-style: none; }
 .bands li { margin: 0; padding-left: 1.3rem; }
 .bands .letter { display: inline-block; margin: -0.1rem 0.4rem -0.1rem -1.3rem; vertical-align: 0.05rem; }
-.bands span + span { white-space: nowrap; }
+.bands span + span:last-child { white-space: nowrap; }
 
 /* These match the badges on the plain. */
 .letter {

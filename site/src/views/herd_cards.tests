@@ -8,9 +8,10 @@ with test_tabs
 test "the cards say what each herd will eat, and change with the water" {
   tab = open_on(Reserve(1))
 
-  // The zebras stand on 20 tall tufts, which make 6 meals.
+  // The zebras stand on 20 tall tufts, which make 6 meals, and on 24 leafy ones.
   expect text_of(tab, ".zebra .reports")
-    == "Staying put: lush tall grass for 6 of 7. 5 of 5 females fit to calve in March."
+    == "Staying put: lush tall grass for 6 of 7. 1 makes do with leafy grass. "
+      + "5 of 5 females fit to calve in March."
   expect text_of(tab, ".gazelle .reports")
     == "Going west: lush new shoots for all. 5 of 5 females fit to calve in November."
   expect text_of(tab, ".trouble") == "Staying put: lush tall grass for 6 of 7."
@@ -134,6 +135,14 @@ test "each band's line counts only the grass that earlier bands will leave" {
   expect tab.count(css(".gazelle .bands, .gazelle .letter")) == 0
 }
 
+test "a band's line tells of making do, and only its meal is in the warning color" {
+  tab = open_on(staging.youngest_zebra_nursing(9).reserve())
+  expect tab.texts(css(".zebra li:last-child span"))
+    == ["Staying put: lush tall grass for 3 of 4.", "1 makes do with leafy grass."]
+  expect tab.texts(css(".zebra .trouble"))
+    == ["Staying put: lush tall grass for 3 of 4.", "1 newborn: mothers need lush grass until May."]
+}
+
 test "only the line of the band that's too far from water warns of it" {
   tab = open_on(staging.one_band_too_far.reserve())
   expect text_of(tab, ".zebra li:first-child .trouble") == ""
@@ -202,4 +211,23 @@ test "at 1280 by 720, and on a larger screen, nine bands' lines fit without scro
   expect tab.count(css(".bands li")) == 9 and not tab.overflows_horizontally(css("html"))
   page = tab.bounding_box(css("main"))
   expect page.y + page.height <= F64(height)
+}
+
+test "nine bands' lines still fit when each band of zebras makes do and is thirsty" {
+  set_time_limit(120s)
+  tab = open_on(staging.with_three_bands_making_do())
+  (width, height) = each((1280, 720), (1920, 970))
+  tab.resize(width, height)
+  lines = tab.texts(css(".bands li"))
+  expect lines.count(line => line.ends_with("do with leafy grass. Too far from water.")) == 3
+  expect lines.size == 9 and not tab.overflows_horizontally(css("html"))
+  page = tab.bounding_box(css("main"))
+  expect page.y + page.height <= F64(height)
+}
+
+test "on a narrow card, a line with both making do and thirst stays inside it" {
+  set_time_limit(120s)
+  tab = open_on(staging.with_three_bands_making_do())
+  tab.resize(each(320, 780), 800)
+  expect not tab.overflows_horizontally(css(".zebra .bands"))
 }
