@@ -5,6 +5,7 @@ import ../rules/animal
 import ../rules/band
 import ../rules/census { Rank }
 import ../rules/pasture { Richness }
+import ../rules/species { Species }
 import ./controls
 
 fn effects_of_meals(is_nursing: Bool) -> Text {
@@ -48,6 +49,13 @@ pub view Help(on.close) {
         "water costs {animal.cost_of_thirst}. A female calves at {animal.strength_to_calve} or "
         "more. At 0, all but the {animal.elder_count} eldest of a family leave, one a turn from "
         "each band, and take their calves."
+      </Topic>
+      <Topic title="Making do">
+        "A zebra who gets no tall grass eats {Species.zebra.appetite} tufts of leafy grass instead, if "
+        "the wildebeest leave that much, and the eldest go first. It's a poorer meal: on a lush "
+        "pasture it counts as {pasture.poorer(:lush).name}, and on any other as "
+        "{pasture.poorer(:green).name}. Zebras still choose a pasture by its tall grass, and no "
+        "other family makes do."
       </Topic>
       <Topic title="Bands">
         "A family begins as one band, and can have up to {band.most_bands}. Its largest splits in "

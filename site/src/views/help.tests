@@ -24,3 +24,10 @@ test "the help explains bands and the aim" {
   expect tab.has_text(css(".topics"), "join if they have 12 or fewer between them")
   expect tab.has_text(css(".topics"), "160 are A River of Hooves, and 220 are The Endless Plain.")
 }
+
+test "the help explains making do" {
+  tab = open_on(Reserve(1))
+  tab.click("How to play")
+  expect tab.has_text(css(".topics"), "A zebra who gets no tall grass eats 3 tufts of leafy grass")
+  expect tab.has_text(css(".topics"), "lush pasture it counts as green, and on any other as dry.")
+}
