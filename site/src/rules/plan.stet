@@ -39,9 +39,16 @@ pub fn make(family: Herd, pastures: Pastures, water: Water) -> List<Plan> {
 
     // `left` has lost just the meals that are in the plans so far.
     invariant is_left_by(plans, family.species, pastures, left)
+    invariant if family.species != :zebra {
+      every plan in plans { plan.making_do == 0 }
+    }
 
     destination = choice.choose(band, left, water)
     prospect = choice.prospect_at(destination, left, water)
+    prove if family.species != :zebra { rulebook.poorer_meals_taken(plans, destination) == 0 }
+    prove left[destination].poorer_meals_for(family.species)
+      == rulebook.poorer_meals_in(pastures[destination].leafy, family.species)
+        - rulebook.poorer_meals_taken(plans, destination)
     plans.push(Plan {
       band,
       destination,
@@ -59,9 +66,22 @@ pub fn make(family: Herd, pastures: Pastures, water: Water) -> List<Plan> {
 }
 
 // The grass that will be left once a family has done as it plans.
-pub fn left_after(plans: [Plan], take pastures: Pastures) -> Pastures {
-  for plan in plans { set_aside_meals(edit pastures[plan.destination], plan.band) }
-  pastures
+pub fn left_by(family: Herd, pastures: Pastures, water: Water) -> Pastures {
+  claim is_left_by(make(family, pastures, water), family.species, pastures, result)
+
+  var left: Pastures = copy pastures
+  plans = make(family, pastures, water)
+  for at, plan in plans {
+    invariant is_left_by(plans[..at], family.species, pastures, left)
+
+    prove plan.band.species == family.species
+      and plan.band.adults.size == rulebook.band_size(family.adults, plan.band.tag)
+    prove plan.fed == plan.band.fed_by(left[plan.destination])
+    prove plan.making_do == plan.band.making_do_on(left[plan.destination])
+    set_aside_meals(edit left[plan.destination], plan.band)
+  }
+
+  left
 }
 
 fn set_aside_meals(edit grass: Pasture, band: Band) {
@@ -133,6 +153,27 @@ pub fn carry_out(plans: [Plan], edit family: Herd, edit pastures: Pastures, turn
     family.walk_to(plan.band.tag, plan.destination)
     family.graze(plan.band.tag, edit pastures[plan.destination], turn, plan.is_thirsty)
   }
+}
+
+// Bands plan by their own grass and how wet it is, whatever else has been eaten.
+pub proof fn same_food_same_plans(
+  plans: [Plan],
+  family: Herd,
+  one: Pastures,
+  other: Pastures,
+  water: Water,
+) {
+  require rulebook.are_plans_for(plans, family, one, water)
+  require every place: Place {
+    one[place].moisture == other[place].moisture
+      and rulebook.meals_in(one[place], family.species)
+        == rulebook.meals_in(other[place], family.species)
+  }
+
+  claim rulebook.are_plans_for(plans, family, other, water)
+
+  prove every i in 0..plans.size { plans.map(it => it.band)[i].species == family.species }
+  prove every plan in plans { plan.band.species == family.species }
 }
 
 // Whether each pasture has lost the meals that are in one family's plans, and nothing else.

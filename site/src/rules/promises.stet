@@ -1,5 +1,6 @@
 // What must never happen to a herd, which guards against a slip in the rulebook itself. Each lemma
-// requires only what Reserve.advance claims of the herd that `was` and the `family` that it became.
+// requires only what reserve.stet claims of the plans, of the herd that `was` and of the `family`
+// that it became.
 import ./animal { Adult }
 import ./band { Band, Tag }
 import ./calendar { Turn }
@@ -82,6 +83,44 @@ pub proof fn no_meal_is_eaten_twice(step: Passage, place: Place) {
     rulebook.meals_taken(step.plans[..count], place)
       <= rulebook.meals_in(step.pastures[place], step.was.species)
   }
+}
+
+// A band has no more meals than mouths, and only zebras with no meal of tall grass left make do.
+pub proof fn making_do_is_a_last_resort(step: Passage, wildebeest: [Plan], at: Int) {
+  require step.is_by_the_book() and 0 <= at < step.plans.size
+  require rulebook.are_making_do(step.plans, step.was.species, wildebeest, step.pastures)
+
+  spec it = step.plans[at]
+  spec eaten = rulebook.meals_taken(step.plans[..at], it.destination) + it.fed
+  claim it.fed + it.making_do <= it.band.adults.size
+  claim if it.making_do > 0 {
+    step.was.species == :zebra and step.pastures[it.destination].tall - 3 * eaten < 3
+  }
+}
+
+// Zebras who make do and wildebeest never eat more of a pasture's leaves between them than it has.
+pub proof fn no_leaf_is_eaten_twice(zebras: [Plan], wildebeest: Passage, place: Place) {
+  require wildebeest.is_by_the_book() and wildebeest.was.species == :wildebeest
+  require rulebook.are_making_do(zebras, :zebra, wildebeest.plans, wildebeest.pastures)
+
+  spec spare = wildebeest.pastures[place].leafy - 2 * rulebook.meals_taken(wildebeest.plans, place)
+  claim 3 * rulebook.poorer_meals_taken(zebras, place) <= spare
+
+  no_meal_is_eaten_twice(wildebeest, place)
+}
+
+// Whatever an adult eats, it ends no weaker than with no meal, and no stronger than with one meal
+// of its own grass on the same pasture.
+pub proof fn making_do_is_between_hunger_and_tall_grass(step: Passage, at: Int, it: Plan) {
+  require step.is_by_the_book() and 0 <= at < step.was.adults.size
+  require step.plans.has(it) and it.band.tag == step.was.adults[at].band
+
+  spec adult = step.was.adults[at]
+  spec is_nursing_time = rulebook.is_nursing_time(step.was.species, step.turn)
+  spec ground = step.pastures[it.destination].richness()
+  claim rulebook.strength_after(adult, none, is_nursing_time, it.is_thirsty)
+    <= step.grazers()[at].strength
+    <= rulebook.strength_after(adult, ground, is_nursing_time, it.is_thirsty)
 }
 
 // An adult is either still there, or written down as leaving on this turn along with any calf.

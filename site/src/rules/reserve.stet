@@ -83,14 +83,29 @@ pub fn Reserve.prospect_at(self, place: Place) -> Prospect {
 // What each of a family's bands will do this turn, if the water is left as it is.
 pub fn Reserve.plans(self, species: Species) -> List<Plan> {
   claim rulebook.are_plans_for(result, @herd(species), @pastures, @water)
+  claim rulebook.are_making_do(result, species, [], @grass_for(species))
+  claim plan.can_be_carried_out(result, @herd(species), @grass_for(species))
 
-  plan.make(@herd(species), @grass_for(species), @water)
+  grass = @grass_for(species)
+  plans = plan.make(@herd(species), grass, @water)
+  proof plan.same_food_same_plans(plans, @herd(species), grass, @pastures, @water)
+  plans
 }
 
 // Wildebeest have first call on leafy grass, so zebras can only count on what they'll leave.
 fn Reserve.grass_for(self, species: Species) -> Pastures {
   if species != :zebra { return @pastures }
-  plan.left_after(plan.make(@herd(:wildebeest), @pastures, @water), @pastures)
+  plan.left_by(@herd(:wildebeest), @pastures, @water)
+}
+
+// In the plans that a turn follows, only zebras make do, and with just what the wildebeest leave.
+pub proof fn wildebeest_have_first_call(now: Reserve, kind: Species) {
+  claim rulebook.are_making_do(now.plans(kind), kind, now.plans(:wildebeest), now.pastures)
+
+  prove every place: Place {
+    now.grass_for(:zebra)[place].leafy
+      == now.pastures[place].leafy - 2 * rulebook.meals_taken(now.plans(:wildebeest), place)
+  }
 }
 
 // Whether any of a family's bands will go thirsty this turn, if the water is left as it is.
@@ -112,16 +127,6 @@ pub fn Reserve.advance(edit self) {
   // What the page said of each band is the best that it could reach, and the meals that were left.
   claim every kind: Species {
     rulebook.are_plans_for((old self).plans(kind), (old self).herd(kind), old @pastures, @water)
-  }
-
-  // Only zebras make do, and only with leafy grass that the wildebeest leave.
-  claim every kind: Species {
-    rulebook.are_making_do(
-      (old self).plans(kind),
-      kind,
-      (old self).plans(:wildebeest),
-      old @pastures,
-    )
   }
 
   // Each pasture loses just the meals that were eaten on it, and then grows under the new rain.
@@ -186,6 +191,7 @@ fn Reserve.feed_herds(edit self) {
 
   // The wildebeest go first, so that no zebra makes do with a meal of theirs.
   plan.carry_out(wildebeest, edit @herds[1], edit @pastures, @turn)
+  prove every place: Place { @pastures[place] == (old self).grass_for(:zebra)[place] }
   plan.carry_out(zebras, edit @herds[0], edit @pastures, @turn)
   plan.carry_out(gazelles, edit @herds[2], edit @pastures, @turn)
 }
