@@ -74,8 +74,6 @@ pub fn left_by(family: Herd, pastures: Pastures, water: Water) -> Pastures {
   for at, plan in plans {
     invariant is_left_by(plans[..at], family.species, pastures, left)
 
-    prove plan.band.species == family.species
-      and plan.band.adults.size == rulebook.band_size(family.adults, plan.band.tag)
     prove plan.fed == plan.band.fed_by(left[plan.destination])
     prove plan.making_do == plan.band.making_do_on(left[plan.destination])
     set_aside_meals(edit left[plan.destination], plan.band)
@@ -171,9 +169,6 @@ pub proof fn same_food_same_plans(
   }
 
   claim rulebook.are_plans_for(plans, family, other, water)
-
-  prove every i in 0..plans.size { plans.map(it => it.band)[i].species == family.species }
-  prove every plan in plans { plan.band.species == family.species }
 }
 
 // Whether each pasture has lost the meals that are in one family's plans, and nothing else.

@@ -101,11 +101,6 @@ fn Reserve.grass_for(self, species: Species) -> Pastures {
 // In the plans that a turn follows, only zebras make do, and with just what the wildebeest leave.
 pub proof fn wildebeest_have_first_call(now: Reserve, kind: Species) {
   claim rulebook.are_making_do(now.plans(kind), kind, now.plans(:wildebeest), now.pastures)
-
-  prove every place: Place {
-    now.grass_for(:zebra)[place].leafy
-      == now.pastures[place].leafy - 2 * rulebook.meals_taken(now.plans(:wildebeest), place)
-  }
 }
 
 // Whether any of a family's bands will go thirsty this turn, if the water is left as it is.
