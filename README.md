@@ -71,14 +71,19 @@ balance has to be made in both places.
 - **Bands choose among nearby pastures by their own food and the walk to water.** In the order of
   their eldest adults, each takes its own pasture or a neighbor, and none of those had more appeal to
   it, counting only the meals that its family's earlier bands leave. A meal for all is worth 50, 75 or
-  100, and each step of the shortest walk to open water costs 40. Grass that it can't eat makes no
-  difference. Which pastures are neighbors, where the pools lie, and which pasture wins a tie are only
-  tested.
-- **Each band goes where its plan said, and feeds just as many.** Its line and its arrow are made
-  from that plan. That they show it truly is only tested.
+  100, and each step of the shortest walk to open water costs 40. Only its own grass counts, so leaves
+  never draw zebras. Which pastures are neighbors, where the pools lie, and which pasture wins a tie
+  are only tested.
+- **Each band goes where its plan said, and just as many eat or make do.** Its line and its arrow
+  are made from that plan. That they show it truly is only tested.
 - **No animal eats grass that another has taken.** In a turn, each pasture loses just the meals that
   were eaten there, even if bands or families share it. A band's eldest eat first, and an adult only
   gets the good of a meal that was there for it.
+- **A zebra has one meal a turn at most, and makes do only when no meal of tall grass is left for
+  it.** Then it does, for as long as the wildebeest and the earlier bands leave 3 leafy tufts. Nobody
+  else makes do, and wildebeest get every meal that they would have had on that turn.
+- **Making do is never better than tall grass on the same pasture, and never worse than going
+  hungry,** for the strength that a zebra ends its meal with, even if it's nursing or thirsty.
 - **Every adult is in exactly one band,** of three at most. A calf is a part of its mother's record,
   and as a yearling it starts in her band.
 - **Bands join and split just as the rules above say.** That moves no animal to another pasture, and
@@ -86,8 +91,8 @@ balance has to be made in both places.
 - **Grazing changes what grows next.** What's left grows back and ages by exactly the rulebook's
   shares, which depend on how wet the ground is. Where the rain falls is only tested.
 - **Mothers need the richest forage.** Each adult's strength changes by just what its meal and its
-  band's thirst give. For the two months after her family calves, any meal but a lush one weakens a mother
-  who has strength to lose.
+  band's thirst give. For the two months after her family calves, any meal but a lush one of her own grass
+  weakens a mother who has strength to lose.
 - **Calves stay with their mothers.** Every calf is with the mother who bore it until the next
   calving, when it joins the adults, and each female with a strength of 7 or more has a new one. If
   a mother leaves, her calf goes too, and both are recorded on that turn.
@@ -116,9 +121,9 @@ portraits is only tested, both for what it refuses and for what it accepts.
 
 All the rest is only tested: how a reserve begins, that order and spacing matter, the weather, the
 ranks, saving, opening a save from before bands, Undo, two tabs, the layout, and what the page says.
-The turn is also compared with a slow model, ties included, and with five games that the last version
-without bands played, up to their first split. Drawings are checked at sample pixels, and otherwise by
-eye.
+The turn is also compared with a slow model, ties included. Wherever nobody makes do, it's compared
+with a turn that has no making do, and that one replays five games from the last version without bands,
+up to their first split. Drawings are checked at sample pixels, and otherwise by eye.
 
 ## Where the brief was silent
 
