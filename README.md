@@ -64,63 +64,67 @@ just as it did. If zebras went first, wildebeest would have to choose by what th
 
 ## The rules, and what's proved
 
-rules/rulebook.stet says what a turn has to do, with its own copy of each figure. The turn that the
-page takes, `Reserve.advance`, is proved to do just that, for every call that returns. So a change of
-balance has to be made in both places.
+rules/rulebook.stet says what a turn has to do, with its own copy of each figure, so a change of
+balance has to be made in both places. Every turn that finishes (`Reserve.advance`) is proved to do
+just that.
+
+The rules below are proved, except where they say otherwise. **The proofs cover the game, and not how
+it's shown.** That the cards, arrows, advice, register and portraits show it truly is only tested.
 
 - **Bands choose among nearby pastures by their own food and the walk to water.** In the order of
-  their eldest adults, each takes its own pasture or a neighbor, and none of those had more appeal to
-  it, counting only the meals that its family's earlier bands leave. A meal for all is worth 50, 75 or
-  100, and each step of the shortest walk to open water costs 40. Only its own grass counts, so leaves
-  never draw zebras. Which pastures are neighbors, where the pools lie, and which pasture wins a tie
-  are only tested.
-- **Each band goes where its plan said, and just as many eat or make do.** Its line and its arrow
-  are made from that plan. That they show it truly is only tested.
+  their eldest adults, each takes the best of its own pasture and the neighboring ones, counting only
+  the meals that its family's earlier bands leave. Feeding the whole band scores 50 on dry ground, 75
+  on green and 100 on lush, and feeding part of it scores that share. Each step to open water costs
+  40. Leaves never draw zebras. Which pastures are neighbors, where the pools lie, and which pasture
+  wins a tie are only tested.
+- **A turn goes as planned.** Each band's line and arrow come from a plan that's made before the turn.
+  The band goes where that said, and just as many eat or make do.
 - **No animal eats grass that another has taken.** In a turn, each pasture loses just the meals that
   were eaten there, even if bands or families share it. A band's eldest eat first, and an adult only
   gets the good of a meal that was there for it.
 - **A zebra has one meal a turn at most, and makes do only when no meal of tall grass is left for
-  it.** Then it does, for as long as the wildebeest and the earlier bands leave 3 leafy tufts. Nobody
-  else makes do, and wildebeest get every meal that they would have had on that turn.
+  it.** It always does then, if the wildebeest and the zebras before it leave 3 leafy tufts. Nobody
+  else makes do, and no wildebeest loses a meal to a zebra on that turn.
 - **Making do is never better than tall grass on the same pasture, and never worse than going
-  hungry,** for the strength that a zebra ends its meal with, even if it's nursing or thirsty.
-- **Every adult is in exactly one band,** of three at most. A calf is a part of its mother's record,
-  and as a yearling it starts in her band.
-- **Bands join and split just as the rules above say.** That moves no animal to another pasture, and
-  changes no strength, calf, head count, birth or departure. The card's news of it is only tested.
+  hungry.** That's by the zebra's strength after the meal, even if it's nursing or thirsty.
+- **Every adult is in exactly one of its family's bands,** and there are three at most. A calf is in
+  its mother's band, and starts there as a yearling.
+- **Bands join and split as "Bands" says above.** That moves no animal to another pasture, and changes
+  no strength, calf, head count, birth or departure.
 - **Grazing changes what grows next.** What's left grows back and ages by exactly the rulebook's
   shares, which depend on how wet the ground is. Where the rain falls is only tested.
-- **Mothers need the richest forage.** Each adult's strength changes by just what its meal and its
-  band's thirst give. For the two months after her family calves, any meal but a lush one of her own grass
-  weakens a mother who has strength to lose.
+- **Mothers need the richest forage.** Only its meal and its band's thirst change an adult's strength.
+  For the two months after calving, a mother loses strength, if she has any, unless she eats her own
+  kind of grass on a lush pasture.
 - **Calves stay with their mothers.** Every calf is with the mother who bore it until the next
-  calving, when it joins the adults, and each female with a strength of 7 or more has a new one. If
-  a mother leaves, her calf goes too, and both are recorded on that turn.
+  calving, when it joins the adults, and each grown female with a strength of 7 or more has a new one.
+  If a mother leaves, her calf goes too, and both are recorded on that turn.
 - **Only the weakest leave.** In each band, the youngest adult with no strength leaves, unless it's
   one of the family's three eldest. Nobody else does, apart from her calf.
-- **Head counts match recorded births and departures.** A family always numbers its first ten, plus its
-  births, less its departures. The register names exactly the animals who are there, and never loses
-  an entry in a turn. Each year ends with a census of the herds as they are, and of that year's
-  entries. That it begins where the last one ended is only tested.
-- **The advice comes to an end.** It never asks for more than three clicks in a row, and never
-  closes the pool that the rain is heading for. Which pool that is, and that the advice does the herds
-  any good, are only tested.
-- **The advice heeds the forecast and thirst.** It never calls a pool left behind if the four-turn
-  forecast has rain for its banks, and never just says to carry on while any band is about to go
-  thirsty. The forecast itself and the advice's wording are only tested.
-- **An arrow key moves to the next pasture in its direction,** and stops at the plain's edge. Which
-  key gives which direction is only tested.
-- **Starting over has to be confirmed.** No button or key calls `game.start_over` without a yes. This
-  proof rests on Stet's experimental model of a page. That nothing else replaces the reserve is only
-  tested.
+- **Head counts match recorded births and departures.** A family is always its first ten animals, plus
+  those recorded as born, less those recorded as leaving, animal for animal. No turn loses an entry.
+  Each year ends with a true count of the herds, and of that year's births and departures. That a
+  year's count begins where the last one ended is only tested.
+- **The advice comes to an end.** If you follow it, it asks for three clicks at most before the next
+  turn, and none of them closes the pool that the rain is heading for. Which pool that is, and that the
+  advice does the herds any good, are only tested.
+- **The advice never just says to carry on while a band is about to go thirsty,** and never calls a
+  pool left behind if the four-turn forecast has rain for its banks. Following it can still leave a
+  band thirsty, or close such a pool by opening another. The forecast itself, and which families a
+  warning names, are only tested.
+- **An arrow key moves to the next pasture in its direction, and stops at the plain's edge.** That it
+  doesn't slide along the top or bottom edge, and which key gives which direction, are only tested.
+- **Starting over has to be confirmed.** No button or key reaches "Start over" without a yes. This
+  proof rests on Stet's experimental model of a page. That nothing else replaces your reserve is only
+  tested, and a save that can't be read is replaced by your next move.
 
-The register's names and the order of age are proved for any reserve that came from play. A save is
-checked whenever it's read, and isn't used if its head counts, its animals, their order, its calves'
-mothers or its portraits disagree with its register. The check of the animals, their order and the
-portraits is only tested, both for what it refuses and for what it accepts.
+The proofs of who is in a family, and of their order of age, are for a reserve that came from play. A
+save could have been edited, so it's checked whenever it's read. It isn't used if its head counts, its
+animals, their order, its calves' mothers or its portraits disagree with its register. The checks of the
+animals, their order and the portraits are only tested.
 
 All the rest is only tested: how a reserve begins, that order and spacing matter, the weather, the
-ranks, saving, opening a save from before bands, Undo, two tabs, the layout, and what the page says.
+ranks, saving, opening a save from before bands, Undo, two tabs, and the layout.
 The turn is also compared with a slow model, ties included. Wherever nobody makes do, it's compared
 with a turn that has no making do, and that one replays five games from the last version without bands,
 up to their first split. Drawings are checked at sample pixels, and otherwise by eye.
