@@ -14,18 +14,12 @@ each year, and all that you can do is open water.
   figures and the keys.
 
 The reserve is saved in your browser. It's written in Stet, whose pages are experimental, and it has
-only been tried in Chromium.
+only been tried in Chromium. A finger can't meet an animal, since a bar only gives its name and
+strength to a pointer, the keys or a screen reader. High-contrast themes lose the bars.
 
     stet run --watch                  # serves the page, and needs Node 22.15 or later
     stet prove --thorough
     stet test --thorough --scripts    # the page tests need Chromium
-
-## A question for the owner
-
-**When zebras and wildebeest share a pasture, who gets its leafy grass?** The ticket for making do
-doesn't say, and none of its cases has both. For now the wildebeest do, and zebras make do with what
-they leave. That way a wildebeest never loses a meal on that turn to a zebra, and chooses its pasture
-just as it did. If zebras went first, wildebeest would have to choose by what the zebras will leave.
 
 ## Making do
 
