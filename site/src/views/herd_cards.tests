@@ -143,6 +143,14 @@ test "a band's line tells of making do, and only its meal is in the warning colo
     == ["Staying put: lush tall grass for 3 of 4.", "1 newborn: mothers need lush grass until May."]
 }
 
+test "a line tells of a whole band of ten that makes do, and all ten end on 9" {
+  tab = open_on(staging.ten_zebras_on(staging.bank_with(0, 30)).reserve())
+  expect tab.texts(css(".zebra .reports span"))[..2]
+    == ["Staying put: no tall grass to eat.", "10 make do with leafy grass."]
+  tab.click("Next turn")
+  expect tab.count(css(".zebra .gauge [aria-label$=': strength 9']")) == 10
+}
+
 test "only the line of the band that's too far from water warns of it" {
   tab = open_on(staging.one_band_too_far.reserve())
   expect text_of(tab, ".zebra li:first-child .trouble") == ""
