@@ -5,8 +5,16 @@ import ./rules/reserve { Reserve }
 import ./rules/water
 
 // Opens the page on a saved reserve. Frames are slow to draw in a test, so there are few of them.
-pub fn open_on(saved: Reserve) -> BrowserTab {
+pub fn open_on(saved: Reserve) -> BrowserTab { open_in(open_blank_tab(), saved) }
+
+pub fn open_on_touch_screen(saved: Reserve, width: Int) -> BrowserTab {
   tab = open_blank_tab()
+  tab.add_touch_screen()
+  tab.resize(width, 740)
+  open_in(tab, saved)
+}
+
+fn open_in(tab: BrowserTab, saved: Reserve) -> BrowserTab {
   tab.store(:local, "reserve", json.encode(saved))
   tab.set_frame_rate(2)
   tab.visit("/")

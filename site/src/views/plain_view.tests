@@ -1,6 +1,8 @@
-import test_tabs { BrowserTab, TestColor, css, wait }
-import ../helpers { color_at, open_on, open_points, text_of }
+import test_tabs { BoundingBox, BrowserTab, TestColor, css, wait }
+import ../helpers { color_at, open_on, open_on_touch_screen, open_points, text_of }
+import ../rules/plain { Place }
 import ../rules/reserve { Reserve }
+import ../rules/save
 import ../staging { Family, Setting, sized }
 
 with test_tabs
@@ -87,4 +89,43 @@ test "with reduced motion, the cloud moves at once and then keeps still" {
   for _ in 0..3 { tab.press("n") }
   after = cloud_edge(tab)
   expect after != before and cloud_edge(tab) == after
+}
+
+fn saved_water(tab: BrowserTab) -> List<WaterPoint> {
+  saved = save.read(tab.stored(:local, "reserve") else "") else panic("it can't be read")
+  saved.water.open
+}
+
+fn tap_middle(tab: BrowserTab, picture: BoundingBox, place: Place) {
+  (middle, scale) = (stage.center_of(place), picture.width / stage.width)
+  tab.finger_down(css(".stage"), middle.x * scale, middle.y * scale)
+  tab.finger_up()
+}
+
+// The pastures on which a pool's name lies over some of the oval that has the number of meals.
+fn under_names(tab: BrowserTab) -> List<Place> {
+  if not tab.is_visible(css(".pool span")) { return [] }
+  (picture, labels) = (tab.bounding_box(css("#plain")), tab.bounding_boxes(css(".pool span")))
+  scale = picture.width / stage.width
+  plain.places.filter(place => {
+    corner = stage.center_of(place).plus(-20, -16)
+    (x, y) = (picture.x + corner.x * scale, picture.y + corner.y * scale)
+    oval = BoundingBox { x, y, width: 40.0 * scale, height: 32.0 * scale }
+    labels.any(label => label.overlaps(oval))
+  })
+}
+
+test "on a phone, Hippo Pan doesn't hide its southern banks' meals" {
+  tab = open_on_touch_screen(Reserve(1), 360)
+  tab.tap(css(".grass.wildebeest"))
+  expect under_names(tab).filter(place => place is 32 | 33) == []
+}
+
+test "on a phone, a tap on the gazelles' pasture counts its grass, and doesn't open Hippo Pan" {
+  tab = open_on_touch_screen(Reserve(1), 360)
+  tab.tap(css(".grass.wildebeest"))
+  tab.tap("Fig Tree")
+  tap_middle(tab, tab.bounding_box(css("#plain")), 32)
+  expect saved_water(tab) == [:baobab, :fig_tree]
+  expect text_of(tab, ".grass.wildebeest small") == "18 tufts, enough for 9 wildebeest."
 }
