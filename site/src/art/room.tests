@@ -1,5 +1,6 @@
 import test_tabs { css, wait }
 import ../helpers { color_at, following_the_rain, open_on }
+import ../rules/plain
 import ../rules/reserve { Reserve }
 import ./markings
 import ./storm { Forecast }
@@ -23,6 +24,26 @@ test "no forecast cloud touches a pool, a label or another cloud, on any screen"
         // phone, where it and the labels are larger, it may be about a whole one away.
         furthest = if space.zoom == 1.0 { 72.0 } else { 160.0 }
         expect has_lens or center.distance_to(forecast.trail[i + 1]) < furthest
+      }
+
+      now.advance()
+    }
+  }
+}
+
+test "no forecast cloud lies on a mapped number, on any screen" {
+  set_time_limit(120s)
+
+  // The first is what's left of a window of 320 that has a scroll bar.
+  pixels_wide = each(289.0, 304.0, 344.0, 414.0, 780.0)
+  numbers = plain.places.map(place => Area { center: stage.center_of(place), across: 20, down: 16 })
+  for seed in 0..8 {
+    var now = Reserve(u32(seed))
+    for _ in 0..48 {
+      var space = Room(pixels_wide)
+      markings.leave_room_for_meals(edit space)
+      for center in Forecast(now, edit space).clouds {
+        expect not numbers.any(number => number.overlaps(storm.cloud_at(center, space.zoom)))
       }
 
       now.advance()

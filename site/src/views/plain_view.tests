@@ -1,5 +1,6 @@
 import test_tabs { BoundingBox, BrowserTab, TestColor, css, wait }
 import ../helpers { color_at, open_on, open_on_touch_screen, open_points, text_of }
+import ../rules/pasture { Pasture }
 import ../rules/plain { Place }
 import ../rules/reserve { Reserve }
 import ../rules/save
@@ -128,4 +129,58 @@ test "on a phone, a tap on the gazelles' pasture counts its grass, and doesn't o
   tap_middle(tab, tab.bounding_box(css("#plain")), 32)
   expect saved_water(tab) == [:baobab, :fig_tree]
   expect text_of(tab, ".grass.wildebeest small") == "18 tufts, enough for 9 wildebeest."
+}
+
+// Each pasture has as many tufts grazed as its number, and meals for all three families.
+fn numbered_pastures() -> Reserve {
+  patches = plain.places.map(place => {
+    (place, Pasture { tall: 40 - place, leafy: 10, shoots: 10, lawn: place })
+  })
+
+  Setting { families: [], patches }.reserve()
+}
+
+// At 656 pixels the picture is 640 wide, which is the least at which the names have room.
+test "on any screen, a tap on a pasture's middle counts it and leaves the water alone" {
+  set_time_limit(120s)
+  tab = open_on_touch_screen(numbered_pastures(), each(320, 360, 390, 430, 656))
+  if each(false, true) { tab.tap(css(".grass.wildebeest")) }
+  picture = tab.bounding_box(css("#plain"))
+  for place in plain.places {
+    tap_middle(tab, picture, place)
+    expect saved_water(tab) == [:old_well]
+    expect text_of(tab, "#pasture small").ends_with(" {place} of 60 tufts grazed.")
+  }
+}
+
+test "on a phone, each pool is 24 pixels each way, and a tap on its middle works it" {
+  set_time_limit(120s)
+  tab = open_on_touch_screen(Reserve(1), each(320, 360, 390, 430))
+  if each(false, true) { tab.tap(css(".grass.wildebeest")) }
+  expect tab.bounding_boxes(css(".pool")).all(box => box.width >= 24.0 and box.height >= 24.0)
+  for point in WaterPoint.all {
+    // Scrolling can put this pool where the last was, and a tap at once would be a double press.
+    wait(500ms)
+    was_open = saved_water(tab).has(point)
+    tab.tap(point.title)
+    expect saved_water(tab).has(point) != was_open
+  }
+}
+
+test "at any width no name covers a mapped number, and names only give way in a narrow picture" {
+  set_time_limit(120s)
+  tab = open_on(Reserve(1))
+  titles: List<Text> = WaterPoint.all.map(point => point.title)
+  widths = [320, 360, 390, 430, 500, 600, 655, 656, 800, 961, 1024, 1280, 1920]
+  for width in widths {
+    tab.resize(width, 740)
+    expect tab.texts(css(".pool span")) == titles
+  }
+
+  tab.click(css(".grass.zebra"))
+  for width in widths {
+    tab.resize(width, 740)
+    expect under_names(tab) == []
+    expect tab.bounding_box(css("#plain")).width < 640.0 or tab.texts(css(".pool span")) == titles
+  }
 }
