@@ -134,6 +134,9 @@ up to their first split. Drawings are checked at sample pixels, and otherwise by
   When it has no pool to offer a thirsty herd, it only warns.
 - If only some of a family's bands will go thirsty, the advice says "some of", and the card says which.
 - On the map of a split family's meals, white marks what would feed its largest band.
+- A pool's button never reaches the middle of a pasture, and is at least 24 pixels each way. Where the
+  plain is under 640 pixels wide, a tap on a pool's name goes to whatever is beneath it, and the names
+  are hidden while meals are mapped.
 - Holding a key repeats Next turn and Undo, but not Play or a pool.
 - If a save can't be read, the page says so and offers a new reserve. The first move replaces the
   save, and keeps its text in the browser's storage as "reserve.unread".

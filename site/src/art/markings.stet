@@ -103,12 +103,6 @@ pub fn draw_highlight(pen: Pen, place: Place) {
   brush.ring(pen, stage.outline_of(place, size: 0.97), "white", 3)
 }
 
-pub fn leave_room_for_meals(edit space: Room) {
-  for place in plain.places {
-    space.set_aside(Area { center: stage.center_of(place), across: 20, down: 16 })
-  }
-}
-
 // Each pasture gets its number of meals for one family, on white if that would feed its largest
 // band.
 pub fn draw_meals(pen: Pen, now: Reserve, species: Species) {

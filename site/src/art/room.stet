@@ -1,5 +1,6 @@
 // Finds room for the marks on the plain, so that no pool, label or other mark hides one.
 import math { tau }
+import ../rules/plain
 import ../rules/water { WaterPoint }
 import ./stage { Point }
 
@@ -21,21 +22,29 @@ const least_width = 640.0
 // `zoom` is how much larger than usual they then are, in the stage's units.
 pub type Room { pub readonly zoom: F64, taken: List<Area> }
 
-// The pools and their labels come first. Their sizes are those in plain_view.css.
-pub fn Room.new(pixels_wide: F64) -> Room {
+// The pools, their labels and any mapped meals come first. The labels' sizes are those in
+// plain_view.css, where they give way to the meals once they've stopped shrinking.
+pub fn Room.new(pixels_wide: F64, are_meals_mapped: Bool = false) -> Room {
   zoom = max(least_width / max(pixels_wide, 1.0), 1.0)
-  taken = WaterPoint.all.flat_map(point => {
+  has_labels = pixels_wide >= least_width or not are_meals_mapped
+  var taken = List<Area>()
+  for point in WaterPoint.all {
     center = stage.project(point.spot())
-    [
-      Area { center, across: 42, down: 26.4 },
-      Area { center: center.plus(0, 15.6 + 11.25 * zoom), across: 54.0 * zoom, down: 12.0 * zoom },
-    ]
-  })
+    taken.push(Area { center, across: 42, down: 26.4 })
+    if has_labels {
+      below = center.plus(0, 15.6 + 11.25 * zoom)
+      taken.push(Area { center: below, across: 54.0 * zoom, down: 12.0 * zoom })
+    }
+  }
+
+  if are_meals_mapped {
+    for place in plain.places {
+      taken.push(Area { center: stage.center_of(place), across: 20, down: 16 })
+    }
+  }
 
   Room { zoom, taken }
 }
-
-pub fn Room.set_aside(edit self, area: Area) { @taken.push(area) }
 
 // Takes the nearest free area of this size, and returns its center. If there's none within reach,
 // the mark stays where it was wanted.
@@ -47,7 +56,7 @@ pub fn Room.find(edit self, wanted: Area) -> Point {
       center = wanted.center.plus(distance * angle.sin(), -distance * angle.cos())
       area = Area { ..wanted, center }
       if area.is_in_picture() and not @taken.any(other => other.overlaps(area)) {
-        @set_aside(area)
+        @taken.push(area)
         return center
       }
     }

@@ -1,8 +1,6 @@
 import test_tabs { css, wait }
 import ../helpers { color_at, following_the_rain, open_on }
-import ../rules/plain
 import ../rules/reserve { Reserve }
-import ./markings
 import ./storm { Forecast }
 
 test "no forecast cloud touches a pool, a label or another cloud, on any screen" {
@@ -11,9 +9,8 @@ test "no forecast cloud touches a pool, a label or another cloud, on any screen"
   for seed in 0..8 {
     var now = Reserve(u32(seed))
     for _ in 0..48 {
-      var space = Room(pixels_wide)
+      var space = Room(pixels_wide, are_meals_mapped: has_lens)
       var others = copy space.taken
-      if has_lens { markings.leave_room_for_meals(edit space) }
       forecast = Forecast(now, edit space)
       for i, center in forecast.clouds {
         cloud = storm.cloud_at(center, space.zoom)
@@ -40,8 +37,7 @@ test "no forecast cloud lies on a mapped number, on any screen" {
   for seed in 0..8 {
     var now = Reserve(u32(seed))
     for _ in 0..48 {
-      var space = Room(pixels_wide)
-      markings.leave_room_for_meals(edit space)
+      var space = Room(pixels_wide, are_meals_mapped: true)
       for center in Forecast(now, edit space).clouds {
         expect not numbers.any(number => number.overlaps(storm.cloud_at(center, space.zoom)))
       }

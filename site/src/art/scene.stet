@@ -55,8 +55,7 @@ pub fn Scene.draw(edit self, now: Reserve, highlight: Place?, lens: Species?, el
   rain = drifted(@rain else now.rain(), now.rain(), seconds)
   @rain = rain
 
-  var space = Room(F64(@pen.canvas.client_width))
-  if lens is not none { markings.leave_room_for_meals(edit space) }
+  var space = Room(F64(@pen.canvas.client_width), are_meals_mapped: lens is not none)
   forecast = Forecast(now, edit space)
   marks = markings.marks_for(now, edit space)
 
@@ -73,8 +72,8 @@ pub fn Scene.draw(edit self, now: Reserve, highlight: Place?, lens: Species?, el
   @draw_pools(level => level > 0.0)
   storm.draw(@pen, rain, @clock)
   for mark in marks { mark.draw(@pen, space.zoom) }
-  if lens is some(kind) { markings.draw_meals(@pen, now, kind) }
   forecast.draw_clouds(@pen)
+  if lens is some(kind) { markings.draw_meals(@pen, now, kind) }
 }
 
 fn drifted(from: Rain, to: Rain, seconds: F64) -> Rain {

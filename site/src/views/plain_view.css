@@ -24,11 +24,13 @@ canvas { display: block; width: 100%; aspect-ratio: 3 / 2; }
 
 canvas:not(:focus-visible) + .hint { display: none; }
 
-/* art/room.stet keeps the marks on the canvas clear of a pool and its label, by these sizes. */
+/* art/room.stet keeps the marks on the canvas clear of a pool and its label, by these sizes. The
+   middle of a bank can be as near as 5.4cqw, so the button stops well short of that. */
 .pool {
+  --widest: max(8cqw, 24px);
   position: absolute;
-  width: max(7cqw, 40px);
-  height: max(4.4cqw, 32px);
+  width: clamp(7cqw, 40px, var(--widest));
+  height: clamp(4.4cqw, 32px, var(--widest));
   min-height: 0;
   padding: 0;
   translate: -50% -50%;
@@ -73,3 +75,11 @@ canvas:not(:focus-visible) + .hint { display: none; }
 }
 
 .pool[aria-pressed="true"] span { background: var(--water); color: white; }
+
+/* Here the labels and rings have stopped shrinking, and reach the middles of the pools' banks. */
+@container (width < 640px) {
+  .pool span { pointer-events: none; }
+  .mapped .pool span { display: none; }
+  .mapped .pool { outline-offset: -3px; }
+  .mapped .pool.advised::before { box-shadow: 0 0 0 2px white; animation: none; }
+}

@@ -28,7 +28,7 @@ fn look_under(pointer: PointerEvent) {
 pub view PlainView() {
   live advised = advice.advise(game.now).point()
 
-  <div class="stage">
+  <div class="stage" class.mapped={gaze.lens is not none}>
     <canvas
       id="plain"
       role="img"
@@ -60,6 +60,7 @@ view WaterButton(point: WaterPoint, is_advised: Bool) {
     class.advised={is_advised}
     style.left="{100.0 * center.x / stage.width}%"
     style.top="{100.0 * center.y / stage.height}%"
+    aria-label={point.title}
     aria-pressed={game.now.water.open.has(point)}
     on.click={game.toggle(point)}
   >
