@@ -1,0 +1,81 @@
+#!/usr/bin/env python3
+"""Restarts Chromium's GPU process under the built page, which a page test has no way to do."""
+import base64
+import os
+import pathlib
+import sys
+
+sys.dont_write_bytecode = True
+import chromium
+from chromium import wait_until
+
+# A picture is compared by the mean color of each cell of a grid, since a GPU and a CPU shade edges
+# a little differently.
+GRID = """async (png, box) => {
+  const bytes = Uint8Array.from(atob(png), letter => letter.charCodeAt(0))
+  const whole = await createImageBitmap(new Blob([bytes]))
+  const pen = new OffscreenCanvas(whole.width, whole.height).getContext('2d', {willReadFrequently: true})
+  pen.drawImage(whole, 0, 0)
+  const {data, width, height} = pen.getImageData(...(box ?? [0, 0, whole.width, whole.height]))
+  const sums = Array(12 * 8 * 4).fill(0)
+  for (let y = 0; y < height; y++) for (let x = 0; x < width; x++) for (let part = 0; part < 4; part++)
+    sums[(Math.floor(8 * y / height) * 12 + Math.floor(12 * x / width)) * 4 + part]
+      += data[(y * width + x) * 4 + part]
+  return sums.map(sum => sum * 12 * 8 / (width * height))
+}"""
+
+
+def are_alike(one, other):
+    return all(abs(a - b) < 3 for a, b in zip(one, other, strict=True))
+
+
+def pictures(tab, selector):
+    """What the screen shows of each canvas. Reading a canvas itself could move it off the GPU."""
+    tab.run("new Promise(done => requestAnimationFrame(() => requestAnimationFrame(done)))")
+    screen = tab.ask("Page.captureScreenshot", optimizeForSpeed=True)["data"]
+    return tab.run(f"""Promise.all([...document.querySelectorAll({selector!r})].map(canvas => {{
+      const box = canvas.getBoundingClientRect()
+      return ({GRID})({screen!r}, [box.x, box.y, box.width, box.height])
+    }}))""")
+
+
+def saved_picture(tab, downloads):
+    file = pathlib.Path(downloads, "three-herds-year-1.png")
+    wait_until(file.exists, "no picture was saved")
+    png = base64.b64encode(file.read_bytes()).decode()
+    file.unlink()
+    return tab.run(f"({GRID})({png!r})")
+
+
+def restart_graphics(tab):
+    tab.run("""window.isBack = false
+      document.addEventListener('contextrestored', () => isBack = true, {capture: true, once: true})""")
+    tab.ask_browser("Browser.crashGpuProcess")
+    wait_until(lambda: tab.run("isBack"), "the browser restored no canvas")
+
+
+def take_turns(tab, count):
+    for _ in range(count):
+        tab.click("Next turn")
+
+
+def the_portrait_comes_back(tab, downloads):
+    take_turns(tab, 24)
+    [shown] = pictures(tab, "#portrait")
+    tab.click("Save the picture")
+    portrait = saved_picture(tab, downloads)
+    restart_graphics(tab)
+    wait_until(lambda: are_alike(pictures(tab, "#portrait")[0], shown), "the portrait didn't come back")
+    tab.click("Save the picture")
+    assert are_alike(saved_picture(tab, downloads), portrait), "what was saved isn't the portrait"
+    tab.click("Back to the plain")
+    tab.click("Undo")
+    assert tab.run("document.querySelector('#date').innerText") == "Late December, year 1"
+
+
+if not chromium.find():
+    pathlib.Path(os.environ["SKIP_FILE"]).write_text("There's no Chromium.")
+    sys.exit()
+
+with chromium.open_page(1920, 1080) as page:
+    the_portrait_comes_back(*page)
