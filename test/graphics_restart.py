@@ -54,23 +54,67 @@ def restart_graphics(tab):
     wait_until(lambda: tab.run("isBack"), "the browser restored no canvas")
 
 
+def expect_back(tab, selector, before):
+    def are_back():
+        return all(are_alike(*pair) for pair in zip(pictures(tab, selector), before, strict=True))
+
+    wait_until(are_back, f"not every {selector} looks as it did")
+
+
 def take_turns(tab, count):
     for _ in range(count):
         tab.click("Next turn")
 
 
-def the_portrait_comes_back(tab, downloads):
+def date(tab):
+    return tab.run("document.querySelector('#date').innerText")
+
+
+def every_picture_comes_back(tab, downloads):
     take_turns(tab, 24)
-    [shown] = pictures(tab, "#portrait")
+    tab.click("Back to the plain")
+    on_the_page = pictures(tab, "canvas")
+    tab.click("Portraits")
+    in_the_album = pictures(tab, "dialog canvas")
+    assert (len(on_the_page), len(in_the_album)) == (4, 1)
     tab.click("Save the picture")
     portrait = saved_picture(tab, downloads)
+
     restart_graphics(tab)
-    wait_until(lambda: are_alike(pictures(tab, "#portrait")[0], shown), "the portrait didn't come back")
+    expect_back(tab, "dialog canvas", in_the_album)
     tab.click("Save the picture")
     assert are_alike(saved_picture(tab, downloads), portrait), "what was saved isn't the portrait"
     tab.click("Back to the plain")
+    expect_back(tab, "canvas", on_the_page)
     tab.click("Undo")
-    assert tab.run("document.querySelector('#date').innerText") == "Late December, year 1"
+    assert date(tab) == "Late December, year 1"
+
+    # The second restart is in the middle of a year, and the land is painted anew after it.
+    for _ in range(12):
+        tab.click("Undo")
+    earlier = pictures(tab, "canvas")
+    take_turns(tab, 1)
+    on_the_page = pictures(tab, "canvas")
+    restart_graphics(tab)
+    expect_back(tab, "canvas", on_the_page)
+    tab.click("Undo")
+    assert date(tab) == "Late June, year 1"
+    expect_back(tab, "canvas", earlier)
+
+
+def no_blank_portrait_is_saved(tab, downloads):
+    take_turns(tab, 24)
+    tab.click("Save the picture")
+    portrait = saved_picture(tab, downloads)
+
+    # This click comes while the portrait is lost, and the next before the page can have heard.
+    tab.run("""document.querySelector('#portrait').addEventListener('contextlost',
+      () => document.querySelector('dialog footer button').click(), {once: true})""")
+    restart_graphics(tab)
+    assert are_alike(saved_picture(tab, downloads), portrait), "a lost portrait was saved"
+    tab.ask_browser("Browser.crashGpuProcess")
+    tab.click("Save the picture")
+    assert are_alike(saved_picture(tab, downloads), portrait), "a portrait was lost as it was saved"
 
 
 if not chromium.find():
@@ -78,4 +122,7 @@ if not chromium.find():
     sys.exit()
 
 with chromium.open_page(1920, 1080) as page:
-    the_portrait_comes_back(*page)
+    every_picture_comes_back(*page)
+
+with chromium.open_page(800, 600) as page:
+    no_blank_portrait_is_saved(*page)
