@@ -19,7 +19,7 @@ strength to a pointer, the keys or a screen reader. High-contrast themes lose th
 
     stet run --watch                  # serves the page, and needs Node 22.15 or later
     stet prove --thorough
-    stet test --thorough --scripts    # the page tests need Chromium
+    stet test --thorough --scripts    # needs Chromium, and Python 3.10 for the script in test/
 
 ## Making do
 
@@ -142,6 +142,8 @@ up to their first split. Drawings are checked at sample pixels, and otherwise by
   save, and keeps its text in the browser's storage as "reserve.unread".
 - The page from before bands can't read a save that this one has written. A tab that's still open on
   it says so, and should be reloaded before any move.
+- If the browser's graphics restart, every picture is painted again. A portrait can be saved even
+  before they're back.
 - A browser that's killed can lose its last minute of turns.
 - Undo goes back up to a year, and is forgotten at a reload. Two tabs share one reserve, and a move
   in one pauses the other. Undo never takes back another tab's turns.

@@ -17,6 +17,16 @@ GPU_FLAGS = [
 ]
 PATIENCE = 60
 
+# A frame takes this GPU up to a second, so the page only gets one when a test asks for it.
+HOLD_FRAMES = """{
+  const request = requestAnimationFrame.bind(window), held = []
+  window.requestAnimationFrame = callback => held.push(callback)
+  window.drawFrame = () => new Promise(done => {
+    for (const callback of held.splice(0)) request(callback)
+    request(() => setTimeout(done))
+  })
+}"""
+
 
 class Tab:
     """Speaks the DevTools protocol over a pair of pipes."""
@@ -53,12 +63,15 @@ class Tab:
         assert "exceptionDetails" not in reply, reply
         return reply["result"].get("value")
 
+    def draw_frame(self):
+        self.run("drawFrame()")
+
     def click(self, label):
         self.run(f"[...document.querySelectorAll('button')].find(it => it.innerText == {label!r}).click()")
 
 
 def wait_until(condition, complaint):
-    deadline = time.monotonic() + PATIENCE / 3
+    deadline = time.monotonic() + PATIENCE
     while not condition():
         assert time.monotonic() < deadline, complaint
         time.sleep(0.1)
@@ -75,13 +88,12 @@ def find():
 
 
 @contextlib.contextmanager
-def open_page(width, height, flags=GPU_FLAGS):
+def open_page(width, height):
     """Gives a tab on the site that SITE names, and the folder that its downloads go to."""
     files = functools.partial(QuietFiles, directory=os.environ["SITE"])
     server = http.server.ThreadingHTTPServer(("127.0.0.1", 0), files)
     threading.Thread(target=server.serve_forever, daemon=True).start()
-    if os.environ.get("STET_NO_BROWSER_SANDBOX"):
-        flags = flags + ["--no-sandbox"]
+    flags = GPU_FLAGS + (["--no-sandbox"] if os.environ.get("STET_NO_BROWSER_SANDBOX") else [])
     with tempfile.TemporaryDirectory(ignore_cleanup_errors=True) as folder:
         # Chromium reads commands from descriptor 3, and replies on 4.
         browser = subprocess.Popen(
@@ -99,8 +111,11 @@ def open_page(width, height, flags=GPU_FLAGS):
             # The plain then keeps still, so that two pictures of it can be compared.
             tab.ask("Emulation.setEmulatedMedia",
                     features=[{"name": "prefers-reduced-motion", "value": "reduce"}])
+            tab.ask("Page.enable")
+            tab.ask("Page.addScriptToEvaluateOnNewDocument", source=HOLD_FRAMES)
             tab.ask("Page.navigate", url=f"http://127.0.0.1:{server.server_port}/")
             wait_until(lambda: tab.run("!!document.querySelector('#plain')"), "the page didn't open")
+            tab.draw_frame()
             yield tab, downloads
         finally:
             browser.terminate()

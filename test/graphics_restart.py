@@ -17,11 +17,15 @@ GRID = """async (png, box) => {
   const pen = new OffscreenCanvas(whole.width, whole.height).getContext('2d', {willReadFrequently: true})
   pen.drawImage(whole, 0, 0)
   const {data, width, height} = pen.getImageData(...(box ?? [0, 0, whole.width, whole.height]))
-  const sums = Array(12 * 8 * 4).fill(0)
-  for (let y = 0; y < height; y++) for (let x = 0; x < width; x++) for (let part = 0; part < 4; part++)
-    sums[(Math.floor(8 * y / height) * 12 + Math.floor(12 * x / width)) * 4 + part]
-      += data[(y * width + x) * 4 + part]
-  return sums.map(sum => sum * 12 * 8 / (width * height))
+  const sums = Array(12 * 8 * 4).fill(0), counts = [...sums]
+  for (let y = 0; y < height; y++) for (let x = 0; x < width; x++) {
+    const cell = Math.floor(8 * y / height) * 12 + Math.floor(12 * x / width)
+    for (let part = 0; part < 4; part++) {
+      sums[4 * cell + part] += data[4 * (y * width + x) + part]
+      counts[4 * cell + part] += 1
+    }
+  }
+  return sums.map((sum, i) => sum / counts[i])
 }"""
 
 
@@ -31,7 +35,9 @@ def are_alike(one, other):
 
 def pictures(tab, selector):
     """What the screen shows of each canvas. Reading a canvas itself could move it off the GPU."""
-    tab.run("new Promise(done => requestAnimationFrame(() => requestAnimationFrame(done)))")
+    # The animals arrive in one frame, and stand still in the next.
+    tab.draw_frame()
+    tab.draw_frame()
     screen = tab.ask("Page.captureScreenshot", optimizeForSpeed=True)["data"]
     return tab.run(f"""Promise.all([...document.querySelectorAll({selector!r})].map(canvas => {{
       const box = canvas.getBoundingClientRect()
@@ -51,7 +57,7 @@ def restart_graphics(tab):
     tab.run("""window.isBack = false
       document.addEventListener('contextrestored', () => isBack = true, {capture: true, once: true})""")
     tab.ask_browser("Browser.crashGpuProcess")
-    wait_until(lambda: tab.run("isBack"), "the browser restored no canvas")
+    wait_until(lambda: tab.run("drawFrame().then(() => isBack)"), "the browser restored no canvas")
 
 
 def expect_back(tab, selector, before):
@@ -79,6 +85,7 @@ def every_picture_comes_back(tab, downloads):
     assert (len(on_the_page), len(in_the_album)) == (4, 1)
     tab.click("Save the picture")
     portrait = saved_picture(tab, downloads)
+    assert are_alike(portrait, in_the_album[0]), "what was saved isn't what's shown"
 
     restart_graphics(tab)
     expect_back(tab, "dialog canvas", in_the_album)
@@ -89,9 +96,12 @@ def every_picture_comes_back(tab, downloads):
     tab.click("Undo")
     assert date(tab) == "Late December, year 1"
 
-    # The second restart is in the middle of a year, and the land is painted anew after it.
-    for _ in range(12):
+    # The second restart is in the middle of a year, and the land is painted anew after it. Animals
+    # face the way that they last walked, so they come to Late June from Early July both times.
+    for _ in range(11):
         tab.click("Undo")
+    tab.draw_frame()
+    tab.click("Undo")
     earlier = pictures(tab, "canvas")
     take_turns(tab, 1)
     on_the_page = pictures(tab, "canvas")

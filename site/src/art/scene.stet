@@ -46,6 +46,16 @@ pub fn Scene.on(canvas: HTMLCanvasElement) -> Scene? {
 
 fn hidden_pen() -> Pen? { brush.pen_for(document.create_element("canvas")) }
 
+pub fn Scene.canvases(self) -> List<HTMLCanvasElement> {
+  [@pen.canvas, @new_land.canvas, @old_land.canvas]
+}
+
+// Sets the canvases up again, and has the next frame paint the land.
+pub fn Scene.renew(edit self) {
+  for canvas in @canvases() { _ = brush.pen_for(canvas) }
+  @painted = none
+}
+
 // `elapsed` is the time since the last frame.
 pub fn Scene.draw(edit self, now: Reserve, highlight: Place?, lens: Species?, elapsed: F64) {
   // For someone who has asked for less motion, everything arrives at once and then keeps still.

@@ -31,18 +31,22 @@ pub view Album(pages: List<Census>, on.close) {
       }
     </tabs.Panel>
     <footer>
-      <button on.click={save_picture(@year)}>"Save the picture"</button>
+      <button on.click={save_picture(pages[@year - 1])}>"Save the picture"</button>
       <button class="primary" on.click={on.close()}>"Back to the plain"</button>
     </footer>
   </dialog.AlertDialog>
 }
 
-action save_picture(year: Int) {
+// The canvas that's showing is blank while the browser's graphics restart, so this paints another.
+// One that's read frequently is kept off the GPU.
+action save_picture(count: Census) {
   skip if running
 
-  canvas = document.element("canvas#portrait")
+  canvas = document.create_element("canvas")
+  _ = canvas.get_context("2d", will_read_frequently: true) else return
+  paint(canvas, count)
   picture = await canvas.blob("image/png") else return
-  Files.download(File([picture], "three-herds-year-{year}.png"))
+  Files.download(File([picture], "three-herds-year-{count.year}.png"))
 }
 
 fn paint(canvas: HTMLCanvasElement, count: Census) {
@@ -59,7 +63,7 @@ view Portrait(count: Census) {
     id="portrait"
     role="img"
     aria-label="{count.rank().title}: {portrait.caption(count)}"
-    on.mount={paint(element, count)}
+    on.mount={await brush.keep_painted(element, () => paint(element, count))}
   ></canvas>
   <div class="reckoning">
     <p id="verdict"><strong>"{count.head_count()} animals"</strong>{verdict(count)}</p>

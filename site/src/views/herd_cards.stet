@@ -2,6 +2,7 @@
 import browser
 import widgets/list_keys
 import ../advice
+import ../art/brush
 import ../art/figures { Figures, Pose }
 import ../art/stage { Point }
 import ../game
@@ -38,7 +39,7 @@ view HerdCard(family: Herd) {
       width="150"
       height="144"
       aria-hidden="true"
-      on.mount={draw_likeness(element, kind)}
+      on.mount={await brush.keep_painted(element, () => draw_likeness(element, kind))}
     ></canvas>
     <hgroup>
       <h2>{kind.title}</h2>
