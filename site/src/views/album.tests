@@ -53,6 +53,14 @@ test "the tab of the year that's shown is in view, however many years there are"
   expect row.x <= shown.x and shown.x + shown.width <= row.x + row.width + 1.0
 }
 
+test "after 20 years, the album shows that there are earlier portraits" {
+  tab = open_on(without_water(24 * 20))
+  tab.resize(1280, 720)
+  tab.click("Portraits")
+  expect text_of(tab, "[aria-selected=true]") == "Year 20"
+  expect tab.is_visible("Earlier") and tab.is_enabled("Earlier")
+}
+
 test "one click or key too many doesn't dismiss the portrait" {
   tab = open_on(without_water(23))
   tab.hover("Next turn")
