@@ -1,6 +1,8 @@
-import test_tabs { TestColor, css, wait }
+import test_tabs { BoundingBox, BrowserTab, TestColor, css, wait }
 import ../art/stage { Point }
-import ../helpers { color_at, following_the_rain, open_on, text_of, without_water }
+import ../helpers {
+  color_at, following_the_rain, open_on, open_on_touch_screen, text_of, without_water,
+}
 import ../staging { on_new_years_eve }
 
 with test_tabs
@@ -59,6 +61,59 @@ test "after 20 years, the album shows that there are earlier portraits" {
   tab.click("Portraits")
   expect text_of(tab, "[aria-selected=true]") == "Year 20"
   expect tab.is_visible("Earlier") and tab.is_enabled("Earlier")
+}
+
+fn is_within(part: BoundingBox, whole: BoundingBox) -> Bool {
+  whole.x - 1.0 <= part.x <= whole.x + whole.width - part.width + 1.0
+    and whole.y - 1.0 <= part.y <= whole.y + whole.height - part.height + 1.0
+}
+
+fn shows_year(tab: BrowserTab, year: Int) -> Bool {
+  tab.texts(css("[aria-selected=true]")) == ["Year {year}"]
+    and is_within(tab.bounding_box("Year {year}"), tab.bounding_box(css("[role=tablist]")))
+}
+
+test "clicks or taps on what's in view reach every portrait, and say when there are more" {
+  set_time_limit(120s)
+  width = each(1280, 360)
+  saved = without_water(24 * 20)
+  tab = if width == 360 { open_on_touch_screen(saved, width) } else { open_on(saved) }
+  tab.resize(width, 720)
+  tab.click("Portraits")
+  for (button, from, step) in [("Earlier", 20, -1), ("Later", 1, 1)] {
+    for count in 0..19 {
+      expect shows_year(tab, from + count * step)
+      expect is_within(tab.bounding_box(button), tab.bounding_box(css("dialog")))
+      if width == 360 { tab.tap(button) } else { tab.click(button) }
+    }
+
+    year = from + 19 * step
+    expect shows_year(tab, year) and tab.is_disabled(button)
+    saves = tab.downloads().size
+    tab.click("Save the picture")
+    expect test_tabs.becomes_true(10s, () => tab.downloads().size > saves)
+    expect tab.downloads()[saves].name == "three-herds-year-{year}.png"
+  }
+}
+
+test "the keys go along the years too, from wherever a click has left the album" {
+  tab = open_on(without_water(24 * 20))
+  tab.click("Portraits")
+  tab.click("Earlier")
+  for (key, year) in [("left", 18), ("home", 1), ("right", 2), ("end", 20)] {
+    tab.press(key)
+    expect shows_year(tab, year)
+  }
+}
+
+test "at 1280 by 720, a long album's portrait, figures and buttons fit without scrolling" {
+  set_time_limit(120s)
+  tab = open_on(following_the_rain(24 * 20))
+  tab.resize(1280, 720)
+  tab.click("Portraits")
+  frame = tab.bounding_box(css("dialog"))
+  expect is_within(frame, BoundingBox { x: 0, y: 0, width: 1280, height: 720 })
+  expect tab.bounding_boxes(css("dialog > *")).all(part => is_within(part, frame))
 }
 
 test "one click or key too many doesn't dismiss the portrait" {
