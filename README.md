@@ -10,8 +10,8 @@ each year, and all that you can do is open water.
 - Point at a pasture to count its grass, or at a herd's bar to meet that animal. Tab and the arrow
   keys do both too. Pick a grass to map its meals.
 - Each year ends with a portrait that you can save. You begin with 30 animals. 105 are The Great
-  Migration, 160 are A River of Hooves, and 220 are The Endless Plain. **How to play** has the
-  figures and the keys.
+  Migration, 160 are A River of Hooves, and 220 are The Endless Plain. In **Portraits**,
+  **Earlier** and **Later** step through the years. **How to play** has the figures and the keys.
 
 The reserve is saved in your browser. It's written in Stet, whose pages are experimental, and it has
 only been tried in Chromium. A finger can't meet an animal, since a bar only gives its name and

@@ -1,6 +1,7 @@
 // The portraits, one for each year that has ended.
 import browser
 import fields
+import icons { Icon }
 import extra/data_table
 import widgets/dialog
 import widgets/tabs
@@ -11,20 +12,49 @@ import ../rules/census { Census }
 pub view Album(pages: List<Census>, on.close) {
   var year = pages.size
 
-  // The dialog would begin at year 1's tab, and a long game has more tabs than fit.
-  task begin_at_newest { Window.focus_match("#years [role=tab]", pages.size - 1) }
+  // With the focus on the year's tab, the arrow keys go on from there.
+  fn turn_to(wanted: Int) {
+    @year = wanted
+    Window.focus_match("#years [role=tab]", wanted - 1)
+  }
+
+  // The dialog would begin at year 1's tab.
+  task begin_at_newest { turn_to(pages.size) }
+
+  // A long game has more tabs than fit.
+  task keep_in_view {
+    restart on @year
+
+    await next_draw()
+    document.query_selector("#years [aria-selected=true]")
+      ?.scroll_into_view(block: :nearest, inline: :center)
+  }
 
   // Someone who is hurrying through the turns mustn't dismiss this with their next click.
   <dialog.AlertDialog class="large" aria-label="Portraits" on.close={on.close()}>
-    <tabs.Tabs
-      id="years"
-      aria-label="Years"
-      items={List.filled_by(pages.size, index => index + 1)}
-      selected={@year}
-      on.select={@year = value}
-    >
-      view label(number) { "Year {number}" }
-    </tabs.Tabs>
+    // The arrow keys do these buttons' job, so Tab passes them by.
+    <div class="years">
+      <button class="ghost" tabindex="-1" disabled={@year == 1} on.click={turn_to(@year - 1)}>
+        <Icon name={icons.chevron_left}/>"Earlier"
+      </button>
+      <tabs.Tabs
+        id="years"
+        aria-label="Years"
+        items={List.filled_by(pages.size, index => index + 1)}
+        selected={@year}
+        on.select={@year = value}
+      >
+        view label(number) { "Year {number}" }
+      </tabs.Tabs>
+      <button
+        class="ghost"
+        tabindex="-1"
+        disabled={@year == pages.size}
+        on.click={turn_to(@year + 1)}
+      >
+        "Later"<Icon name={icons.chevron_right}/>
+      </button>
+    </div>
     <tabs.Panel id="years">
       if pages.get(@year - 1) is some(count) {
         <Portrait key={count.year} count={count}/>
