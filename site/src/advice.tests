@@ -1,4 +1,5 @@
-import ./helpers { following_the_rain }
+import test_tabs
+import ./helpers { following_the_rain, open_on, text_of }
 import ./staging { Family, Setting, mixed_grass, one_band_too_far }
 
 fn obeying(seed: u32, turns: Int) -> Reserve {
@@ -104,4 +105,50 @@ test "a pool is closed on a later band that the rain has left behind" {
 test "a ranger who only takes the advice has A River of Hooves within ten years" {
   set_time_limit(120s)
   expect obeying(u32(each(0..5)), 240).album.any(page => page.rank() == :river_of_hooves)
+}
+
+// The reserve after so many turns of taking the advice, and then this pool, which it asks for
+// first.
+fn after_opening(seed: u32, turns: Int, point: WaterPoint) -> Reserve {
+  var now = obeying(seed, turns)
+  expect advise(now) == :open_ahead(point)
+  now.toggle(point)
+  now
+}
+
+fn thirsty_after(take now: Reserve, clicks: [WaterPoint], kind: Species) -> Int {
+  for point in clicks { now.toggle(point) }
+  var count = 0
+  for plan in now.plans(kind) {
+    if plan.is_thirsty { count += plan.band.adults.size }
+  }
+
+  count
+}
+
+test "a pool that leaves as many zebras thirsty is passed over, for one that helps the wildebeest" {
+  now = after_opening(9, 108, :red_bank)
+  expect thirsty_after(now, [], :zebra) == 7 and thirsty_after(now, [], :wildebeest) == 9
+  expect thirsty_after(now, [:reed_bed], :zebra) == 7
+  expect in_words(now)
+    == "Some of the wildebeest are about to go thirsty. You could open Crane Pool. "
+      + "That will close Salt Lick."
+}
+
+test "the advice only warns, if its pool would leave more zebras thirsty" with test_tabs {
+  now = after_opening(26, 120, :fig_tree)
+  expect thirsty_after(now, [], :zebra) == 7 and thirsty_after(now, [:old_well], :zebra) == 12
+  tab = open_on(obeying(26, 120))
+  expect text_of(tab, ".advised") == "Fig Tree"
+  tab.click("Fig Tree")
+  expect text_of(tab, "#advice")
+    == "There's water open for the rain, but some of the zebras are about to go thirsty."
+  expect text_of(tab, ".advised") == ""
+}
+
+test "a pool that leaves fewer adults thirsty is offered, though a band is thirsty either way" {
+  now = after_opening(77, 81, :salt_lick)
+  expect thirsty_after(now, [], :wildebeest) == 16
+  expect thirsty_after(now, [:old_well], :wildebeest) == 8
+  expect advise(now) == :open_for_thirst(:old_well, :wildebeest)
 }
