@@ -54,6 +54,11 @@ pub fn advise(now: Reserve) -> Advice {
     }
   }
 
+  // A pool that's offered for a family's thirst, with whatever it closes, lets more of them drink.
+  claim if result is :open_for_thirst(_, kind) {
+    out_of_reach(after(now, result), kind) < out_of_reach(now, kind)
+  }
+
   // No pool is said to be left behind while the forecast has rain for it.
   claim if result is :close_behind(point) {
     every turns_ahead in 1..=4 {
@@ -86,6 +91,13 @@ pub fn advise(now: Reserve) -> Advice {
 
   thirsty = Species.all.filter(kind => now.will_thirst(kind))
   if thirsty.is_empty() { :carry_on } else { :warn_of_thirst(thirsty) }
+}
+
+// How many of a family's adults are about to graze where they can't drink.
+spec fn out_of_reach(now: Reserve, kind: Species) -> Int {
+  now.plans(kind).sum(plan => {
+    if rulebook.can_drink(plan.destination, now.water) { 0 } else { plan.band.adults.size }
+  })
 }
 
 // The most advice that there can still be: open ahead, close behind, and then open for thirst.
