@@ -101,7 +101,11 @@ it's shown.** That the cards, arrows, advice, register and portraits show it tru
   year's count begins where the last one ended is only tested.
 - **The advice comes to an end.** If you follow it, it asks for three clicks at most before the next
   turn, and none of them closes the pool that the rain is heading for. Which pool that is, and that the
-  advice does the herds any good, are only tested.
+  advice does the herds any good in the long run, are only tested.
+- **A pool that's offered for a family's thirst leaves fewer of its adults thirsty** on that turn,
+  counting whatever the click closes. It may cost another family its water. The advice only warns of
+  thirst if no thirsty band's nearest pool would help in that way, apart from a pool that's left behind
+  or would take the rain's pump. Which pool is nearest, and which band comes first, are only tested.
 - **The advice never just says to carry on while a band is about to go thirsty,** and never calls a
   pool left behind if the four-turn forecast has rain for its banks. Following it can still leave a
   band thirsty, or close such a pool by opening another. The forecast itself, and which families a
@@ -131,7 +135,7 @@ up to their first split. Drawings are checked at sample pixels, and otherwise by
 - A band may choose a bare bank over a pasture with a little food that's further from water.
 - Each family calves in a different month, so that each has its turn at needing the lush grass.
 - The advice keeps one pump for the rain, and would sooner have stragglers thirsty than left behind.
-  When it has no pool to offer a thirsty herd, it only warns.
+  It passes over a thirsty band whose nearest pool wouldn't help, and warns if it has nothing to offer.
 - If only some of a family's bands will go thirsty, the advice says "some of", and the card says which.
 - On the map of a split family's meals, white marks what would feed its largest band.
 - A pool's button never reaches the middle of a pasture, and is at least 24 pixels each way. Where the

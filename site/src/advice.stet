@@ -1,6 +1,7 @@
 // An old ranger's rules of thumb. They keep the herds near the rain, and leave the finer timing to
 // the player.
 import ./rules/plain
+import ./rules/plan { Plan }
 import ./rules/reserve { Reserve }
 import ./rules/rulebook
 import ./rules/species { Species }
@@ -38,6 +39,19 @@ fn is_rain_due(point: WaterPoint, now: Reserve) -> Bool {
   false
 }
 
+// A click can draw any band another way, and may close a pool too, so this tries it.
+fn eases_thirst(point: WaterPoint, kind: Species, now: Reserve) -> Bool {
+  var clicked = copy now
+  clicked.toggle(point)
+  thirsty_adults(clicked, kind) < thirsty_adults(now, kind)
+}
+
+fn thirsty_adults(now: Reserve, kind: Species) -> Int {
+  claim result == out_of_reach(now, kind)
+
+  now.plans(kind).sum(plan => if plan.is_thirsty { plan.band.adults.size } else { 0 })
+}
+
 pub fn advise(now: Reserve) -> Advice {
   claim match result {
     :open_ahead(point) => point == point_ahead(now) and not now.water.open.has(point)
@@ -59,6 +73,13 @@ pub fn advise(now: Reserve) -> Advice {
     out_of_reach(after(now, result), kind) < out_of_reach(now, kind)
   }
 
+  // It only warns if it has no such pool to offer.
+  claim if result is :warn_of_thirst(_) {
+    every kind: Species {
+      every plan in now.plans(kind) { not has_help(plan, kind, now) }
+    }
+  }
+
   // No pool is said to be left behind while the forecast has rain for it.
   claim if result is :close_behind(point) {
     every turns_ahead in 1..=4 {
@@ -77,14 +98,22 @@ pub fn advise(now: Reserve) -> Advice {
 
   // Taking the rain's own pump would only send the ranger back for it, and so round and round.
   can_spare_a_pump = now.water.next_to_close() != ahead
-  for kind in Species.all {
-    for plan in now.plans(kind) {
+  for done, kind in Species.all {
+    invariant every earlier in Species.all[..done] {
+      every plan in now.plans(earlier) { not has_help(plan, earlier, now) }
+    }
+
+    for at, plan in now.plans(kind) {
+      invariant every passed in now.plans(kind)[..at] { not has_help(passed, kind, now) }
+
       point = water.nearest_to(plain.center_of(plan.destination))
       is_open = now.water.open.has(point)
       if is_left_behind(point, now) {
         if is_open { return :close_behind(point) }
       } else if can_spare_a_pump and not is_open {
-        if plan.is_thirsty { return :open_for_thirst(point, kind) }
+        if plan.is_thirsty and eases_thirst(point, kind, now) {
+          return :open_for_thirst(point, kind)
+        }
       }
     }
   }
@@ -98,6 +127,16 @@ spec fn out_of_reach(now: Reserve, kind: Species) -> Int {
   now.plans(kind).sum(plan => {
     if rulebook.can_drink(plan.destination, now.water) { 0 } else { plan.band.adults.size }
   })
+}
+
+// Whether a thirsty band's nearest pool would help, and opening it breaks none of the other rules.
+spec fn has_help(plan: Plan, kind: Species, now: Reserve) -> Bool {
+  point = water.nearest_to(plain.center_of(plan.destination))
+  plan.is_thirsty
+    and not now.water.open.has(point)
+    and not is_left_behind(point, now)
+    and now.water.next_to_close() != point_ahead(now)
+    and out_of_reach(after(now, :open_for_thirst(point, kind)), kind) < out_of_reach(now, kind)
 }
 
 // The most advice that there can still be: open ahead, close behind, and then open for thirst.
