@@ -53,6 +53,27 @@ test "the keyboard can find out each adult's name, calf and strength" {
   expect text_of(tab, "[role=tooltip]") == "Mvua, with her calf Tumaini: strength 8"
 }
 
+test "during Play, a bar's tooltip follows its animal or closes" {
+  set_time_limit(120s)
+  tab = open_on(Reserve(1))
+  tab.click("Baobab")
+  tab.click("Play")
+  if each(true, false) {
+    tab.hover(css(".zebra .gauge :first-child"))
+  } else {
+    tab.press_in(css(".grass.gazelle"), "tab")
+  }
+
+  wait(1s)
+  expect text_of(tab, "[role=tooltip]") == "Amani, with her calf Tatu: strength 7"
+  wait(4s)
+  expect text_of(tab, "#date") == "Early February, year 1"
+  expect text_of(tab, "[role=tooltip]") is "Amani, with her calf Tatu: strength 6" | ""
+  wait(12s)
+  expect text_of(tab, "#date") == "Late March, year 1"
+  expect text_of(tab, "[role=tooltip]") is "Amani: strength 3" | ""
+}
+
 test "the keys still work when the adult whose bar has the focus leaves" {
   tab = open_on(without_water(7))
   tab.press_in(css(".zebra .gauge :first-child"), "end")
