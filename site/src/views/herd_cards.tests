@@ -1,4 +1,5 @@
-import test_tabs { BrowserTab, css, wait }
+import json
+import test_tabs { BrowserTab, css, role, wait }
 import ../helpers { following_the_rain, open_on, text_of, without_water }
 import ../rules/reserve { Reserve }
 import ../staging { Family, Setting, mixed_grass, sized }
@@ -72,6 +73,42 @@ test "during Play, a bar's tooltip follows its animal or closes" {
   wait(12s)
   expect text_of(tab, "#date") == "Late March, year 1"
   expect text_of(tab, "[role=tooltip]") is "Amani: strength 3" | ""
+}
+
+// A bar's own label is always up to date, and a tooltip belongs to the bar that's pointed at or has
+// the focus.
+fn is_tooltip_true(tab: BrowserTab) -> Bool {
+  tab.texts(role(:tooltip)).all(tip => {
+    tab.count(css(".gauge :is(:hover, :focus)[aria-label=\"{tip}\"]")) == 1
+  })
+}
+
+test "whatever another tab does to the herds, a tooltip that's showing is true" {
+  set_time_limit(120s)
+
+  // These are a turn in which the last zebra leaves, an Undo, another game on the same date, and a
+  // new reserve.
+  next = each(without_water(8), without_water(6), following_the_rain(7), Reserve(2))
+  tab = open_on(without_water(7))
+  if each(true, false) {
+    tab.hover(css(".zebra .gauge :last-child"))
+  } else {
+    tab.press_in(css(".zebra .gauge :first-child"), "end")
+  }
+
+  // The change comes while the tooltip is showing, or just before it would.
+  if each(true, false) {
+    wait(500ms)
+    expect tab.count(role(:tooltip)) == 1
+  }
+
+  always(
+    () => is_tooltip_true(tab),
+    () => {
+      tab.store(:local, "reserve", json.encode(next))
+      wait(500ms)
+    },
+  )
 }
 
 test "the keys still work when the adult whose bar has the focus leaves" {
