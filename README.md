@@ -141,6 +141,7 @@ up to their first split. Drawings are checked at sample pixels, and otherwise by
 - A pool's button never reaches the middle of a pasture, and is at least 24 pixels each way. Where the
   plain is under 640 pixels wide, a tap on a pool's name goes to whatever is beneath it, and the names
   are hidden while meals are mapped.
+- A tooltip closes whenever any animal changes or leaves, even by a turn in another tab.
 - Holding a key repeats Next turn and Undo, but not Play or a pool.
 - If a save can't be read, the page says so and offers a new reserve. The first move replaces the
   save, and keeps its text in the browser's storage as "reserve.unread".

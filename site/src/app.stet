@@ -37,7 +37,8 @@ view Page() {
       some(:help) => <Help on.close={game.close_overlay()}/>
       none => {}
     }
-    <tooltips.Tooltips/>
+    // A tooltip reads its words just once, so it starts over whenever any animal changes.
+    <tooltips.Tooltips key={game.now.herds.map(family => family.adults)}/>
     <dialog.ConfirmDialog/>
   </main>
 }

@@ -59,7 +59,8 @@ test "during Play, a bar's tooltip follows its animal or closes" {
   tab = open_on(Reserve(1))
   tab.click("Baobab")
   tab.click("Play")
-  if each(true, false) {
+  is_pointed_at = each(true, false)
+  if is_pointed_at {
     tab.hover(css(".zebra .gauge :first-child"))
   } else {
     tab.press_in(css(".grass.gazelle"), "tab")
@@ -70,9 +71,13 @@ test "during Play, a bar's tooltip follows its animal or closes" {
   wait(4s)
   expect text_of(tab, "#date") == "Early February, year 1"
   expect text_of(tab, "[role=tooltip]") is "Amani, with her calf Tatu: strength 6" | ""
-  wait(12s)
-  expect text_of(tab, "#date") == "Late March, year 1"
+  expect test_tabs.becomes_true(16s, () => text_of(tab, "#date") == "Late March, year 1")
   expect text_of(tab, "[role=tooltip]") is "Amani: strength 3" | ""
+
+  // The next bar's still opens.
+  if is_pointed_at { tab.hover(css(".zebra .gauge :nth-child(2)")) } else { tab.press("right") }
+  wait(1s)
+  expect text_of(tab, "[role=tooltip]") == "Zuri: strength 3"
 }
 
 // A bar's own label is always up to date, and a tooltip belongs to the bar that's pointed at or has
