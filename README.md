@@ -122,10 +122,12 @@ animals, their order, its calves' mothers or its portraits disagree with its reg
 animals, their order and the portraits are only tested.
 
 All the rest is only tested: how a reserve begins, that order and spacing matter, the weather, the
-ranks, saving, opening a save from before bands, Undo, two tabs, and the layout.
+ranks, saving, opening a save from before bands, Undo, two tabs, the layout, taps on a phone, and that
+tooltips stay true. A script restarts Chromium's graphics, and compares every picture before and after.
 The turn is also compared with a slow model, ties included. Wherever nobody makes do, it's compared
 with a turn that has no making do, and that one replays five games from the last version without bands,
-up to their first split. Drawings are checked at sample pixels, and otherwise by eye.
+up to their first split. Drawings are checked at sample pixels, and otherwise by eye, as is that a
+pool's ring stays off the mapped numbers.
 
 ## Where the brief was silent
 
@@ -159,7 +161,8 @@ In site/src, rules/ has the game and its claims, with no vars or views. There, r
 promises.stet and roll_call.stet are only for the proofs. A family keeps its adults in one list, in
 order of age, and each wears its band's tag. plan.stet works out what the bands will do, for both the
 cards and the turn. game.stet holds the state, art/ draws on the canvases, and views/ has the markup.
-staging.tests sets up a reserve for a test.
+staging.tests sets up a reserve for a test. At the project's top, test/ has the script that restarts
+the graphics.
 
 The page uses Stet's look, icons, dialogs, tabs, tooltips, shortcuts, list keys, data table and undo.
 It leaves out toasts, since news belongs on its herd's card, where Undo takes it back too. It leaves
