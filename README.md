@@ -105,7 +105,8 @@ it's shown.** That the cards, arrows, advice, register and portraits show it tru
 - **A pool that's offered for a family's thirst leaves fewer of its adults thirsty** on that turn,
   counting whatever the click closes. It may cost another family its water. The advice only warns of
   thirst if no thirsty band's nearest pool would help in that way, apart from a pool that's left behind
-  or would take the rain's pump. Which pool is nearest, and which band comes first, are only tested.
+  or would take the rain's pump. Which pool is nearest, how far from the rain counts as left behind,
+  and which band comes first are only tested.
 - **The advice never just says to carry on while a band is about to go thirsty,** and never calls a
   pool left behind if the four-turn forecast has rain for its banks. Following it can still leave a
   band thirsty, or close such a pool by opening another. The forecast itself, and which families a
