@@ -152,3 +152,11 @@ test "a pool that leaves fewer adults thirsty is offered, though a band is thirs
   expect thirsty_after(now, [:old_well], :wildebeest) == 8
   expect advise(now) == :open_for_thirst(:old_well, :wildebeest)
 }
+
+test "a warning names each thirsty family, and says of each whether it's only some" {
+  (turns, who) = each((14, "the wildebeest"), (64, "some of the wildebeest"))
+  var now = obeying(1, turns)
+  _ = heed(edit now)
+  expect in_words(now)
+    == "There's water open for the rain, but {who} and the gazelles are about to go thirsty."
+}

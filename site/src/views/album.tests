@@ -55,6 +55,13 @@ test "the tab of the year that's shown is in view, however many years there are"
   expect row.x <= shown.x and shown.x + shown.width <= row.x + row.width + 1.0
 }
 
+test "the first year's portrait has none before it or after it" {
+  tab = open_on(following_the_rain(23))
+  tab.click("Next turn")
+  expect text_of(tab, "[role=tab]") == "Year 1"
+  expect tab.is_disabled("Earlier") and tab.is_disabled("Later")
+}
+
 test "after 20 years, the album shows that there are earlier portraits" {
   tab = open_on(without_water(24 * 20))
   tab.resize(1280, 720)

@@ -1,9 +1,10 @@
 import test_tabs { BrowserTab, TestColor, css, wait }
 import ../art/stage
 import ../helpers { color_at, open_on, text_of }
+import ../rules/pasture { Pasture }
 import ../rules/plain { Place }
 import ../rules/reserve { Reserve }
-import ../staging
+import ../staging { Setting }
 
 with test_tabs
 
@@ -63,6 +64,43 @@ test "the arrow keys stop at the edges of the plain, and Down goes down" {
   expect text_of(tab, "#pasture small").starts_with("1 step from water")
   for _ in 0..2 { tab.press("down") }
   expect text_of(tab, "#pasture small").starts_with("Beside water")
+}
+
+test "the arrow keys start in the middle, and a pool's key changes the walk but takes no turn" {
+  tab = open_on(Reserve(1))
+  tab.press_in(css("#plain"), "left")
+  expect text_of(tab, "#pasture small") == "3 steps from water, with 0 of 60 tufts grazed."
+  tab.press("left")
+  expect text_of(tab, "#pasture small") == "2 steps from water, with 0 of 60 tufts grazed."
+  tab.press("1")
+  expect text_of(tab, "#pasture small") == "No water is open, with 0 of 60 tufts grazed."
+  expect tab.is_disabled("Undo")
+}
+
+test "a grass that's gone is told from one that has too little for a meal" {
+  tab = open_on(Setting { families: [], ground: Pasture { leafy: 1, lawn: 59 } }.reserve())
+  tab.press_in(css("#plain"), "left")
+  expect tab.texts(css(".grass small"))
+    == ["None here.", "1 tuft, enough for 0 wildebeest.", "None here."]
+}
+
+test "just the last grass that was picked is mapped, through a turn and Undo but not a reload" {
+  tab = open_on(Reserve(1))
+  tab.click(css(".grass.zebra"))
+  for step in [
+    css(".grass.wildebeest"),
+    css("button", text: "Next turn"),
+    css("button", text: "Undo"),
+  ] {
+    tab.click(step)
+    expect tab.count(css(".grass[aria-pressed=true]")) == 1
+    expect tab.attribute(css(".grass.wildebeest"), "aria-pressed") == "true"
+    expect text_of(tab, "#pasture")
+      == "Meals for wildebeest A number on white would feed the whole herd."
+  }
+
+  tab.reload()
+  expect text_of(tab, "#pasture strong") == "Read the grass"
 }
 
 fn white_badges(tab: BrowserTab) -> List<Place> {

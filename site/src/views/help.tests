@@ -1,5 +1,5 @@
 import test_tabs { css, wait }
-import ../helpers { open_on, text_of }
+import ../helpers { open_on, open_points, text_of }
 import ../rules/reserve { Reserve }
 
 with test_tabs
@@ -30,4 +30,18 @@ test "the help explains making do" {
   tab.click("How to play")
   expect tab.has_text(css(".topics"), "A zebra who gets no tall grass eats 3 tufts of leafy grass")
   expect tab.has_text(css(".topics"), "lush pasture it counts as green, and on any other as dry.")
+}
+
+test "the help lists the keys, which do nothing while it's open" {
+  tab = open_on(Reserve(1))
+  tab.click("How to play")
+  tab.click(css("summary", text: "Keys"))
+  expect tab.texts(css("details dt")) == [
+    "Next turn", "Play or pause", "Undo a turn", "Baobab", "Fig Tree", "Lion Rock", "Crane Pool",
+    "Salt Lick", "Red Bank", "Reed Bed", "Hippo Pan", "Old Well",
+  ]
+  expect tab.texts(css("details dd")).join(" ") == "N P U 1 2 3 4 5 6 7 8 9"
+  tab.press("2")
+  tab.click("Close")
+  expect open_points(tab) == "Baobab"
 }

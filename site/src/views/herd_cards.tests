@@ -34,6 +34,15 @@ test "each adult has a bar of strength, and the figure is their average" {
     == "Amani, with her calf Tatu: strength 10"
 }
 
+test "a lone calf is counted, and its name goes round again once the names run out" {
+  families = [Family { species: :zebra, places: [18], bands: sized(18), mothers: [0] }]
+  tab = open_on(Setting { families }.reserve())
+  expect text_of(tab, ".zebra .ages") == "18 adults, 1 calf"
+    and text_of(tab, ".zebra .heads") == "19"
+  expect tab.name_of(css(".zebra .gauge :first-child"))
+    == "Amani, with her calf Amani 2: strength 8"
+}
+
 test "the bar of a zebra who went hungry is the only weak one in its band" {
   tab = open_on(staging.ten_zebras_on(staging.bank_with(18, 9)).after_a_turn())
   expect tab.attribute(css(".zebra .weak"), "data-tip") == "Nuru: strength 6"
