@@ -25,9 +25,9 @@ pub fn on_herd(now: Reserve, family: Herd) -> List<Report> {
 
 pub fn on_band(plan: Plan) -> List<Report> {
   var lines: List<Report> = [next_meal(plan)]
-  if plan.making_do > 0 {
-    verb = if plan.making_do == 1 { "makes" } else { "make" }
-    lines.push(Report { text: "{plan.making_do} {verb} do with leafy grass." })
+  if plan.make_do_meals > 0 {
+    verb = if plan.make_do_meals == 1 { "makes" } else { "make" }
+    lines.push(Report { text: "{plan.make_do_meals} {verb} do with leafy grass." })
   }
 
   if plan.is_thirsty {
@@ -45,16 +45,16 @@ fn next_meal(plan: Plan) -> Report {
   }
 
   food = "{plan.richness.name} {plan.band.species.food}"
-  (fed, mouths) = (plan.fed, plan.band.adults.size)
-  if fed == mouths {
+  (meals, mouths) = (plan.meals, plan.band.adults.size)
+  if meals == mouths {
     return Report { text: "{move}: {food} for all.", is_trouble: plan.richness == :dry }
   }
 
-  if fed == 0 {
+  if meals == 0 {
     return Report { text: "{move}: no {plan.band.species.food} to eat.", is_trouble: true }
   }
 
-  Report { text: "{move}: {food} for {fed} of {mouths}.", is_trouble: true }
+  Report { text: "{move}: {food} for {meals} of {mouths}.", is_trouble: true }
 }
 
 fn nursing(family: Herd, plans: [Plan]) -> Report {
@@ -68,7 +68,7 @@ fn nursing(family: Herd, plans: [Plan]) -> Report {
 }
 
 fn leaves_a_mother_short(plan: Plan) -> Bool {
-  lush_meals = if plan.richness == :lush { plan.fed } else { 0 }
+  lush_meals = if plan.richness == :lush { plan.meals } else { 0 }
   plan.band.adults[lush_meals..].any(adult => adult.calf is not none)
 }
 

@@ -34,9 +34,9 @@ pub fn Band.can_join(self, other: Band) -> Bool {
 }
 
 // How many of the adults a pasture can feed. Calves live on milk.
-pub fn Band.fed_by(self, grass: Pasture) -> Int { min(@adults.size, grass.meals_for(@species)) }
+pub fn Band.meals_on(self, grass: Pasture) -> Int { min(@adults.size, grass.meals_for(@species)) }
 
 // How many of the rest can make do there.
-pub fn Band.making_do_on(self, grass: Pasture) -> Int {
-  min(@adults.size - @fed_by(grass), grass.poorer_meals_for(@species))
+pub fn Band.make_do_meals_on(self, grass: Pasture) -> Int {
+  min(@adults.size - @meals_on(grass), grass.make_do_meals_for(@species))
 }

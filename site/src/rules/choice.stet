@@ -29,7 +29,7 @@ pub fn Prospect.appeal_to(self, band: Band) -> Int {
   claim result
     == rulebook.appeal(band, rulebook.meals_in(@grass, band.species), @grass.moisture, @walk else 0)
 
-  food = band.fed_by(@grass) * @grass.richness().worth / band.adults.size
+  food = band.meals_on(@grass) * @grass.richness().worth / band.adults.size
   food - cost_of_a_step * (@walk else 0)
 }
 

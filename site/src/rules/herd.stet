@@ -133,16 +133,16 @@ pub fn Herd.walk_to(edit self, tag: Tag, place: Place) {
 // A band's adults eat one at a time, each from what the ones before it have left.
 pub fn Herd.graze(edit self, tag: Tag, edit grass: Pasture, turn: Turn, is_thirsty: Bool) {
   spec species = old @species
-  spec fed = rulebook.meals(old grass, species, rulebook.band_size(old @adults, tag))
-  spec hungry = rulebook.band_size(old @adults, tag) - fed
-  spec making_do = min(hungry, rulebook.poorer_meals_in(old grass.leafy, species))
-  claim plan.has_lost_meals(old grass, grass, species, fed, making_do)
+  spec meals = rulebook.meals(old grass, species, rulebook.band_size(old @adults, tag))
+  spec hungry = rulebook.band_size(old @adults, tag) - meals
+  spec make_do_meals = min(hungry, rulebook.make_do_meals_in(old grass.leafy, species))
+  claim plan.has_lost_meals(old grass, grass, species, meals, make_do_meals)
 
   // Those whose meals were taken from the pasture are the only ones to get the good of one.
   claim identical(self, Herd { ..old self, adults: @adults }) and @adults.size == old @adults.size
   claim every i, adult in old @adults {
     elders = rulebook.elders_in_band(old @adults, i)
-    meal = rulebook.meal_after(elders, fed, making_do, (old grass).richness())
+    meal = rulebook.meal_after(elders, meals, make_do_meals, (old grass).richness())
     after = adult.after_meal(meal, species.is_nursing(turn), is_thirsty)
     @adults[i] == if adult.band == tag { after } else { adult }
   }

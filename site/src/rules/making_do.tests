@@ -91,7 +91,7 @@ test "zebras make do with only the leaves that wildebeest leave" {
   (leafy, youngest_four) = each((14, [6, 6, 6, 6]), (19, [9, 6, 6, 6]), (26, [9, 9, 9, 9]))
   var setting = ten_zebras_on(bank_with(18, leafy))
   setting.families.push(Family { species: :wildebeest, places: [17], bands: sized(7) })
-  expect setting.reserve().plans(:zebra)[0].making_do == youngest_four.count(it => it == 9)
+  expect setting.reserve().plans(:zebra)[0].make_do_meals == youngest_four.count(it => it == 9)
   expect strengths(setting.after_a_turn())[6..] == youngest_four
   expect strengths(setting.after_a_turn(), kind: :wildebeest) == List.filled(7, 10)
 }
@@ -99,7 +99,7 @@ test "zebras make do with only the leaves that wildebeest leave" {
 test "bands that share a pasture make do in their order" {
   families = [Family { species: :zebra, places: [18, 18], bands: "abbbaa" }]
   setting = Setting { families, patches: [(18, bank_with(3, 9))] }
-  expect setting.reserve().plans(:zebra).map(it => (Int(it.fed), Int(it.making_do)))
+  expect setting.reserve().plans(:zebra).map(it => (Int(it.meals), Int(it.make_do_meals)))
     == [(1, 2), (0, 1)]
   expect strengths(setting.after_a_turn()) == [10, 9, 6, 6, 9, 9]
 }

@@ -24,7 +24,7 @@ pub table Richness | worth: Int | regrowth: Int | aging: Int {
 }
 
 // The meal that making do is as good as, on ground of this richness.
-pub table poorer(ground: Richness) -> Richness {
+pub table make_do_richness(ground: Richness) -> Richness {
   :lush          => :green
   :green or :dry => :dry
 }
@@ -60,7 +60,7 @@ pub fn Pasture.food_for(self, species: Species) -> Tufts {
 pub fn Pasture.meals_for(self, species: Species) -> Int { @food_for(species) / species.appetite }
 
 // How many of this family could make do here, if they found none of their own grass.
-pub fn Pasture.poorer_meals_for(self, species: Species) -> Int {
+pub fn Pasture.make_do_meals_for(self, species: Species) -> Int {
   if species == :zebra { @leafy / species.appetite } else { 0 }
 }
 
@@ -92,11 +92,11 @@ pub fn Pasture.serve(edit self, species: Species) -> Bool {
 }
 
 // One hungry adult makes do with leafy grass. Returns false, and takes nothing, if it can't.
-pub fn Pasture.serve_poorer(edit self, species: Species) -> Bool {
+pub fn Pasture.serve_make_do(edit self, species: Species) -> Bool {
   claim result == (species == :zebra and old @leafy >= 3)
   claim rulebook.sward_of(self) == rulebook.grazed(old self, 0, 0, 0, if result { 1 } else { 0 })
 
-  if @poorer_meals_for(species) == 0 { return false }
+  if @make_do_meals_for(species) == 0 { return false }
   meal = species.appetite
   self = Pasture { ..self, leafy: @leafy - meal, stubble: @stubble + meal }
   true
@@ -105,7 +105,7 @@ pub fn Pasture.serve_poorer(edit self, species: Species) -> Bool {
 // One adult has the best meal that's left for it. This is what that's as good as, or none.
 pub fn Pasture.feed(edit self, species: Species) -> Richness? {
   if @serve(species) { return @richness() }
-  if @serve_poorer(species) { poorer(@richness()) } else { none }
+  if @serve_make_do(species) { make_do_richness(@richness()) } else { none }
 }
 
 // Half a month passes, in which no tuft moves on by more than one stage.

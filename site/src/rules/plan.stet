@@ -10,14 +10,14 @@ import ./rulebook
 import ./species { Species }
 import ./water { Water }
 
-// `fed` is how many of the band's adults will get a meal of their own grass, and `making_do` is how
-// many more will get a poorer one.
+// `meals` is how many of the band's adults will eat their own grass, and `make_do_meals` is how
+// many more will make do with leaves.
 pub data Plan {
   band: Band,
   destination: Place,
   richness: Richness,
-  fed: Size,
-  making_do: Size,
+  meals: Size,
+  make_do_meals: Size,
   is_thirsty: Bool,
 }
 
@@ -40,21 +40,21 @@ pub fn make(family: Herd, pastures: Pastures, water: Water) -> List<Plan> {
     // `left` has lost just the meals that are in the plans so far.
     invariant is_left_by(plans, family.species, pastures, left)
     invariant if family.species != :zebra {
-      every plan in plans { plan.making_do == 0 }
+      every plan in plans { plan.make_do_meals == 0 }
     }
 
     destination = choice.choose(band, left, water)
     prospect = choice.prospect_at(destination, left, water)
-    prove if family.species != :zebra { rulebook.poorer_meals_taken(plans, destination) == 0 }
-    prove left[destination].poorer_meals_for(family.species)
-      == rulebook.poorer_meals_in(pastures[destination].leafy, family.species)
-        - rulebook.poorer_meals_taken(plans, destination)
+    prove if family.species != :zebra { rulebook.make_do_meals_taken(plans, destination) == 0 }
+    prove left[destination].make_do_meals_for(family.species)
+      == rulebook.make_do_meals_in(pastures[destination].leafy, family.species)
+        - rulebook.make_do_meals_taken(plans, destination)
     plans.push(Plan {
       band,
       destination,
       richness: prospect.grass.richness(),
-      fed: band.fed_by(prospect.grass),
-      making_do: band.making_do_on(prospect.grass),
+      meals: band.meals_on(prospect.grass),
+      make_do_meals: band.make_do_meals_on(prospect.grass),
       is_thirsty: prospect.is_too_far_from_water(),
     })
 
@@ -74,8 +74,8 @@ pub fn left_by(family: Herd, pastures: Pastures, water: Water) -> Pastures {
   for at, plan in plans {
     invariant is_left_by(plans[..at], family.species, pastures, left)
 
-    prove plan.fed == plan.band.fed_by(left[plan.destination])
-    prove plan.making_do == plan.band.making_do_on(left[plan.destination])
+    prove plan.meals == plan.band.meals_on(left[plan.destination])
+    prove plan.make_do_meals == plan.band.make_do_meals_on(left[plan.destination])
     set_aside_meals(edit left[plan.destination], plan.band)
   }
 
@@ -87,8 +87,8 @@ fn set_aside_meals(edit grass: Pasture, band: Band) {
     old grass,
     grass,
     band.species,
-    band.fed_by(old grass),
-    band.making_do_on(old grass),
+    band.meals_on(old grass),
+    band.make_do_meals_on(old grass),
   )
 
   for _ in band.adults { _ = grass.feed(band.species) }
@@ -100,12 +100,12 @@ pub spec fn can_be_carried_out(plans: [Plan], family: Herd, pastures: Pastures) 
   every i, plan in plans {
     meals = rulebook.meals_in(pastures[plan.destination], family.species)
       - rulebook.meals_taken(plans[..i], plan.destination)
-    poorer_meals = rulebook.poorer_meals_in(pastures[plan.destination].leafy, family.species)
-      - rulebook.poorer_meals_taken(plans[..i], plan.destination)
+    make_do_meals = rulebook.make_do_meals_in(pastures[plan.destination].leafy, family.species)
+      - rulebook.make_do_meals_taken(plans[..i], plan.destination)
     mouths = rulebook.band_size(family.adults, plan.band.tag)
     plan.band.place == family.places[plan.band.tag]
-      and plan.fed == min(mouths, meals)
-      and plan.making_do == min(mouths - plan.fed, poorer_meals)
+      and plan.meals == min(mouths, meals)
+      and plan.make_do_meals == min(mouths - plan.meals, make_do_meals)
       and plan.richness == rulebook.richness(pastures[plan.destination].moisture)
       and every j in 0..i { plans[j].band.tag != plan.band.tag }
   }
@@ -119,7 +119,7 @@ pub fn carry_out(plans: [Plan], edit family: Herd, edit pastures: Pastures, turn
 
   // Each band goes where its plan said, and just as many eat as it said.
   claim every plan in plans { family.places[plan.band.tag] == plan.destination }
-  claim family.adults == rulebook.fed(old family.adults, family.species, plans, turn)
+  claim family.adults == rulebook.after_grazing(old family.adults, family.species, plans, turn)
   claim is_left_by(plans, family.species, old pastures, pastures)
 
   spec was = family
@@ -135,7 +135,7 @@ pub fn carry_out(plans: [Plan], edit family: Herd, edit pastures: Pastures, turn
     }
 
     invariant every i, adult in family.adults {
-      adult == rulebook.after_grazing(was.adults, i, was.species, plans[..at], turn)
+      adult == rulebook.adult_after_grazing(was.adults, i, was.species, plans[..at], turn)
     }
 
     invariant is_left_by(plans[..at], was.species, before, pastures)
@@ -146,7 +146,7 @@ pub fn carry_out(plans: [Plan], edit family: Herd, edit pastures: Pastures, turn
       pastures[plan.destination],
       was.species,
       rulebook.band_size(family.adults, plan.band.tag),
-    ) == plan.fed
+    ) == plan.meals
 
     family.walk_to(plan.band.tag, plan.destination)
     family.graze(plan.band.tag, edit pastures[plan.destination], turn, plan.is_thirsty)
@@ -175,8 +175,8 @@ pub proof fn same_food_same_plans(
 pub spec fn is_left_by(plans: [Plan], kind: Species, before: Pastures, left: Pastures) -> Bool {
   every place: Place {
     meals = rulebook.meals_taken(plans, place)
-    making_do = rulebook.poorer_meals_taken(plans, place)
-    has_lost_meals(before[place], left[place], kind, meals, making_do)
+    make_do_meals = rulebook.make_do_meals_taken(plans, place)
+    has_lost_meals(before[place], left[place], kind, meals, make_do_meals)
   }
 }
 
@@ -186,14 +186,14 @@ pub spec fn has_lost_meals(
   grass: Pasture,
   kind: Species,
   meals: Int,
-  making_do: Int,
+  make_do_meals: Int,
 ) -> Bool {
   rulebook.sward_of(grass) == rulebook.grazed(
     was,
     if kind == :zebra { meals } else { 0 },
     if kind == :wildebeest { meals } else { 0 },
     if kind == :gazelle { meals } else { 0 },
-    if kind == :zebra { making_do } else { 0 },
+    if kind == :zebra { make_do_meals } else { 0 },
   )
 }
 

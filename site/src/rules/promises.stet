@@ -29,7 +29,9 @@ spec fn Passage.is_by_the_book(self) -> Bool {
     and rulebook.has_regrouped(@settled, @family)
 }
 
-spec fn Passage.grazers(self) -> [Adult] { rulebook.fed(@was.adults, @was.species, @plans, @turn) }
+spec fn Passage.grazers(self) -> [Adult] {
+  rulebook.after_grazing(@was.adults, @was.species, @plans, @turn)
+}
 
 spec fn Passage.keeps(self, adult: Adult) -> Bool {
   @family.adults.any(stayer => stayer.id == adult.id)
@@ -91,9 +93,9 @@ pub proof fn making_do_is_a_last_resort(step: Passage, wildebeest: [Plan], at: I
   require rulebook.are_making_do(step.plans, step.was.species, wildebeest, step.pastures)
 
   spec it = step.plans[at]
-  spec eaten = rulebook.meals_taken(step.plans[..at], it.destination) + it.fed
-  claim it.fed + it.making_do <= it.band.adults.size
-  claim if it.making_do > 0 {
+  spec eaten = rulebook.meals_taken(step.plans[..at], it.destination) + it.meals
+  claim it.meals + it.make_do_meals <= it.band.adults.size
+  claim if it.make_do_meals > 0 {
     step.was.species == :zebra and step.pastures[it.destination].tall - 3 * eaten < 3
   }
 }
@@ -104,7 +106,7 @@ pub proof fn no_leaf_is_eaten_twice(zebras: [Plan], wildebeest: Passage, place: 
   require rulebook.are_making_do(zebras, :zebra, wildebeest.plans, wildebeest.pastures)
 
   spec spare = wildebeest.pastures[place].leafy - 2 * rulebook.meals_taken(wildebeest.plans, place)
-  claim 3 * rulebook.poorer_meals_taken(zebras, place) <= spare
+  claim 3 * rulebook.make_do_meals_taken(zebras, place) <= spare
 
   no_meal_is_eaten_twice(wildebeest, place)
 }

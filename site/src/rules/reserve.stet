@@ -170,7 +170,7 @@ spec fn grass_left(before: Reserve, place: Place) -> Sward {
     rulebook.meals_taken(before.plans(:zebra), place),
     rulebook.meals_taken(before.plans(:wildebeest), place),
     rulebook.meals_taken(before.plans(:gazelle), place),
-    rulebook.poorer_meals_taken(before.plans(:zebra), place),
+    rulebook.make_do_meals_taken(before.plans(:zebra), place),
   )
 }
 
@@ -192,7 +192,7 @@ fn Reserve.feed_herds(edit self) {
 }
 
 spec fn has_grazed(was: Herd, family: Herd, plans: [Plan], turn: Turn) -> Bool {
-  family.adults == rulebook.fed(was.adults, was.species, plans, turn)
+  family.adults == rulebook.after_grazing(was.adults, was.species, plans, turn)
     and family.entries == was.entries
     and every it in plans { family.places[it.band.tag] == it.destination }
 }

@@ -66,23 +66,23 @@ test "bands go where they were bound, and their meals are gone from there" (
           expect after.herd(family.species).places[adult.band] == it.destination
         }
 
-        var fed = 0
+        var meals = 0
         for _ in it.band.adults {
-          if expected[it.destination].serve(family.species) { fed += 1 }
+          if expected[it.destination].serve(family.species) { meals += 1 }
         }
 
-        expect fed == it.fed
+        expect meals == it.meals
       }
     }
 
     for it in before.plans(:zebra) {
-      hungry = it.band.adults.size - it.fed
-      var making_do = 0
+      hungry = it.band.adults.size - it.meals
+      var make_do_meals = 0
       for _ in 0..hungry {
-        if expected[it.destination].serve_poorer(:zebra) { making_do += 1 }
+        if expected[it.destination].serve_make_do(:zebra) { make_do_meals += 1 }
       }
 
-      expect making_do == it.making_do
+      expect make_do_meals == it.make_do_meals
     }
 
     for place in plain.places { expected[place].grow(after.rain().falls_on(place)) }
@@ -137,7 +137,7 @@ test "making do changes nothing in a turn but the zebras who do it, and their pa
   check_each_turn(seed, moves, (before, after) => {
     var without = copy before
     without.advance_without_making_do()
-    places = before.plans(:zebra).filter(it => it.making_do > 0).map(it => it.destination)
+    places = before.plans(:zebra).filter(it => it.make_do_meals > 0).map(it => it.destination)
     if places.is_empty() { expect after == without }
     expect after.herds[1..] == without.herds[1..]
     for place in plain.places {

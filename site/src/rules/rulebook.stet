@@ -48,7 +48,7 @@ pub spec fn meals(grass: Pasture, kind: Species, adults: Int) -> Int {
 }
 
 // Only a zebra can make do, and it takes three leafy tufts.
-pub spec fn poorer_meals_in(leafy: Int, kind: Species) -> Int {
+pub spec fn make_do_meals_in(leafy: Int, kind: Species) -> Int {
   if kind == :zebra { leafy / 3 } else { 0 }
 }
 
@@ -58,12 +58,12 @@ pub spec fn grazed(
   zebras: Int,
   wildebeest: Int,
   gazelles: Int,
-  making_do: Int,
+  make_do_meals: Int,
 ) -> Sward {
   Sward {
     tall: grass.tall - 3 * zebras,
-    stubble: grass.stubble + 3 * zebras + 3 * making_do,
-    leafy: grass.leafy - 2 * wildebeest - 3 * making_do,
+    stubble: grass.stubble + 3 * zebras + 3 * make_do_meals,
+    leafy: grass.leafy - 2 * wildebeest - 3 * make_do_meals,
     lawn: grass.lawn + 2 * wildebeest + 2 * gazelles,
     shoots: grass.shoots - 2 * gazelles,
     moisture: grass.moisture,
@@ -172,12 +172,12 @@ pub spec fn are_in_order(bands: [Band], family: Herd) -> Bool {
 
 // The meals of their own grass that these bands eat on one pasture.
 pub spec fn meals_taken(plans: [Plan], place: Place) -> Int {
-  plans.sum(plan => if plan.destination == place { Int(plan.fed) } else { 0 })
+  plans.sum(plan => if plan.destination == place { Int(plan.meals) } else { 0 })
 }
 
 // How many from these bands make do on one pasture.
-pub spec fn poorer_meals_taken(plans: [Plan], place: Place) -> Int {
-  plans.sum(plan => if plan.destination == place { Int(plan.making_do) } else { 0 })
+pub spec fn make_do_meals_taken(plans: [Plan], place: Place) -> Int {
+  plans.sum(plan => if plan.destination == place { Int(plan.make_do_meals) } else { 0 })
 }
 
 // The meals that a pasture still has for a band, once the earlier bands of its family have eaten.
@@ -219,7 +219,7 @@ pub spec fn is_plan(plan: Plan, earlier: [Plan], pastures: Pastures, pools: Wate
   meals_there = meals_left(plan.band, earlier, pastures, plan.destination)
   is_best_nearby(plan.destination, plan.band, earlier, pastures, pools)
     and plan.richness == richness(pastures[plan.destination].moisture)
-    and plan.fed == min(plan.band.adults.size, meals_there)
+    and plan.meals == min(plan.band.adults.size, meals_there)
     and plan.is_thirsty != can_drink(plan.destination, pools)
 }
 
@@ -237,15 +237,15 @@ pub spec fn are_making_do(
 ) -> Bool {
   every i, plan in plans {
     leafy = pastures[plan.destination].leafy - 2 * meals_taken(wildebeest, plan.destination)
-    spare = poorer_meals_in(leafy, kind) - poorer_meals_taken(plans[..i], plan.destination)
-    plan.making_do == min(plan.band.adults.size - plan.fed, spare)
+    spare = make_do_meals_in(leafy, kind) - make_do_meals_taken(plans[..i], plan.destination)
+    plan.make_do_meals == min(plan.band.adults.size - plan.meals, spare)
   }
 }
 
 // What an adult's meal is as good as, when so many of its band have eaten before it.
-pub spec fn meal_after(elders: Int, fed: Int, making_do: Int, ground: Richness) -> Richness? {
-  if elders < fed { return ground }
-  if elders >= fed + making_do { return none }
+pub spec fn meal_after(elders: Int, meals: Int, make_do_meals: Int, ground: Richness) -> Richness? {
+  if elders < meals { return ground }
+  if elders >= meals + make_do_meals { return none }
   if ground == :lush { Richness.green } else { Richness.dry }
 }
 
@@ -268,14 +268,14 @@ pub spec fn strength_after(
 }
 
 // The adults after grazing, where those at the front of each band eat first.
-pub spec fn fed(adults: [Adult], kind: Species, plans: [Plan], turn: Turn) -> [Adult] {
+pub spec fn after_grazing(adults: [Adult], kind: Species, plans: [Plan], turn: Turn) -> [Adult] {
   claim result.size == adults.size
 
-  range_list(0, adults.size).map(i => after_grazing(adults, i, kind, plans, turn))
+  range_list(0, adults.size).map(i => adult_after_grazing(adults, i, kind, plans, turn))
 }
 
 // An adult is as it was until its band has a plan.
-pub spec fn after_grazing(
+pub spec fn adult_after_grazing(
   adults: [Adult],
   at: Int,
   kind: Species,
@@ -285,7 +285,7 @@ pub spec fn after_grazing(
   require 0 <= at < adults.size
 
   plan = plans.first_where(plan => plan.band.tag == adults[at].band) else return adults[at]
-  meal = meal_after(elders_in_band(adults, at), plan.fed, plan.making_do, plan.richness)
+  meal = meal_after(elders_in_band(adults, at), plan.meals, plan.make_do_meals, plan.richness)
   strength = strength_after(adults[at], meal, is_nursing_time(kind, turn), plan.is_thirsty)
   Adult { ..adults[at], strength }
 }
@@ -358,7 +358,7 @@ pub spec fn has_had_its_turn(
   turn: Turn,
   next_turn: Turn,
 ) -> Bool {
-  grazers = fed(was.adults, was.species, plans, turn)
+  grazers = after_grazing(was.adults, was.species, plans, turn)
   entries = was.entries + all_departures(grazers, turn)
   (every plan in plans { family.places[plan.band.tag] == plan.destination })
     and if is_calving_time(was.species, next_turn) {

@@ -53,8 +53,8 @@ pub view Help(on.close) {
       <Topic title="Making do">
         "A zebra who gets no tall grass eats {Species.zebra.appetite} tufts of leafy grass instead, if "
         "the wildebeest leave that much, and the eldest go first. It's a poorer meal: on a lush "
-        "pasture it counts as {pasture.poorer(:lush).name}, and on any other as "
-        "{pasture.poorer(:green).name}. Zebras still choose a pasture by its tall grass, and no "
+        "pasture it counts as {pasture.make_do_richness(:lush).name}, and on any other as "
+        "{pasture.make_do_richness(:green).name}. Zebras still choose a pasture by its tall grass, and no "
         "other family makes do."
       </Topic>
       <Topic title="Bands">
