@@ -5,7 +5,6 @@ import ./band { Band, Regrouping, Tag, most_bands }
 import ./calendar { Turn }
 import ./pasture { Pasture }
 import ./plain { Place }
-import ./plan
 import ./register { Entry }
 import ./roll_call { next_id, times_born, times_left, times_present }
 import ./rulebook
@@ -135,8 +134,8 @@ pub fn Herd.graze(edit self, tag: Tag, edit grass: Pasture, turn: Turn, is_thirs
   spec species = old @species
   spec meals = rulebook.meals(old grass, species, rulebook.band_size(old @adults, tag))
   spec hungry = rulebook.band_size(old @adults, tag) - meals
-  spec make_do_meals = min(hungry, rulebook.make_do_meals_in(old grass.leafy, species))
-  claim plan.has_lost_meals(old grass, grass, species, meals, make_do_meals)
+  spec make_do_meals = min(hungry, rulebook.make_do_meals_in(old grass, species))
+  claim rulebook.has_lost_meals(old grass, grass, species, meals, make_do_meals)
 
   // Those whose meals were taken from the pasture are the only ones to get the good of one.
   claim identical(self, Herd { ..old self, adults: @adults }) and @adults.size == old @adults.size

@@ -5,7 +5,7 @@
 // Gazelles nibble shoots back to lawn. Left alone, shoots turn leafy and leaves turn tall.
 // Zebras who find no tall grass make do with leaves, and crop those to stubble too.
 import json { Json }
-import ./rulebook
+import ./rulebook { Sward }
 import ./species { Species }
 
 pub const tufts_in_pasture = 60
@@ -93,8 +93,11 @@ pub fn Pasture.serve(edit self, species: Species) -> Bool {
 
 // One hungry adult makes do with leafy grass. Returns false, and takes nothing, if it can't.
 pub fn Pasture.serve_make_do(edit self, species: Species) -> Bool {
-  claim result == (species == :zebra and old @leafy >= 3)
-  claim rulebook.sward_of(self) == rulebook.grazed(old self, 0, 0, 0, if result { 1 } else { 0 })
+  spec was = rulebook.sward_of(old self)
+  spec eaten = if result { 3 } else { 0 }
+  claim result == (species == :zebra and was.leafy >= 3)
+  claim rulebook.sward_of(self)
+    == Sward { ..was, leafy: was.leafy - eaten, stubble: was.stubble + eaten }
 
   if @make_do_meals_for(species) == 0 { return false }
   meal = species.appetite

@@ -7,7 +7,6 @@ import ./herd { Herd }
 import ./pasture { Pasture, Richness }
 import ./plain { Place }
 import ./rulebook
-import ./species { Species }
 import ./water { Water }
 
 // `meals` is how many of the band's adults will eat their own grass, and `make_do_meals` is how
@@ -24,7 +23,6 @@ pub data Plan {
 // The bands choose in their order, and each counts only the grass that earlier ones will leave.
 pub fn make(family: Herd, pastures: Pastures, water: Water) -> List<Plan> {
   claim rulebook.are_plans_for(result, family, pastures, water)
-  claim rulebook.are_making_do(result, family.species, [], pastures)
   claim can_be_carried_out(result, family, pastures)
 
   var plans = List<Plan>(), left: Pastures = copy pastures
@@ -35,10 +33,8 @@ pub fn make(family: Herd, pastures: Pastures, water: Water) -> List<Plan> {
       plan.band == bands[i] and rulebook.is_plan(plan, plans[..i], pastures, water)
     }
 
-    invariant rulebook.are_making_do(plans, family.species, [], pastures)
-
     // `left` has lost just the meals that are in the plans so far.
-    invariant is_left_by(plans, family.species, pastures, left)
+    invariant rulebook.is_left_by(plans, family.species, pastures, left)
     invariant if family.species != :zebra {
       every plan in plans { plan.make_do_meals == 0 }
     }
@@ -47,7 +43,7 @@ pub fn make(family: Herd, pastures: Pastures, water: Water) -> List<Plan> {
     prospect = choice.prospect_at(destination, left, water)
     prove if family.species != :zebra { rulebook.make_do_meals_taken(plans, destination) == 0 }
     prove left[destination].make_do_meals_for(family.species)
-      == rulebook.make_do_meals_in(pastures[destination].leafy, family.species)
+      == rulebook.make_do_meals_in(pastures[destination], family.species)
         - rulebook.make_do_meals_taken(plans, destination)
     plans.push(Plan {
       band,
@@ -67,12 +63,12 @@ pub fn make(family: Herd, pastures: Pastures, water: Water) -> List<Plan> {
 
 // The grass that will be left once a family has done as it plans.
 pub fn left_by(family: Herd, pastures: Pastures, water: Water) -> Pastures {
-  claim is_left_by(make(family, pastures, water), family.species, pastures, result)
+  claim rulebook.is_left_by(make(family, pastures, water), family.species, pastures, result)
 
   var left: Pastures = copy pastures
   plans = make(family, pastures, water)
   for at, plan in plans {
-    invariant is_left_by(plans[..at], family.species, pastures, left)
+    invariant rulebook.is_left_by(plans[..at], family.species, pastures, left)
 
     prove plan.meals == plan.band.meals_on(left[plan.destination])
     prove plan.make_do_meals == plan.band.make_do_meals_on(left[plan.destination])
@@ -83,13 +79,9 @@ pub fn left_by(family: Herd, pastures: Pastures, water: Water) -> Pastures {
 }
 
 fn set_aside_meals(edit grass: Pasture, band: Band) {
-  claim has_lost_meals(
-    old grass,
-    grass,
-    band.species,
-    band.meals_on(old grass),
-    band.make_do_meals_on(old grass),
-  )
+  spec meals = band.meals_on(old grass)
+  spec make_do_meals = band.make_do_meals_on(old grass)
+  claim rulebook.has_lost_meals(old grass, grass, band.species, meals, make_do_meals)
 
   for _ in band.adults { _ = grass.feed(band.species) }
 }
@@ -98,16 +90,12 @@ fn set_aside_meals(edit grass: Pasture, band: Band) {
 // they count on.
 pub spec fn can_be_carried_out(plans: [Plan], family: Herd, pastures: Pastures) -> Bool {
   every i, plan in plans {
-    meals = rulebook.meals_in(pastures[plan.destination], family.species)
-      - rulebook.meals_taken(plans[..i], plan.destination)
-    make_do_meals = rulebook.make_do_meals_in(pastures[plan.destination].leafy, family.species)
-      - rulebook.make_do_meals_taken(plans[..i], plan.destination)
-    mouths = rulebook.band_size(family.adults, plan.band.tag)
-    plan.band.place == family.places[plan.band.tag]
-      and plan.meals == min(mouths, meals)
-      and plan.make_do_meals == min(mouths - plan.meals, make_do_meals)
-      and plan.richness == rulebook.richness(pastures[plan.destination].moisture)
-      and every j in 0..i { plans[j].band.tag != plan.band.tag }
+    band = plan.band
+    band.species == family.species
+      and band.place == family.places[band.tag]
+      and band.adults.size == rulebook.band_size(family.adults, band.tag)
+      and rulebook.has_its_meals(plan, plans[..i], pastures)
+      and every j in 0..i { plans[j].band.tag != band.tag }
   }
 }
 
@@ -120,7 +108,7 @@ pub fn carry_out(plans: [Plan], edit family: Herd, edit pastures: Pastures, turn
   // Each band goes where its plan said, and just as many eat as it said.
   claim every plan in plans { family.places[plan.band.tag] == plan.destination }
   claim family.adults == rulebook.after_grazing(old family.adults, family.species, plans, turn)
-  claim is_left_by(plans, family.species, old pastures, pastures)
+  claim rulebook.is_left_by(plans, family.species, old pastures, pastures)
 
   spec was = family
   spec before = pastures
@@ -138,7 +126,7 @@ pub fn carry_out(plans: [Plan], edit family: Herd, edit pastures: Pastures, turn
       adult == rulebook.adult_after_grazing(was.adults, i, was.species, plans[..at], turn)
     }
 
-    invariant is_left_by(plans[..at], was.species, before, pastures)
+    invariant rulebook.is_left_by(plans[..at], was.species, before, pastures)
 
     prove every i, adult in family.adults { adult.band == was.adults[i].band }
     proof same_tags_same_bands(family.adults, was.adults)
@@ -151,50 +139,6 @@ pub fn carry_out(plans: [Plan], edit family: Herd, edit pastures: Pastures, turn
     family.walk_to(plan.band.tag, plan.destination)
     family.graze(plan.band.tag, edit pastures[plan.destination], turn, plan.is_thirsty)
   }
-}
-
-// Bands plan by their own grass and how wet it is, whatever else has been eaten.
-pub proof fn same_food_same_plans(
-  plans: [Plan],
-  family: Herd,
-  one: Pastures,
-  other: Pastures,
-  water: Water,
-) {
-  require rulebook.are_plans_for(plans, family, one, water)
-  require every place: Place {
-    one[place].moisture == other[place].moisture
-      and rulebook.meals_in(one[place], family.species)
-        == rulebook.meals_in(other[place], family.species)
-  }
-
-  claim rulebook.are_plans_for(plans, family, other, water)
-}
-
-// Whether each pasture has lost the meals that are in one family's plans, and nothing else.
-pub spec fn is_left_by(plans: [Plan], kind: Species, before: Pastures, left: Pastures) -> Bool {
-  every place: Place {
-    meals = rulebook.meals_taken(plans, place)
-    make_do_meals = rulebook.make_do_meals_taken(plans, place)
-    has_lost_meals(before[place], left[place], kind, meals, make_do_meals)
-  }
-}
-
-// Whether a pasture has lost so many of one family's meals, and nothing else.
-pub spec fn has_lost_meals(
-  was: Pasture,
-  grass: Pasture,
-  kind: Species,
-  meals: Int,
-  make_do_meals: Int,
-) -> Bool {
-  rulebook.sward_of(grass) == rulebook.grazed(
-    was,
-    if kind == :zebra { meals } else { 0 },
-    if kind == :wildebeest { meals } else { 0 },
-    if kind == :gazelle { meals } else { 0 },
-    if kind == :zebra { make_do_meals } else { 0 },
-  )
 }
 
 pub proof fn same_tags_same_bands(one: [Adult], other: [Adult]) {

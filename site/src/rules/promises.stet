@@ -11,20 +11,24 @@ import ./plan { Plan }
 import ./rulebook { band_size, stayers }
 import ./water { Water }
 
-// One herd's turn, with all that went into it. `settled` is the herd before any join or split.
+// One herd's turn, with all that went into it. `settled` is the herd before any join or split, and
+// `grass` is as much of `pastures` as it could count on, given the `wildebeest`'s plans.
 pub spec data Passage {
   was: Herd,
   settled: Herd,
   family: Herd,
   plans: [Plan],
   pastures: Pastures,
+  wildebeest: [Plan],
+  grass: Pastures,
   pools: Water,
   turn: Turn,
   next_turn: Turn,
 }
 
 spec fn Passage.is_by_the_book(self) -> Bool {
-  rulebook.are_plans_for(@plans, @was, @pastures, @pools)
+  rulebook.is_grass_for(@was.species, @grass, @wildebeest, @pastures)
+    and rulebook.are_plans_for(@plans, @was, @grass, @pools)
     and rulebook.has_had_its_turn(@was, @settled, @plans, @turn, @next_turn)
     and rulebook.has_regrouped(@settled, @family)
 }
@@ -87,10 +91,21 @@ pub proof fn no_meal_is_eaten_twice(step: Passage, place: Place) {
   }
 }
 
+// Neither leaves nor what the wildebeest eat have any part in where a band goes, or in how many of
+// it get their own grass.
+pub proof fn bands_choose_by_their_own_grass(step: Passage) {
+  require step.is_by_the_book()
+  claim every i, it in step.plans {
+    meals_there = rulebook.meals_left(it.band, step.plans[..i], step.pastures, it.destination)
+    rulebook.is_best_nearby(it.destination, it.band, step.plans[..i], step.pastures, step.pools)
+      and it.richness == rulebook.richness(step.pastures[it.destination].moisture)
+      and it.meals == min(it.band.adults.size, meals_there)
+  }
+}
+
 // A band has no more meals than mouths, and only zebras with no meal of tall grass left make do.
-pub proof fn making_do_is_a_last_resort(step: Passage, wildebeest: [Plan], at: Int) {
+pub proof fn making_do_is_a_last_resort(step: Passage, at: Int) {
   require step.is_by_the_book() and 0 <= at < step.plans.size
-  require rulebook.are_making_do(step.plans, step.was.species, wildebeest, step.pastures)
 
   spec it = step.plans[at]
   spec eaten = rulebook.meals_taken(step.plans[..at], it.destination) + it.meals
@@ -101,14 +116,15 @@ pub proof fn making_do_is_a_last_resort(step: Passage, wildebeest: [Plan], at: I
 }
 
 // Zebras who make do and wildebeest never eat more of a pasture's leaves between them than it has.
-pub proof fn no_leaf_is_eaten_twice(zebras: [Plan], wildebeest: Passage, place: Place) {
-  require wildebeest.is_by_the_book() and wildebeest.was.species == :wildebeest
-  require rulebook.are_making_do(zebras, :zebra, wildebeest.plans, wildebeest.pastures)
+pub proof fn no_leaf_is_eaten_twice(zebras: Passage, place: Place) {
+  require zebras.is_by_the_book() and zebras.was.species == :zebra
 
-  spec spare = wildebeest.pastures[place].leafy - 2 * rulebook.meals_taken(wildebeest.plans, place)
-  claim 3 * rulebook.make_do_meals_taken(zebras, place) <= spare
+  spec spare = zebras.pastures[place].leafy - 2 * rulebook.meals_taken(zebras.wildebeest, place)
+  claim 3 * rulebook.make_do_meals_taken(zebras.plans, place) <= spare
 
-  no_meal_is_eaten_twice(wildebeest, place)
+  prove every count in 0..=zebras.plans.size {
+    rulebook.make_do_meals_taken(zebras.plans[..count], place) <= zebras.grass[place].leafy / 3
+  }
 }
 
 // Whatever an adult eats, it ends no weaker than with no meal, and no stronger than with one meal

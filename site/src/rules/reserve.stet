@@ -82,14 +82,10 @@ pub fn Reserve.prospect_at(self, place: Place) -> Prospect {
 
 // What each of a family's bands will do this turn, if the water is left as it is.
 pub fn Reserve.plans(self, species: Species) -> List<Plan> {
-  claim rulebook.are_plans_for(result, @herd(species), @pastures, @water)
-  claim rulebook.are_making_do(result, species, [], @grass_for(species))
+  claim rulebook.are_plans_for(result, @herd(species), @grass_for(species), @water)
   claim plan.can_be_carried_out(result, @herd(species), @grass_for(species))
 
-  grass = @grass_for(species)
-  plans = plan.make(@herd(species), grass, @water)
-  proof plan.same_food_same_plans(plans, @herd(species), grass, @pastures, @water)
-  plans
+  plan.make(@herd(species), @grass_for(species), @water)
 }
 
 // Wildebeest have first call on leafy grass, so zebras can only count on what they'll leave.
@@ -98,9 +94,8 @@ fn Reserve.grass_for(self, species: Species) -> Pastures {
   plan.left_by(@herd(:wildebeest), @pastures, @water)
 }
 
-// In the plans that a turn follows, only zebras make do, and with just what the wildebeest leave.
 pub proof fn wildebeest_have_first_call(now: Reserve, kind: Species) {
-  claim rulebook.are_making_do(now.plans(kind), kind, now.plans(:wildebeest), now.pastures)
+  claim rulebook.is_grass_for(kind, now.grass_for(kind), now.plans(:wildebeest), now.pastures)
 }
 
 // Whether any of a family's bands will go thirsty this turn, if the water is left as it is.
@@ -121,7 +116,9 @@ pub fn Reserve.advance(edit self) {
 
   // What the page said of each band is the best that it could reach, and the meals that were left.
   claim every kind: Species {
-    rulebook.are_plans_for((old self).plans(kind), (old self).herd(kind), old @pastures, @water)
+    grass = (old self).grass_for(kind)
+    rulebook.is_grass_for(kind, grass, (old self).plans(:wildebeest), old @pastures)
+      and rulebook.are_plans_for((old self).plans(kind), (old self).herd(kind), grass, @water)
   }
 
   // Each pasture loses just the meals that were eaten on it, and then grows under the new rain.
@@ -165,13 +162,10 @@ pub fn Reserve.advance(edit self) {
 
 // What's left on a pasture once the bands that are bound for it have eaten.
 spec fn grass_left(before: Reserve, place: Place) -> Sward {
-  rulebook.grazed(
-    before.pastures[place],
-    rulebook.meals_taken(before.plans(:zebra), place),
-    rulebook.meals_taken(before.plans(:wildebeest), place),
-    rulebook.meals_taken(before.plans(:gazelle), place),
-    rulebook.make_do_meals_taken(before.plans(:zebra), place),
-  )
+  whole = sward_of(before.pastures[place])
+  after_wildebeest = rulebook.grazed_by(before.plans(:wildebeest), :wildebeest, whole, place)
+  after_zebras = rulebook.grazed_by(before.plans(:zebra), :zebra, after_wildebeest, place)
+  rulebook.grazed_by(before.plans(:gazelle), :gazelle, after_zebras, place)
 }
 
 fn Reserve.feed_herds(edit self) {
@@ -185,10 +179,10 @@ fn Reserve.feed_herds(edit self) {
   (zebras, wildebeest, gazelles) = (@plans(:zebra), @plans(:wildebeest), @plans(:gazelle))
 
   // The wildebeest go first, so that no zebra makes do with a meal of theirs.
-  plan.carry_out(wildebeest, edit @herds[1], edit @pastures, @turn)
+  plan.carry_out(wildebeest, edit @herds[Int(Species.wildebeest)], edit @pastures, @turn)
   prove every place: Place { @pastures[place] == (old self).grass_for(:zebra)[place] }
-  plan.carry_out(zebras, edit @herds[0], edit @pastures, @turn)
-  plan.carry_out(gazelles, edit @herds[2], edit @pastures, @turn)
+  plan.carry_out(zebras, edit @herds[Int(Species.zebra)], edit @pastures, @turn)
+  plan.carry_out(gazelles, edit @herds[Int(Species.gazelle)], edit @pastures, @turn)
 }
 
 spec fn has_grazed(was: Herd, family: Herd, plans: [Plan], turn: Turn) -> Bool {

@@ -48,26 +48,33 @@ pub spec fn meals(grass: Pasture, kind: Species, adults: Int) -> Int {
 }
 
 // Only a zebra can make do, and it takes three leafy tufts.
-pub spec fn make_do_meals_in(leafy: Int, kind: Species) -> Int {
-  if kind == :zebra { leafy / 3 } else { 0 }
+pub spec fn make_do_meals_in(grass: Pasture, kind: Species) -> Int {
+  if kind == :zebra { grass.leafy / 3 } else { 0 }
 }
 
-// What's left after so many meals of each family's own grass, and so many zebras' making do.
-pub spec fn grazed(
-  grass: Pasture,
-  zebras: Int,
-  wildebeest: Int,
-  gazelles: Int,
-  make_do_meals: Int,
-) -> Sward {
-  Sward {
-    tall: grass.tall - 3 * zebras,
-    stubble: grass.stubble + 3 * zebras + 3 * make_do_meals,
-    leafy: grass.leafy - 2 * wildebeest - 3 * make_do_meals,
-    lawn: grass.lawn + 2 * wildebeest + 2 * gazelles,
-    shoots: grass.shoots - 2 * gazelles,
-    moisture: grass.moisture,
+// What's left once one family has had so many meals of its own grass, and made do so many times.
+pub spec fn grazed(grass: Sward, kind: Species, meals: Int, make_do_meals: Int) -> Sward {
+  match kind {
+    :zebra => Sward {
+      ..grass,
+      tall: grass.tall - 3 * meals,
+      leafy: grass.leafy - 3 * make_do_meals,
+      stubble: grass.stubble + 3 * meals + 3 * make_do_meals,
+    }
+    :wildebeest => Sward { ..grass, leafy: grass.leafy - 2 * meals, lawn: grass.lawn + 2 * meals }
+    :gazelle => Sward { ..grass, shoots: grass.shoots - 2 * meals, lawn: grass.lawn + 2 * meals }
   }
+}
+
+// Whether a pasture has lost so many of one family's meals, and nothing else.
+pub spec fn has_lost_meals(
+  was: Pasture,
+  grass: Pasture,
+  kind: Species,
+  meals: Int,
+  make_do_meals: Int,
+) -> Bool {
+  sward_of(grass) == grazed(sward_of(was), kind, meals, make_do_meals)
 }
 
 // The ground gets wetter or drier first, and then the grass grows by what it has become.
@@ -175,14 +182,35 @@ pub spec fn meals_taken(plans: [Plan], place: Place) -> Int {
   plans.sum(plan => if plan.destination == place { Int(plan.meals) } else { 0 })
 }
 
-// How many from these bands make do on one pasture.
+// The make-do meals that these bands eat on one pasture.
 pub spec fn make_do_meals_taken(plans: [Plan], place: Place) -> Int {
   plans.sum(plan => if plan.destination == place { Int(plan.make_do_meals) } else { 0 })
+}
+
+// What's left of the grass at `place` once one family has done as it plans.
+pub spec fn grazed_by(plans: [Plan], kind: Species, grass: Sward, place: Place) -> Sward {
+  grazed(grass, kind, meals_taken(plans, place), make_do_meals_taken(plans, place))
+}
+
+// Whether each pasture has lost the meals that are in one family's plans, and nothing else.
+pub spec fn is_left_by(plans: [Plan], kind: Species, before: Pastures, left: Pastures) -> Bool {
+  every place: Place {
+    sward_of(left[place]) == grazed_by(plans, kind, sward_of(before[place]), place)
+  }
 }
 
 // The meals that a pasture still has for a band, once the earlier bands of its family have eaten.
 pub spec fn meals_left(band: Band, earlier: [Plan], pastures: Pastures, place: Place) -> Int {
   meals_in(pastures[place], band.species) - meals_taken(earlier, place)
+}
+
+pub spec fn make_do_meals_left(
+  band: Band,
+  earlier: [Plan],
+  pastures: Pastures,
+  place: Place,
+) -> Int {
+  make_do_meals_in(pastures[place], band.species) - make_do_meals_taken(earlier, place)
 }
 
 // A meal that only some of the adults would get is worth that share of a meal for all.
@@ -214,31 +242,41 @@ pub spec fn is_best_nearby(
   }
 }
 
-// Whether this is what a band has to do, after those plans of the earlier bands of its family.
+// Whether a plan counts on just the meals that are left where it's going. As many as can will eat
+// their own grass, and as many of the rest as can will make do.
+pub spec fn has_its_meals(plan: Plan, earlier: [Plan], pastures: Pastures) -> Bool {
+  (band, place) = (plan.band, plan.destination)
+  hungry = band.adults.size - plan.meals
+  plan.richness == richness(pastures[place].moisture)
+    and plan.meals == min(band.adults.size, meals_left(band, earlier, pastures, place))
+    and plan.make_do_meals == min(hungry, make_do_meals_left(band, earlier, pastures, place))
+}
+
+// Whether this is all that a band has to do, after those plans of the earlier bands of its family.
 pub spec fn is_plan(plan: Plan, earlier: [Plan], pastures: Pastures, pools: Water) -> Bool {
-  meals_there = meals_left(plan.band, earlier, pastures, plan.destination)
   is_best_nearby(plan.destination, plan.band, earlier, pastures, pools)
-    and plan.richness == richness(pastures[plan.destination].moisture)
-    and plan.meals == min(plan.band.adults.size, meals_there)
+    and has_its_meals(plan, earlier, pastures)
     and plan.is_thirsty != can_drink(plan.destination, pools)
 }
 
-pub spec fn are_plans_for(plans: [Plan], family: Herd, pastures: Pastures, pools: Water) -> Bool {
+// Whether these are a family's plans, if it has this grass to count on.
+pub spec fn are_plans_for(plans: [Plan], family: Herd, grass: Pastures, pools: Water) -> Bool {
   are_bands_of(plans.map(plan => plan.band), family)
-    and every i, plan in plans { is_plan(plan, plans[..i], pastures, pools) }
+    and every i, plan in plans { is_plan(plan, plans[..i], grass, pools) }
 }
 
-// Whether each band's hungry make do for as long as the wildebeest and earlier bands leave enough.
-pub spec fn are_making_do(
-  plans: [Plan],
+// Whether this is the grass that a family has to count on. Wildebeest have first call on the
+// leaves, so zebras have only what their plans leave. No other two families want the same tufts.
+pub spec fn is_grass_for(
   kind: Species,
+  grass: Pastures,
   wildebeest: [Plan],
   pastures: Pastures,
 ) -> Bool {
-  every i, plan in plans {
-    leafy = pastures[plan.destination].leafy - 2 * meals_taken(wildebeest, plan.destination)
-    spare = make_do_meals_in(leafy, kind) - make_do_meals_taken(plans[..i], plan.destination)
-    plan.make_do_meals == min(plan.band.adults.size - plan.meals, spare)
+  if kind == :zebra {
+    is_left_by(wildebeest, :wildebeest, pastures, grass)
+  } else {
+    grass == pastures
   }
 }
 
