@@ -9,6 +9,8 @@ import ./plain { Place }
 import ./rulebook
 import ./water { Water }
 
+part plan/proofs
+
 // `meals` is how many of the band's adults will eat their own grass, and `make_do_meals` is how
 // many more will make do with leaves.
 pub data Plan {
@@ -28,23 +30,12 @@ pub fn make(family: Herd, pastures: Pastures, water: Water) -> List<Plan> {
   var plans = List<Plan>(), left: Pastures = copy pastures
   bands = family.bands()
   for at, band in bands {
-    invariant plans.size == at
-    invariant every i, plan in plans {
-      plan.band == bands[i] and rulebook.is_plan(plan, plans[..i], pastures, water)
-    }
-
-    // `left` has lost just the meals that are in the plans so far.
+    invariant plans.size == at and are_plans_so_far(plans, bands, pastures, water)
     invariant rulebook.is_left_by(plans, family.species, pastures, left)
-    invariant if family.species != :zebra {
-      every plan in plans { plan.make_do_meals == 0 }
-    }
 
     destination = choice.choose(band, left, water)
     prospect = choice.prospect_at(destination, left, water)
-    prove if family.species != :zebra { rulebook.make_do_meals_taken(plans, destination) == 0 }
-    prove left[destination].make_do_meals_for(family.species)
-      == rulebook.make_do_meals_in(pastures[destination], family.species)
-        - rulebook.make_do_meals_taken(plans, destination)
+    proof leaves_are_left(plans, band, pastures, left, destination)
     plans.push(Plan {
       band,
       destination,
@@ -86,19 +77,6 @@ fn set_aside_meals(edit grass: Pasture, band: Band) {
   for _ in band.adults { _ = grass.feed(band.species) }
 }
 
-// Whether the plans are for different bands of this family, and the grass has just the meals that
-// they count on.
-pub spec fn can_be_carried_out(plans: [Plan], family: Herd, pastures: Pastures) -> Bool {
-  every i, plan in plans {
-    band = plan.band
-    band.species == family.species
-      and band.place == family.places[band.tag]
-      and band.adults.size == rulebook.band_size(family.adults, band.tag)
-      and rulebook.has_its_meals(plan, plans[..i], pastures)
-      and every j in 0..i { plans[j].band.tag != band.tag }
-  }
-}
-
 // Each band walks to its pasture, and eats from the grass that's really there.
 pub fn carry_out(plans: [Plan], edit family: Herd, edit pastures: Pastures, turn: Turn) {
   proved require can_be_carried_out(plans, family, pastures)
@@ -115,17 +93,8 @@ pub fn carry_out(plans: [Plan], edit family: Herd, edit pastures: Pastures, turn
   for at, plan in plans {
     invariant family.species == was.species and family.entries == was.entries
     invariant if was.is_in_good_order() { family.is_in_good_order() }
-    invariant family.adults.size == was.adults.size
-
-    // The earlier bands have walked and eaten, and the later ones haven't.
-    invariant every i, other in plans {
-      family.places[other.band.tag] == if i < at { other.destination } else { other.band.place }
-    }
-
-    invariant every i, adult in family.adults {
-      adult == rulebook.adult_after_grazing(was.adults, i, was.species, plans[..at], turn)
-    }
-
+    invariant have_walked(family, plans, at)
+    invariant have_eaten(was, family, plans[..at], turn)
     invariant rulebook.is_left_by(plans[..at], was.species, before, pastures)
 
     prove every i, adult in family.adults { adult.band == was.adults[i].band }
@@ -138,16 +107,5 @@ pub fn carry_out(plans: [Plan], edit family: Herd, edit pastures: Pastures, turn
 
     family.walk_to(plan.band.tag, plan.destination)
     family.graze(plan.band.tag, edit pastures[plan.destination], turn, plan.is_thirsty)
-  }
-}
-
-pub proof fn same_tags_same_bands(one: [Adult], other: [Adult]) {
-  require one.size == other.size and every i, adult in one { adult.band == other[i].band }
-  claim every tag: Tag {
-    rulebook.band_size(one, tag) == rulebook.band_size(other, tag)
-  }
-
-  claim every i in 0..one.size {
-    rulebook.elders_in_band(one, i) == rulebook.elders_in_band(other, i)
   }
 }
