@@ -18,7 +18,7 @@ pub fn on_herd(now: Reserve, family: Herd) -> List<Report> {
   lines.push(
     if family.species.is_nursing(now.turn) { nursing(family, plans) } else { calving(family) }
   )
-  if departures(family, now.turn) is some(line) { lines.push(line) }
+  if leavers(family, now.turn) is some(line) { lines.push(line) }
   for change in family.regroupings { lines.push(regrouping(family.species, change)) }
   lines
 }
@@ -80,7 +80,7 @@ fn calving(family: Herd) -> Report {
   }
 }
 
-fn departures(family: Herd, turn: Turn) -> Report? {
+fn leavers(family: Herd, turn: Turn) -> Report? {
   text = match family.entries.filter(
     entry => entry.event == :departure and entry.turn == turn - 1
   ) {

@@ -30,9 +30,9 @@ fn tally(family: Herd, year: Int) -> Tally {
     species: family.species,
     adults: family.adults.size,
     calves: family.calf_count(),
-    began: herd.founding_count + register.births(earlier) - register.departures(earlier),
-    born: register.births(recent),
-    left: register.departures(recent),
+    began: herd.founding_count + register.birth_count(earlier) - register.departure_count(earlier),
+    born: register.birth_count(recent),
+    left: register.departure_count(recent),
   }
 }
 

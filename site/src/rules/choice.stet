@@ -37,7 +37,6 @@ pub fn Prospect.appeal_to(self, band: Band) -> Int {
 // alike in that too, it would sooner stay where it is.
 pub fn choose(band: Band, pastures: Pastures, water: Water) -> Place {
   claim rulebook.is_best_nearby(result, band, [], pastures, water)
-  claim plain.is_nearby(band.place, result)
   claim every other: Place {
     if plain.is_nearby(band.place, other) { is_no_better(other, result, band, pastures, water) }
   }

@@ -35,7 +35,8 @@ pub type Herd {
   pub readonly regroupings: List<Regrouping> = [],
 }
   // The head count always matches the recorded births and departures.
-  claim heads(@adults) == founding_count + register.births(@entries) - register.departures(@entries)
+  claim heads(@adults)
+    == founding_count + register.birth_count(@entries) - register.departure_count(@entries)
   // Every calf is with the mother who bore it.
   // allow(slow-guard): Three pastures only feed about a hundred adults, so the outer loop stays short.
   claim every adult in @adults { has_own_calf(adult, @entries) }

@@ -86,7 +86,7 @@ fn Model.calve(edit self, turn: Int) {
     .flat_map(group => group.adults.filter(adult => adult.can_calve()))
     .map(adult => Int(adult.id))
     .sorted()
-  first_id = 10 + register.births(@entries)
+  first_id = 10 + register.birth_count(@entries)
   for i, mother in mothers {
     @entries.push(Entry { turn, event: :birth, id: first_id + i, mother })
   }

@@ -219,7 +219,7 @@ proof fn only_the_weak_leave(adults: [Adult], turn: Turn) {
   claim every adult in adults {
     left.has(adult)
       or (adult.is_leaving()
-        and records_leaving(rulebook.all_departures(adults, turn), adult, turn))
+        and records_leaving(rulebook.all_departure_entries(adults, turn), adult, turn))
   }
 
   // The three bands lose their leavers one after another.
@@ -238,6 +238,6 @@ proof fn one_leaves_a_band(adults: [Adult], tag: Tag, turn: Turn) {
   claim every adult in adults {
     left.has(adult)
       or (adult.is_leaving()
-        and records_leaving(rulebook.departures(adults, tag, turn), adult, turn))
+        and records_leaving(rulebook.departure_entries(adults, tag, turn), adult, turn))
   }
 }

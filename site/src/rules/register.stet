@@ -12,5 +12,8 @@ pub data Entry { turn: Turn, event: Event, id: Id, mother: Id? = none }
 
 pub Entry is Json
 
-pub fn births(entries: [Entry]) -> Int { entries.count(entry => entry.event == :birth) }
-pub fn departures(entries: [Entry]) -> Int { entries.count(entry => entry.event == :departure) }
+pub fn birth_count(entries: [Entry]) -> Int { entries.count(entry => entry.event == :birth) }
+
+pub fn departure_count(entries: [Entry]) -> Int {
+  entries.count(entry => entry.event == :departure)
+}

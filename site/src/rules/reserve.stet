@@ -208,7 +208,7 @@ spec fn has_lost_its_weak(was: Herd, family: Herd, turn: Turn) -> Bool {
   family.species == was.species
     and family.places == was.places
     and family.adults == rulebook.all_stayers(was.adults)
-    and family.entries == was.entries + rulebook.all_departures(was.adults, turn)
+    and family.entries == was.entries + rulebook.all_departure_entries(was.adults, turn)
 }
 
 fn Reserve.regroup(edit self) {

@@ -4,7 +4,7 @@
 import ./animal { Adult }
 import ./register { Entry }
 
-pub spec fn next_id(entries: [Entry]) -> Int { 10 + register.births(entries) }
+pub spec fn next_id(entries: [Entry]) -> Int { 10 + register.birth_count(entries) }
 
 // Each animal was either one of the first ten or born once, and is there once unless it has left.
 pub spec fn answers_to_register(adults: [Adult], entries: [Entry]) -> Bool {

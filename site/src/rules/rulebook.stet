@@ -338,7 +338,7 @@ pub spec fn stayers(adults: [Adult], tag: Tag) -> [Adult] {
   adults[..at] + adults[at + 1..]
 }
 
-pub spec fn departures(adults: [Adult], tag: Tag, turn: Turn) -> [Entry] {
+pub spec fn departure_entries(adults: [Adult], tag: Tag, turn: Turn) -> [Entry] {
   at = leaver(adults, tag) else return []
   own = Entry { turn, event: :departure, id: adults[at].id }
   calf = adults[at].calf else return [own]
@@ -348,10 +348,10 @@ pub spec fn departures(adults: [Adult], tag: Tag, turn: Turn) -> [Entry] {
 // Each of the three bands that a family may have loses its own leaver.
 pub spec fn all_stayers(adults: [Adult]) -> [Adult] { stayers(stayers(stayers(adults, 0), 1), 2) }
 
-pub spec fn all_departures(adults: [Adult], turn: Turn) -> [Entry] {
-  departures(adults, 0, turn)
-    + departures(stayers(adults, 0), 1, turn)
-    + departures(stayers(stayers(adults, 0), 1), 2, turn)
+pub spec fn all_departure_entries(adults: [Adult], turn: Turn) -> [Entry] {
+  departure_entries(adults, 0, turn)
+    + departure_entries(stayers(adults, 0), 1, turn)
+    + departure_entries(stayers(stayers(adults, 0), 1), 2, turn)
 }
 
 // Whether `family` is what a calving makes of these adults and this register.
@@ -359,7 +359,7 @@ pub spec fn has_calved(adults: [Adult], entries: [Entry], family: Herd, turn: Tu
   if family.adults.size < adults.size { return false }
   parents = family.adults[..adults.size]
   family.adults == parents + yearlings(adults)
-    and family.entries == entries + births(parents, turn)
+    and family.entries == entries + birth_entries(parents, turn)
     and every i, adult in adults { is_after_calving(adult, parents[i]) }
 }
 
@@ -379,7 +379,7 @@ pub spec fn yearlings(adults: [Adult]) -> [Adult] {
   }))
 }
 
-pub spec fn births(parents: [Adult], turn: Turn) -> [Entry] {
+pub spec fn birth_entries(parents: [Adult], turn: Turn) -> [Entry] {
   parents.filter_map(mother => mother.calf.map(id => Entry {
     turn,
     event: :birth,
@@ -397,7 +397,7 @@ pub spec fn has_had_its_turn(
   next_turn: Turn,
 ) -> Bool {
   grazers = after_grazing(was.adults, was.species, plans, turn)
-  entries = was.entries + all_departures(grazers, turn)
+  entries = was.entries + all_departure_entries(grazers, turn)
   (every plan in plans { family.places[plan.band.tag] == plan.destination })
     and if is_calving_time(was.species, next_turn) {
       has_calved(all_stayers(grazers), entries, family, next_turn)

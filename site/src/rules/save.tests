@@ -15,7 +15,7 @@ fn numbers_in(text: Str) -> List<(Int, Int)> {
 
 fn head_count_before(entries: [Entry], turn: Int) -> Int {
   earlier = entries.filter(entry => entry.turn < turn)
-  10 + register.births(earlier) - register.departures(earlier)
+  10 + register.birth_count(earlier) - register.departure_count(earlier)
 }
 
 fn expect_good_order(now: Reserve) {
@@ -27,7 +27,7 @@ fn expect_good_order(now: Reserve) {
     gone = family.entries.filter(entry => entry.event == :departure).map(entry => Int(entry.id))
     expect ids == ids.sorted()
     expect (ids + calves + gone).sorted()
-      == List.filled_by(10 + register.births(family.entries), id => Int(id))
+      == List.filled_by(10 + register.birth_count(family.entries), id => Int(id))
 
     for past, page in now.album {
       tally = page.families[i]

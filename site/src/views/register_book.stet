@@ -28,7 +28,7 @@ fn row_for(kind: Species, entry: Entry) -> EntryRow {
 }
 
 fn account_of(family: Herd) -> Text {
-  (born, left) = (register.births(family.entries), register.departures(family.entries))
+  (born, left) = (register.birth_count(family.entries), register.departure_count(family.entries))
   "{herd.founding_count} at first + {born} born − {left} left"
 }
 

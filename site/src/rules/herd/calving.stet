@@ -19,9 +19,9 @@ pub fn Herd.calve(edit self, turn: Turn) {
   for at, adult in @adults {
     // The register only gains births, so the ones that were written earlier still stand.
     invariant @entries.starts_with(before.entries)
-    invariant register.departures(@entries) == register.departures(before.entries)
-    invariant register.births(@entries)
-      == register.births(before.entries) + mothers_to_be(@adults[..at])
+    invariant register.departure_count(@entries) == register.departure_count(before.entries)
+    invariant register.birth_count(@entries)
+      == register.birth_count(before.entries) + mothers_to_be(@adults[..at])
     invariant heads(parents) + heads(yearlings)
       == heads(@adults[..at]) + mothers_to_be(@adults[..at])
 
@@ -34,7 +34,7 @@ pub fn Herd.calve(edit self, turn: Turn) {
     // So far, it has all gone by the rulebook.
     invariant parents.size == at and yearlings == rulebook.yearlings(@adults[..at])
     invariant every i in 0..at { rulebook.is_after_calving(@adults[i], parents[i]) }
-    invariant @entries == before.entries + rulebook.births(parents, turn)
+    invariant @entries == before.entries + rulebook.birth_entries(parents, turn)
 
     // Each new calf takes the next number, and nobody else comes or goes.
     spec first_id = next_id(before.entries)
@@ -59,7 +59,12 @@ pub fn Herd.calve(edit self, turn: Turn) {
       yearlings.push(Adult { id, strength, band: adult.band })
     }
 
-    calf: Id? = if adult.can_calve() { founding_count + register.births(@entries) } else { none }
+    calf: Id? = if adult.can_calve() {
+      founding_count + register.birth_count(@entries)
+    } else {
+      none
+    }
+
     if calf is some(id) {
       @entries.push(Entry { turn, event: :birth, id, mother: adult.id })
     }

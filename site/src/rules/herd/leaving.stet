@@ -5,10 +5,9 @@ part of herd
 // youngest such one in a band goes in a turn, which leaves the ranger time to save the rest.
 pub fn Herd.see_off_the_weak(edit self, tag: Tag, turn: Turn) {
   claim @species == old @species and @places == old @places
-  claim @entries.starts_with(old @entries)
   claim every adult in @adults { (old @adults).has(adult) }
   claim @adults == rulebook.stayers(old @adults, tag)
-  claim @entries == old @entries + rulebook.departures(old @adults, tag, turn)
+  claim @entries == old @entries + rulebook.departure_entries(old @adults, tag, turn)
 
   // A mother either stays with her calf, or both are recorded as leaving on the same turn.
   claim every adult in old @adults {

@@ -15,7 +15,8 @@ pub Herd is Json {
 
 // A family as it was saved before there were bands.
 type HerdV1 { species: Species, place: Place, adults: List<Adult>, entries: List<Entry> }
-  claim heads(@adults) == founding_count + register.births(@entries) - register.departures(@entries)
+  claim heads(@adults)
+    == founding_count + register.birth_count(@entries) - register.departure_count(@entries)
   // allow(slow-guard): A pasture only feeds a few dozen adults, so the outer loop stays short.
   claim every adult in @adults { has_own_calf(adult, @entries) }
 
