@@ -43,19 +43,13 @@ fn is_rain_due(point: WaterPoint, now: Reserve) -> Bool {
 fn eases_thirst(point: WaterPoint, kind: Species, now: Reserve) -> Bool {
   var clicked = copy now
   clicked.toggle(point)
-  thirsty_adults(clicked, kind) < thirsty_adults(now, kind)
-}
-
-fn thirsty_adults(now: Reserve, kind: Species) -> Int {
-  claim result == out_of_reach(now, kind)
-
-  now.plans(kind).sum(plan => if plan.is_thirsty { plan.band.adults.size } else { 0 })
+  clicked.thirsty_count(kind) < now.thirsty_count(kind)
 }
 
 pub fn advise(now: Reserve) -> Advice {
   claim match result {
     :open_ahead(point) => point == point_ahead(now) and not now.water.open.has(point)
-    :open_for_thirst(point, kind) => not now.water.open.has(point) and now.will_thirst(kind)
+    :open_for_thirst(point, kind) => not now.water.open.has(point) and now.thirsty_count(kind) > 0
     :close_behind(point) => now.water.open.has(point) and is_left_behind(point, now)
     :warn_of_thirst(kinds) => now.water.open.has(point_ahead(now)) and not kinds.is_empty()
     :carry_on => now.water.open.has(point_ahead(now))
@@ -118,15 +112,12 @@ pub fn advise(now: Reserve) -> Advice {
     }
   }
 
-  thirsty = Species.all.filter(kind => now.will_thirst(kind))
+  thirsty = Species.all.filter(kind => now.thirsty_count(kind) > 0)
   if thirsty.is_empty() { :carry_on } else { :warn_of_thirst(thirsty) }
 }
 
-// How many of a family's adults are about to graze where they can't drink.
 spec fn out_of_reach(now: Reserve, kind: Species) -> Int {
-  now.plans(kind).sum(plan => {
-    if rulebook.can_drink(plan.destination, now.water) { 0 } else { plan.band.adults.size }
-  })
+  rulebook.out_of_reach(now.plans(kind), now.water)
 }
 
 // Whether a thirsty band's nearest pool would help, and opening it breaks none of the other rules.
@@ -172,31 +163,5 @@ pub fn Advice.point(self) -> WaterPoint? {
   match self {
     :open_ahead(point) | :open_for_thirst(point, _) | :close_behind(point) => point
     :warn_of_thirst(_) | :carry_on => none
-  }
-}
-
-fn do_all_thirst(now: Reserve, kind: Species) -> Bool {
-  now.plans(kind).all(plan => plan.is_thirsty)
-}
-
-pub fn in_words(now: Reserve) -> Text {
-  price = now.water.next_to_close().map(point => " That will close {point.title}.") else ""
-  match advise(now) {
-    :open_ahead(point) =>
-      "The rain is heading for {point.title}. Click its pool to draw the zebras on.{price}"
-    :open_for_thirst(point, kind) => {
-      who = if do_all_thirst(now, kind) { "The" } else { "Some of the" }
-      "{who} {kind.many} are about to go thirsty. You could open {point.title}.{price}"
-    }
-    :close_behind(point) =>
-      "The rain has left {point.title} behind. Close it to move the stragglers on, thirsty or not."
-    :warn_of_thirst(kinds) => {
-      families = kinds
-        .map(kind => "{if do_all_thirst(now, kind) { "the" } else { "some of the" }} {kind.many}")
-        .join(" and ")
-      "There's water open for the rain, but {families} are about to go thirsty."
-    }
-    :carry_on =>
-      "There's water open for the rain. See where each herd is bound, then take the next turn."
   }
 }

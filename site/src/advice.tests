@@ -1,5 +1,6 @@
 import test_tabs
 import ./helpers { following_the_rain, open_on, text_of }
+import ./reports { word_of_advice }
 import ./staging { Family, Setting, mixed_grass, one_band_too_far }
 
 fn obeying(seed: u32, turns: Int) -> Reserve {
@@ -60,7 +61,7 @@ test "water that the rain has left is to be closed, once there's some open ahead
   expect advise(now) == :open_ahead(:lion_rock)
   now.toggle(:lion_rock)
   expect advise(now) == :close_behind(:baobab)
-  expect in_words(now).starts_with("The rain has left Baobab behind. Close it")
+  expect word_of_advice(now).starts_with("The rain has left Baobab behind. Close it")
 }
 
 test "a pool is left behind once it's more than 2.2 pastures from the rain" {
@@ -77,7 +78,7 @@ test "a pool that the rain has yet to reach isn't said to be left behind" {
 }
 
 test "the advice tells of a thirsty herd, even when it has no pump to offer" {
-  expect in_words(with_open(Reserve(1), [:fig_tree, :salt_lick]))
+  expect word_of_advice(with_open(Reserve(1), [:fig_tree, :salt_lick]))
     == "There's water open for the rain, but the gazelles are about to go thirsty."
 }
 
@@ -85,9 +86,9 @@ test "the advice heeds a later band's thirst, and doesn't say that the whole fam
   // The rain is heading for Red Bank, and the second band can get no nearer than Reed Bed.
   zebras = Family { species: :zebra, places: [21, 33], bands: "aaabbb" }
   setting = Setting { families: [zebras], open: [:red_bank], ground: mixed_grass }
-  expect in_words(setting.reserve())
+  expect word_of_advice(setting.reserve())
     == "Some of the zebras are about to go thirsty. You could open Reed Bed."
-  expect in_words(Setting { ..setting, open: [:red_bank, :lion_rock] }.reserve())
+  expect word_of_advice(Setting { ..setting, open: [:red_bank, :lion_rock] }.reserve())
     == "There's water open for the rain, but some of the zebras are about to go thirsty."
 }
 
@@ -130,7 +131,7 @@ test "a pool that leaves as many zebras thirsty is passed over, for one that hel
   now = after_opening(9, 108, :red_bank)
   expect thirsty_after(now, [], :zebra) == 7 and thirsty_after(now, [], :wildebeest) == 9
   expect thirsty_after(now, [:reed_bed], :zebra) == 7
-  expect in_words(now)
+  expect word_of_advice(now)
     == "Some of the wildebeest are about to go thirsty. You could open Crane Pool. "
       + "That will close Salt Lick."
 }
@@ -157,6 +158,6 @@ test "a warning names each thirsty family, and says of each whether it's only so
   (turns, who) = each((14, "the wildebeest"), (64, "some of the wildebeest"))
   var now = obeying(1, turns)
   _ = heed(edit now)
-  expect in_words(now)
+  expect word_of_advice(now)
     == "There's water open for the rain, but {who} and the gazelles are about to go thirsty."
 }

@@ -1,4 +1,5 @@
 // The sentences in which the page tells the ranger how things stand.
+import ./advice
 import ./names
 import ./rules/band { Regrouping }
 import ./rules/calendar { Turn }
@@ -10,6 +11,30 @@ import ./rules/species { Species }
 
 // `is_trouble` marks something that the ranger may want to put right.
 pub data Report { text: Text, is_trouble: Bool = false }
+
+pub fn word_of_advice(now: Reserve) -> Text {
+  price = now.water.next_to_close().map(point => " That will close {point.title}.") else ""
+  match advice.advise(now) {
+    :open_ahead(point) =>
+      "The rain is heading for {point.title}. Click its pool to draw the zebras on.{price}"
+    :open_for_thirst(point, kind) => "{capitalized(the_thirsty(now, kind))} are about to go thirsty. You could open {point.title}.{price}"
+    :close_behind(point) =>
+      "The rain has left {point.title} behind. Close it to move the stragglers on, thirsty or not."
+    :warn_of_thirst(kinds) => {
+      families = kinds.map(kind => the_thirsty(now, kind)).join(" and ")
+      "There's water open for the rain, but {families} are about to go thirsty."
+    }
+    :carry_on =>
+      "There's water open for the rain. See where each herd is bound, then take the next turn."
+  }
+}
+
+fn the_thirsty(now: Reserve, kind: Species) -> Text {
+  is_everyone = now.thirsty_count(kind) == now.herd(kind).adults.size
+  if is_everyone { "the {kind.many}" } else { "some of the {kind.many}" }
+}
+
+fn capitalized(words: Str) -> Text { words[..1].upper_ascii() + words[1..] }
 
 // A family that has split leaves its bands to speak for themselves.
 pub fn on_herd(now: Reserve, family: Herd) -> List<Report> {

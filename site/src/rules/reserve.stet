@@ -98,11 +98,12 @@ pub proof fn wildebeest_have_first_call(now: Reserve, kind: Species) {
   claim rulebook.is_grass_for(kind, now.grass_for(kind), now.plans(:wildebeest), now.pastures)
 }
 
-// Whether any of a family's bands will go thirsty this turn, if the water is left as it is.
-pub fn Reserve.will_thirst(self, species: Species) -> Bool {
-  claim result == @plans(species).any(it => not rulebook.can_drink(it.destination, @water))
+// How many of a family's adults will go thirsty this turn, if the water is left as it is.
+pub fn Reserve.thirsty_count(self, species: Species) -> Int {
+  claim result == rulebook.out_of_reach(@plans(species), @water)
+  claim (result > 0) == @plans(species).any(it => not rulebook.can_drink(it.destination, @water))
 
-  @plans(species).any(it => it.is_thirsty)
+  @plans(species).sum(it => if it.is_thirsty { it.band.adults.size } else { 0 })
 }
 
 pub fn Reserve.toggle(edit self, point: WaterPoint) {

@@ -280,6 +280,11 @@ pub spec fn is_grass_for(
   }
 }
 
+// How many adults these plans take to graze where they can't drink.
+pub spec fn out_of_reach(plans: [Plan], pools: Water) -> Int {
+  plans.sum(plan => if can_drink(plan.destination, pools) { 0 } else { plan.band.adults.size })
+}
+
 // What an adult's meal is as good as, when so many of its band have eaten before it.
 pub spec fn meal_after(elders: Int, meals: Int, make_do_meals: Int, ground: Richness) -> Richness? {
   if elders < meals { return ground }

@@ -1,7 +1,6 @@
 // A word of advice, and a card for each family.
 import browser
 import widgets/list_keys
-import ../advice
 import ../art/brush
 import ../art/figures { Figures, Pose }
 import ../art/stage { Point }
@@ -14,7 +13,7 @@ import ../rules/species { Species }
 
 pub view HerdCards() {
   <aside aria-label="The herds">
-    <p id="advice" role="status">{advice.in_words(game.now)}</p>
+    <p id="advice" role="status">{reports.word_of_advice(game.now)}</p>
     for family in game.now.herds key family.species { <HerdCard family={family}/> }
   </aside>
 }
