@@ -1,50 +1,20 @@
 import test_tabs
-import ./helpers { following_the_rain, open_on, text_of }
+import ./helpers { open_on, text_of }
+import ./playing { doing_nothing, following_the_rain, take_advice, taking_advice, with_open }
 import ./reports { word_of_advice }
 import ./staging { Family, Setting, mixed_grass, one_band_too_far }
 
-fn obeying(seed: u32, turns: Int) -> Reserve {
-  var now = Reserve(seed)
-  for _ in 0..turns {
-    for _ in 0..3 {
-      if advise(now).point() is some(point) { now.toggle(point) }
-    }
-
-    now.advance()
-  }
-
-  now
-}
-
 test "a ranger who only takes the advice has half as many animals again in three years" {
-  expect obeying(u32(each(0..20)), 72).head_count() >= 45
-}
-
-// Takes advice until there's no more, and returns the pools that were clicked. It gives up at ten.
-fn heed(edit now: Reserve) -> List<WaterPoint> {
-  var clicked = List<WaterPoint>()
-  while clicked.size < 10 {
-    point = advise(now).point() else break
-    now.toggle(point)
-    clicked.push(point)
-  }
-
-  clicked
+  expect taking_advice(72, seed: u32(each(0..20))).head_count() >= 45
 }
 
 // In Late July of year 2, it once asked for Reed Bed, Crane Pool and Old Well in an endless round.
 test "the advice comes to an end on each turn of seed 73" {
   var now = Reserve(73)
   for _ in 0..48 {
-    expect heed(edit now).size <= 3
+    expect take_advice(edit now).size <= 3
     now.advance()
   }
-}
-
-fn with_open(take now: Reserve, points: [WaterPoint]) -> Reserve {
-  for point in copy now.water.open { now.toggle(point) }
-  for point in points { now.toggle(point) }
-  now
 }
 
 test "thirst is only mended with a pump that the rain doesn't need" {
@@ -56,8 +26,7 @@ test "thirst is only mended with a pump that the rain doesn't need" {
 }
 
 test "water that the rain has left is to be closed, once there's some open ahead" {
-  var now = Reserve(1)
-  for _ in 0..5 { now.advance() }
+  var now = doing_nothing(5)
   expect advise(now) == :open_ahead(:lion_rock)
   now.toggle(:lion_rock)
   expect advise(now) == :close_behind(:baobab)
@@ -94,7 +63,7 @@ test "the advice heeds a later band's thirst, and doesn't say that the whole fam
 
 test "with one band a step from water and another two steps, the advice doesn't say to carry on" {
   var now = Setting { ..one_band_too_far, turn: each(0..24) }.reserve()
-  expect advise(now) != :carry_on and heed(edit now).size <= 3
+  expect advise(now) != :carry_on and take_advice(edit now).size <= 3
 }
 
 test "a pool is closed on a later band that the rain has left behind" {
@@ -105,13 +74,14 @@ test "a pool is closed on a later band that the rain has left behind" {
 
 test "a ranger who only takes the advice has A River of Hooves within ten years" {
   set_time_limit(120s)
-  expect obeying(u32(each(0..5)), 240).album.any(page => page.rank() == :river_of_hooves)
+  expect taking_advice(240, seed: u32(each(0..5))).album
+    .any(page => page.rank() == :river_of_hooves)
 }
 
 // The reserve after so many turns of taking the advice, and then this pool, which it asks for
 // first.
 fn after_opening(seed: u32, turns: Int, point: WaterPoint) -> Reserve {
-  var now = obeying(seed, turns)
+  var now = taking_advice(turns, seed: seed)
   expect advise(now) == :open_ahead(point)
   now.toggle(point)
   now
@@ -139,7 +109,7 @@ test "a pool that leaves as many zebras thirsty is passed over, for one that hel
 test "the advice only warns, if its pool would leave more zebras thirsty" with test_tabs {
   now = after_opening(26, 120, :fig_tree)
   expect thirsty_after(now, [], :zebra) == 7 and thirsty_after(now, [:old_well], :zebra) == 12
-  tab = open_on(obeying(26, 120))
+  tab = open_on(taking_advice(120, seed: 26))
   expect text_of(tab, ".advised") == "Fig Tree"
   tab.click("Fig Tree")
   expect text_of(tab, "#advice")
@@ -156,8 +126,8 @@ test "a pool that leaves fewer adults thirsty is offered, though a band is thirs
 
 test "a warning names each thirsty family, and says of each whether it's only some" {
   (turns, who) = each((14, "the wildebeest"), (64, "some of the wildebeest"))
-  var now = obeying(1, turns)
-  _ = heed(edit now)
+  var now = taking_advice(turns)
+  _ = take_advice(edit now)
   expect word_of_advice(now)
     == "There's water open for the rain, but {who} and the gazelles are about to go thirsty."
 }

@@ -1,6 +1,7 @@
 import json
 import test_tabs { css, wait }
-import ./helpers { following_the_rain, open_on, text_of }
+import ./helpers { open_on, text_of }
+import ./playing { following_the_rain }
 import ./rules/reserve { Reserve }
 
 with test_tabs

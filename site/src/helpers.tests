@@ -1,8 +1,8 @@
+// Opens the page in a test, and reads it back.
 import json
 import test_tabs { BrowserTab, TestColor, css, open_blank_tab }
 import ./art/stage { Point }
 import ./rules/reserve { Reserve }
-import ./rules/water
 
 // Opens the page on a saved reserve. Frames are slow to draw in a test, so there are few of them.
 pub fn open_on(saved: Reserve) -> BrowserTab { open_in(open_blank_tab(), saved) }
@@ -29,22 +29,4 @@ pub fn open_points(tab: BrowserTab) -> Text { text_of(tab, ".pool[aria-pressed=t
 pub fn color_at(tab: BrowserTab, point: Point, canvas: Str = "#plain") -> TestColor {
   scale = tab.bounding_box(css(canvas)).width / 1200.0
   tab.color_at(css(canvas), point.x * scale, point.y * scale)
-}
-
-pub fn following_the_rain(turns: Int) -> Reserve {
-  var played = Reserve(1)
-  for _ in 0..turns {
-    point = water.nearest_to(played.rain().center)
-    if not played.water.open.has(point) { played.toggle(point) }
-    played.advance()
-  }
-
-  played
-}
-
-pub fn without_water(turns: Int) -> Reserve {
-  var played = Reserve(1)
-  played.toggle(:baobab)
-  for _ in 0..turns { played.advance() }
-  played
 }

@@ -1,7 +1,10 @@
 import json
-import ./helpers { following_the_rain, without_water }
+import ./playing { following_the_rain, without_water }
 import ./rules/pasture { Pasture }
-import ./staging { Family, Setting, bank_with, mixed_grass, sized, ten_zebras_on }
+import ./staging {
+  Family, Setting, bank_with, mixed_grass, seven_on, sized, ten_zebras_on, youngest_zebra_nursing,
+  zebras_among_shoots,
+}
 
 fn covered_in(grass: Pasture, now: Reserve) -> Reserve {
   everywhere = json.encode(List.filled(plain.pasture_count, grass))
@@ -43,12 +46,12 @@ test "a band's line says how many will make do, if any will" {
 test "making do comes after the meal and before thirst" {
   expect line_of(Setting { ..ten_zebras_on(bank_with(18, 12)), open: [] })
     == "Staying put: lush tall grass for 6 of 10. 4 make do with leafy grass. Too far from water."
-  expect line_of(staging.zebras_among_shoots)
+  expect line_of(zebras_among_shoots)
     == "Staying put: no tall grass to eat. 2 make do with leafy grass."
 }
 
 test "hungry wildebeest aren't said to make do" {
-  setting = staging.seven_on(Pasture { tall: 30, shoots: 30, moisture: 8 }, :wildebeest)
+  setting = seven_on(Pasture { tall: 30, shoots: 30, moisture: 8 }, :wildebeest)
   expect line_of(setting, kind: :wildebeest) == "Staying put: no leafy grass to eat."
 }
 
@@ -108,7 +111,7 @@ test "the warning about mothers covers every band, and only their mothers" {
 
 test "a nursing mother who makes do is in trouble, even on a lush pasture" {
   (tall, is_trouble) = each((9, true), (12, false))
-  now = staging.youngest_zebra_nursing(tall).reserve()
+  now = youngest_zebra_nursing(tall).reserve()
   expect on_herd(now, now.herd(:zebra))[0]
     == Report { text: "1 newborn: mothers need lush grass until May.", is_trouble }
 }

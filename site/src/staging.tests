@@ -1,5 +1,6 @@
 // Sets up a reserve as a test wants it, by writing a save.
 import json
+import ./playing { with_open }
 import ./rules/animal { Adult, Strength }
 import ./rules/pasture { Pasture }
 import ./rules/plain { Place }
@@ -129,7 +130,7 @@ pub fn with_the_most_news(zebras: Family? = none) -> Reserve {
 
 // The same, but the zebras' bands are far from the wildebeest and too large for any pasture.
 pub fn with_three_bands_making_do() -> Reserve {
-  var now = with_the_most_news(zebras: Family {
+  now = with_the_most_news(zebras: Family {
     species: :zebra,
     places: [36, 34, 14],
     bands: sized(33, b: 20, c: 23),
@@ -137,8 +138,7 @@ pub fn with_three_bands_making_do() -> Reserve {
     mothers: [0, 1, 3, 64],
   })
 
-  for point in copy now.water.open { now.toggle(point) }
-  now
+  with_open(now, [])
 }
 
 // The ticket's 34 zebras, in a save from before there were bands.

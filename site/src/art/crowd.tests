@@ -1,4 +1,4 @@
-import ../helpers { following_the_rain }
+import ../playing { following_the_rain }
 
 test "once they've settled, the animals in the picture are those of the herds" {
   var now = Reserve(1), crowd = Crowd()

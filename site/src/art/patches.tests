@@ -1,5 +1,5 @@
-import ../staging { Family, Setting }
 import ../rules/species { Species }
+import ../staging { Family, Setting }
 
 // So many bands of ten adults on pasture 18, which has Old Well at one corner.
 fn crowded(count: Int) -> List<Patch> {

@@ -1,5 +1,6 @@
 import test_tabs { css, wait }
-import ../helpers { color_at, following_the_rain, open_on }
+import ../helpers { color_at, open_on }
+import ../playing { following_the_rain }
 import ../rules/reserve { Reserve }
 import ./storm { Forecast }
 

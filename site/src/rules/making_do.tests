@@ -1,4 +1,7 @@
-import ../staging { Family, Setting, bank_with, sized, ten_zebras_on }
+import ../staging {
+  Family, Setting, bank_with, seven_on, sized, ten_zebras_on, youngest_zebra_nursing,
+  zebras_among_shoots,
+}
 import ./choice { Pastures }
 import ./pasture { Pasture }
 import ./plan
@@ -50,13 +53,12 @@ test "thirst costs a zebra who makes do the same as any other" {
 
 test "a nursing mother who makes do on a lush pasture is weakened, as by a green meal" {
   (tall, strength) = each((9, 7), (12, 9))
-  expect strengths(staging.youngest_zebra_nursing(tall).after_a_turn())
-    == List.filled(13, 10) + [strength]
+  expect strengths(youngest_zebra_nursing(tall).after_a_turn()) == List.filled(13, 10) + [strength]
 }
 
 test "leaves don't draw zebras to another pasture, and they never eat shoots" {
-  expect strengths(staging.zebras_among_shoots.after_a_turn()) == [9, 9, 6, 6, 6, 6, 6, 6, 6, 6]
-  expect bank_after(staging.zebras_among_shoots)
+  expect strengths(zebras_among_shoots.after_a_turn()) == [9, 9, 6, 6, 6, 6, 6, 6, 6, 6]
+  expect bank_after(zebras_among_shoots)
     == Pasture { stubble: 6, lawn: 14, shoots: 40, moisture: 8 }
 }
 
@@ -81,7 +83,7 @@ test "wildebeest and gazelles never make do" {
     (Species.wildebeest, Pasture { tall: 30, shoots: 30, moisture: 8 }),
     (Species.gazelle, bank_with(30, 30)),
   )
-  setting = staging.seven_on(grass, kind)
+  setting = seven_on(grass, kind)
   expect strengths(setting.after_a_turn(), kind: kind) == List.filled(7, 6)
   expect bank_after(setting, kind: kind) == grass
 }

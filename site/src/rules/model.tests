@@ -1,7 +1,7 @@
 // A slow, plain model of a family's turn, written from the rules' words. Here each band has a list
 // of its own, and there are no tags.
 import random
-import ../helpers { following_the_rain }
+import ../playing { follow_the_rain, following_the_rain, keep_open }
 import ../staging { Family, Setting }
 import ./animal { Adult }
 import ./herd { Herd }
@@ -157,8 +157,7 @@ test "a grown reserve goes as the model does" (clicks: [WaterPoint?; 12]) {
   set_time_limit(120s)
   var now = following_the_rain(100)
   for click in clicks {
-    point = click else water.nearest_to(now.rain().center)
-    if not now.water.open.has(point) { now.toggle(point) }
+    if click is some(point) { keep_open(edit now, point) } else { follow_the_rain(edit now) }
     for _ in 0..3 { advance_and_compare(edit now) }
   }
 }

@@ -1,5 +1,6 @@
 import codec
 import sha256
+import ../playing { doing_nothing, follow_the_rain, following_the_rain, without_water }
 import ./save
 
 type Move = toggle(WaterPoint) | wait | follow_rain
@@ -8,10 +9,7 @@ fn Reserve.play(edit self, move: Move) {
   match move {
     :toggle(point) => @toggle(point)
     :wait => {}
-    :follow_rain => {
-      point = water.nearest_to(@rain().center)
-      if not @water.open.has(point) { @toggle(point) }
-    }
+    :follow_rain => follow_the_rain(edit self)
   }
 }
 
@@ -176,26 +174,13 @@ test "but for making do, the game plays as it did before there were bands, until
 }
 
 test "with every point closed, the herds weaken on the best of grass" {
-  var reserve = Reserve(1)
-  reserve.toggle(:baobab)
-  reserve.advance()
-  expect reserve.herds.all(family => family.adults.all(adult => adult.strength == 7))
-}
-
-fn after_three_years(seed: u32, move: Move) -> Int {
-  var reserve = Reserve(seed)
-  for _ in 0..72 {
-    reserve.play(move)
-    reserve.advance()
-  }
-
-  reserve.head_count()
+  expect without_water(1).herds.all(family => family.adults.all(adult => adult.strength == 7))
 }
 
 test "the herds grow for a ranger who follows the rain, and dwindle for one who doesn't" {
   seed = u32(each(0..10))
-  expect after_three_years(seed, :follow_rain) > 45
-  expect after_three_years(seed, :wait) < 25
+  expect following_the_rain(72, seed: seed).head_count() > 45
+  expect doing_nothing(72, seed: seed).head_count() < 25
 }
 
 test "each year's census adds up, and begins where the last one ended" (
@@ -214,12 +199,7 @@ test "each year's census adds up, and begins where the last one ended" (
 }
 
 test "the highest rank can be reached" {
-  var reserve = Reserve(5)
-  for _ in 0..12 * 24 {
-    reserve.play(:follow_rain)
-    reserve.advance()
-  }
-
+  reserve = following_the_rain(12 * 24, seed: 5)
   expect reserve.album.any(page => page.rank() == :endless_plain and page.next_rank() is none)
 }
 

@@ -1,4 +1,4 @@
-import ../helpers { following_the_rain, without_water }
+import ../playing { following_the_rain, without_water }
 import ./register { Entry }
 
 // Where each number in a text begins and ends.

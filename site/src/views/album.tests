@@ -1,8 +1,7 @@
 import test_tabs { BoundingBox, BrowserTab, TestColor, css, wait }
 import ../art/stage { Point }
-import ../helpers {
-  color_at, following_the_rain, open_on, open_on_touch_screen, text_of, without_water,
-}
+import ../helpers { color_at, open_on, open_on_touch_screen, text_of }
+import ../playing { following_the_rain, without_water }
 import ../staging { on_new_years_eve }
 
 with test_tabs

@@ -1,6 +1,7 @@
 import json
 import test_tabs { BrowserTab, css, open_tab, wait }
-import ../helpers { following_the_rain, open_on, open_points, text_of }
+import ../helpers { open_on, open_points, text_of }
+import ../playing { following_the_rain }
 import ../rules/reserve { Reserve }
 
 with test_tabs

@@ -4,7 +4,7 @@ import ../helpers { color_at, open_on, text_of }
 import ../rules/pasture { Pasture }
 import ../rules/plain { Place }
 import ../rules/reserve { Reserve }
-import ../staging { Setting }
+import ../staging { Setting, two_bands_on_a_bank }
 
 with test_tabs
 
@@ -127,7 +127,7 @@ test "for a family that has split, white marks what would feed its largest band"
   set_time_limit(120s)
 
   // The bands have 12 and 10 adults. Pasture 18 has 15 meals, and pasture 17 has 11.
-  tab = open_on(staging.two_bands_on_a_bank(33).reserve())
+  tab = open_on(two_bands_on_a_bank(33).reserve())
   tab.click(css(".grass.zebra"))
   expect white_badges(tab) == [18]
   expect text_of(tab, "#pasture small") == "A number on white would feed the largest band."

@@ -1,8 +1,12 @@
 import json
 import test_tabs { BrowserTab, css, role, wait }
-import ../helpers { following_the_rain, open_on, text_of, without_water }
+import ../helpers { open_on, text_of }
+import ../playing { following_the_rain, without_water }
 import ../rules/reserve { Reserve }
-import ../staging { Family, Setting, mixed_grass, sized }
+import ../staging {
+  Family, Setting, bank_with, mixed_grass, one_band_too_far, sized, ten_zebras_on,
+  two_bands_on_a_bank, with_the_most_news, with_three_bands_making_do, youngest_zebra_nursing,
+}
 
 with test_tabs
 
@@ -44,7 +48,7 @@ test "a lone calf is counted, and its name goes round again once the names run o
 }
 
 test "the bar of a zebra who went hungry is the only weak one in its band" {
-  tab = open_on(staging.ten_zebras_on(staging.bank_with(18, 9)).after_a_turn())
+  tab = open_on(ten_zebras_on(bank_with(18, 9)).after_a_turn())
   expect tab.attribute(css(".zebra .weak"), "data-tip") == "Nuru: strength 6"
 }
 
@@ -200,7 +204,7 @@ test "each band's line counts only the grass that earlier bands will leave" {
     (30, "Going west: green tall grass for all."),
     (9, "Staying put: lush tall grass for 3 of 10."),
   )
-  tab = open_on(staging.two_bands_on_a_bank(green_tufts).reserve())
+  tab = open_on(two_bands_on_a_bank(green_tufts).reserve())
   expect tab.texts(css(".zebra .bands strong")) == ["Amani's band.", "Dalila's band."]
   expect tab.texts(css(".zebra .bands span")) == ["Staying put: lush tall grass for all.", second]
   expect text_of(tab, ".zebra .reports") == "15 of 15 females fit to calve in March."
@@ -208,7 +212,7 @@ test "each band's line counts only the grass that earlier bands will leave" {
 }
 
 test "a band's line tells of making do, and only its meal is in the warning color" {
-  tab = open_on(staging.youngest_zebra_nursing(9).reserve())
+  tab = open_on(youngest_zebra_nursing(9).reserve())
   expect tab.texts(css(".zebra li:last-child span"))
     == ["Staying put: lush tall grass for 3 of 4.", "1 makes do with leafy grass."]
   expect tab.texts(css(".zebra .trouble"))
@@ -216,7 +220,7 @@ test "a band's line tells of making do, and only its meal is in the warning colo
 }
 
 test "a line tells of a whole band of ten that makes do, and all ten end on 9" {
-  tab = open_on(staging.ten_zebras_on(staging.bank_with(0, 30)).reserve())
+  tab = open_on(ten_zebras_on(bank_with(0, 30)).reserve())
   expect tab.texts(css(".zebra .reports span"))[..2]
     == ["Staying put: no tall grass to eat.", "10 make do with leafy grass."]
   tab.click("Next turn")
@@ -224,7 +228,7 @@ test "a line tells of a whole band of ten that makes do, and all ten end on 9" {
 }
 
 test "only the line of the band that's too far from water warns of it" {
-  tab = open_on(staging.one_band_too_far.reserve())
+  tab = open_on(one_band_too_far.reserve())
   expect text_of(tab, ".zebra li:first-child .trouble") == ""
   expect text_of(tab, ".zebra li:last-child .trouble") == "Too far from water."
   expect not text_of(tab, "#advice").contains("take the next turn")
@@ -285,7 +289,7 @@ test "the arrow keys go along the bars band by band, from wherever a split has p
 
 test "at 1280 by 720, and on a larger screen, nine bands' lines fit without scrolling" {
   set_time_limit(120s)
-  tab = open_on(each(following_the_rain(200), staging.with_the_most_news()))
+  tab = open_on(each(following_the_rain(200), with_the_most_news()))
   (width, height) = each((1280, 720), (1920, 970))
   tab.resize(width, height)
   expect tab.count(css(".bands li")) == 9 and not tab.overflows_horizontally(css("html"))
@@ -295,7 +299,7 @@ test "at 1280 by 720, and on a larger screen, nine bands' lines fit without scro
 
 test "nine bands' lines still fit when each band of zebras makes do and is thirsty" {
   set_time_limit(120s)
-  tab = open_on(staging.with_three_bands_making_do())
+  tab = open_on(with_three_bands_making_do())
   (width, height) = each((1280, 720), (1920, 970))
   tab.resize(width, height)
   lines = tab.texts(css(".bands li"))
@@ -307,7 +311,7 @@ test "nine bands' lines still fit when each band of zebras makes do and is thirs
 
 test "on a narrow card, a line with both making do and thirst stays inside it" {
   set_time_limit(120s)
-  tab = open_on(staging.with_three_bands_making_do())
+  tab = open_on(with_three_bands_making_do())
   tab.resize(each(320, 780), 800)
   expect not tab.overflows_horizontally(css(".zebra .bands"))
 }

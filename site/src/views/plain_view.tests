@@ -1,10 +1,11 @@
 import test_tabs { BoundingBox, BrowserTab, TestColor, css, wait }
 import ../helpers { color_at, open_on, open_on_touch_screen, open_points, text_of }
+import ../playing { doing_nothing }
 import ../rules/pasture { Pasture }
 import ../rules/plain { Place }
 import ../rules/reserve { Reserve }
 import ../rules/save
-import ../staging { Family, Setting, sized }
+import ../staging { Family, Setting }
 
 with test_tabs
 
@@ -54,9 +55,7 @@ test "the wildebeest's arrow swings toward the water that's opened" {
 }
 
 test "the forecast marks where the rain then goes, and the ground there turns green" {
-  var later = Reserve(1)
-  for _ in 0..4 { later.advance() }
-  target = stage.project(later.rain().center)
+  target = stage.project(doing_nothing(4).rain().center)
 
   tab = open_on(Reserve(1))
   expect color_at(tab, target) == TestColor { r: 71, g: 96, b: 124, a: 255 }

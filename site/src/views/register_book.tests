@@ -1,5 +1,6 @@
 import test_tabs { css }
-import ../helpers { following_the_rain, open_on, text_of, without_water }
+import ../helpers { open_on }
+import ../playing { following_the_rain, without_water }
 
 with test_tabs
 

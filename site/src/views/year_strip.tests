@@ -1,5 +1,6 @@
 import test_tabs { BrowserTab, css }
-import ../helpers { following_the_rain, open_on }
+import ../helpers { open_on }
+import ../playing { following_the_rain }
 
 fn months_over(tab: BrowserTab, selector: Str) -> Text {
   mark = tab.bounding_box(css(selector))
