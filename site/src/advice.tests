@@ -2,7 +2,8 @@ import test_tabs
 import ./helpers { open_on, text_of }
 import ./playing { doing_nothing, following_the_rain, take_advice, taking_advice, with_open }
 import ./reports { word_of_advice }
-import ./staging { Family, Setting, mixed_grass, one_band_too_far }
+import ./scenes { mixed_grass, one_band_too_far }
+import ./staging { Family, Setting }
 
 test "a ranger who only takes the advice has half as many animals again in three years" {
   expect taking_advice(72, seed: u32(each(0..20))).head_count() >= 45

@@ -1,19 +1,14 @@
-import json
 import ./playing { following_the_rain, without_water }
 import ./rules/pasture { Pasture }
-import ./staging {
-  Family, Setting, bank_with, mixed_grass, seven_on, sized, ten_zebras_on, youngest_zebra_nursing,
-  zebras_among_shoots,
+import ./scenes {
+  bank_with, mixed_grass, seven_on, ten_zebras_on, youngest_zebra_nursing, zebras_among_shoots,
 }
-
-fn covered_in(grass: Pasture, now: Reserve) -> Reserve {
-  everywhere = json.encode(List.filled(plain.pasture_count, grass))
-  json.decode<Reserve>(json.encode(now).replace(json.encode(now.pastures), everywhere))
-}
+import ./staging { Family, Setting, sized }
 
 // What the card says of seven zebras' next meal, on a plain that has this grass everywhere.
 fn meal_on(grass: Pasture) -> (Text, Bool) {
-  now = covered_in(grass, Reserve(1))
+  zebras = Family { species: :zebra, places: [18], bands: sized(7) }
+  now = Setting { families: [zebras], ground: grass }.reserve()
   line = on_herd(now, now.herd(:zebra))[0]
   (line.text, line.is_trouble)
 }
@@ -69,15 +64,21 @@ test "thirsty females are fit to calve at a strength of 7, and at 6 they aren't 
   expect zebra_news(without_water(4)).last() == "No calves this year."
 }
 
+// Ten zebras have just had five calves, on a plain that has this grass everywhere.
+fn nursing_on(ground: Pasture) -> Reserve {
+  zebras = Family { species: :zebra, places: [18], bands: sized(10), mothers: [0, 1, 3, 4, 6] }
+  Setting { families: [zebras], turn: 4, ground }.reserve()
+}
+
 test "nursing mothers are in trouble on lush ground that has nothing for them to eat" {
-  now = covered_in(Pasture { lawn: 60, moisture: 8 }, following_the_rain(4))
+  now = nursing_on(Pasture { lawn: 60, moisture: 8 })
   expect on_herd(now, now.herd(:zebra)).last()
     == Report { text: "5 newborn: mothers need lush grass until May.", is_trouble: true }
 }
 
 test "the line about mothers is trouble just when the meal then weakens one of them" {
   (tall, moisture) = (3 * each(0..=10), each(0, 4, 5))
-  before = covered_in(Pasture { tall, lawn: 60 - tall, moisture }, following_the_rain(4))
+  before = nursing_on(Pasture { tall, lawn: 60 - tall, moisture })
   var after = copy before
   after.advance()
   (was, zebras) = (before.herd(:zebra), after.herd(:zebra))

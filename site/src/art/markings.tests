@@ -1,7 +1,7 @@
 import test_tabs { TestColor, wait }
 import ../helpers { color_at, open_on }
 import ../playing { following_the_rain }
-import ../staging { two_bands_on_a_bank }
+import ../scenes { two_bands_on_a_bank }
 import ./storm { Forecast }
 
 test "each band has its letter, and an arrow to where its card says, which nothing covers" {

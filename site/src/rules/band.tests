@@ -1,4 +1,5 @@
-import ../staging { Family, Setting, mixed_grass, old_save_of_34_zebras, sized }
+import ../scenes { mixed_grass, old_save_of_34_zebras }
+import ../staging { Family, Setting, sized }
 import ./herd { Herd }
 import ./save
 

@@ -1,13 +1,10 @@
-import ../staging {
-  Family, Setting, bank_with, seven_on, sized, ten_zebras_on, youngest_zebra_nursing,
-  zebras_among_shoots,
-}
+import ../scenes { bank_with, seven_on, ten_zebras_on, youngest_zebra_nursing, zebras_among_shoots }
+import ../staging { Family, Setting, sized }
 import ./choice { Pastures }
 import ./pasture { Pasture }
 import ./plan
 import ./register { Entry }
 import ./reserve { Reserve }
-import ./save
 import ./species { Species }
 
 fn strengths(now: Reserve, kind: Species = :zebra) -> List<Int> {
@@ -63,12 +60,9 @@ test "leaves don't draw zebras to another pasture, and they never eat shoots" {
 }
 
 fn after_youngest_at_one(moisture: Int) -> Reserve {
-  text = ten_zebras_on(bank_with(18, 12, moisture: moisture))
-    .as_saved()
-    .replace(`"id":9,"strength":8`, `"id":9,"strength":1`)
-  var now = save.read(text) else panic("it isn't in order")
-  now.advance()
-  now
+  var setting = ten_zebras_on(bank_with(18, 12, moisture: moisture))
+  setting.families[0].own_strengths = [(9, 1)]
+  setting.after_a_turn()
 }
 
 test "making do keeps the weakest zebra on a lush pasture, but not on a green one" {

@@ -1,4 +1,5 @@
-import ../staging { Family, Setting, one_band_too_far, sized, two_bands_on_a_bank }
+import ../scenes { one_band_too_far, two_bands_on_a_bank }
+import ../staging { Family, Setting, sized }
 import ./register { Entry }
 import ./reserve { Reserve }
 

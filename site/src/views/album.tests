@@ -2,7 +2,7 @@ import test_tabs { BoundingBox, BrowserTab, TestColor, css, wait }
 import ../art/stage { Point }
 import ../helpers { color_at, open_on, open_on_touch_screen, text_of }
 import ../playing { following_the_rain, without_water }
-import ../staging { on_new_years_eve }
+import ../scenes { on_new_years_eve }
 
 with test_tabs
 

@@ -4,7 +4,8 @@ import ../helpers { color_at, open_on, text_of }
 import ../rules/pasture { Pasture }
 import ../rules/plain { Place }
 import ../rules/reserve { Reserve }
-import ../staging { Setting, two_bands_on_a_bank }
+import ../scenes { two_bands_on_a_bank }
+import ../staging { Setting }
 
 with test_tabs
 

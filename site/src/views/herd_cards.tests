@@ -3,10 +3,11 @@ import test_tabs { BrowserTab, css, role, wait }
 import ../helpers { open_on, text_of }
 import ../playing { following_the_rain, without_water }
 import ../rules/reserve { Reserve }
-import ../staging {
-  Family, Setting, bank_with, mixed_grass, one_band_too_far, sized, ten_zebras_on,
+import ../scenes {
+  bank_with, mixed_grass, old_save_of_34_zebras, one_band_too_far, ten_zebras_on,
   two_bands_on_a_bank, with_the_most_news, with_three_bands_making_do, youngest_zebra_nursing,
 }
+import ../staging { Family, Setting, sized }
 
 with test_tabs
 
@@ -246,7 +247,7 @@ fn bar_groups(tab: BrowserTab, family: Str) -> List<Int> {
 test "an old save's zebras split twice, and Undo and a reload keep track of their bands" {
   set_time_limit(120s)
   tab = open_on(Reserve(1))
-  tab.store(:local, "reserve", staging.old_save_of_34_zebras())
+  tab.store(:local, "reserve", old_save_of_34_zebras())
   tab.reload()
   expect tab.count(css(".zebra .gauge span")) == 34 and bar_groups(tab, ".zebra") == []
   tab.press("n")
