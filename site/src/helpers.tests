@@ -1,6 +1,7 @@
 // Opens the page in a test, and reads it back.
 import json
-import test_tabs { BrowserTab, TestColor, css, open_blank_tab }
+import test_tabs { BoundingBox, BrowserTab, TestColor, css, open_blank_tab }
+import ./art/room { Area }
 import ./art/stage { Point }
 import ./rules/reserve { Reserve }
 
@@ -25,8 +26,21 @@ pub fn text_of(tab: BrowserTab, selector: Str) -> Text { tab.texts(css(selector)
 
 pub fn open_points(tab: BrowserTab) -> Text { text_of(tab, ".pool[aria-pressed=true]") }
 
+// How many pixels a point of the stage is from the top left corner of a picture on the screen.
+pub fn in_pixels(point: Point, picture: BoundingBox) -> Point {
+  scale = picture.width / 1200.0
+  Point { x: point.x * scale, y: point.y * scale }
+}
+
 // This takes a point in the stage's units.
 pub fn color_at(tab: BrowserTab, point: Point, canvas: Str = "#plain") -> TestColor {
-  scale = tab.bounding_box(css(canvas)).width / 1200.0
-  tab.color_at(css(canvas), point.x * scale, point.y * scale)
+  at = in_pixels(point, tab.bounding_box(css(canvas)))
+  tab.color_at(css(canvas), at.x, at.y)
+}
+
+// The part of the window that shows an area of the stage.
+pub fn box_of(area: Area, picture: BoundingBox) -> BoundingBox {
+  corner = in_pixels(area.center.plus(-area.across, -area.down), picture)
+  size = in_pixels(Point { x: 2.0 * area.across, y: 2.0 * area.down }, picture)
+  BoundingBox { x: picture.x + corner.x, y: picture.y + corner.y, width: size.x, height: size.y }
 }

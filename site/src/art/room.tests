@@ -1,5 +1,5 @@
 import test_tabs { css, wait }
-import ../helpers { color_at, open_on }
+import ../helpers { box_of, color_at, open_on }
 import ../playing { following_the_rain }
 import ../rules/reserve { Reserve }
 import ./storm { Forecast }
@@ -52,12 +52,12 @@ test "the pools' labels are within the room that's left for them" with test_tabs
   tab = open_on(Reserve(1))
   tab.resize(each(360, 700, 1280), 720)
   picture = tab.bounding_box(css("#plain"))
-  (space, scale) = (Room(picture.width), stage.width / picture.width)
+  space = Room(picture.width)
   for i, point in WaterPoint.all {
-    (box, area) = (tab.bounding_box(css(".pool span", text: point.title)), space.taken[2 * i + 1])
-    (x, y) = (box.x - picture.x + box.width / 2.0, box.y - picture.y + box.height / 2.0)
-    expect (x * scale - area.center.x).abs() + box.width / 2.0 * scale < area.across + 1.0
-    expect (y * scale - area.center.y).abs() + box.height / 2.0 * scale < area.down + 1.0
+    (label, area) = (tab.bounding_box(css(".pool span", text: point.title)), space.taken[2 * i + 1])
+    room = box_of(Area { ..area, across: area.across + 1.0, down: area.down + 1.0 }, picture)
+    expect room.x < label.x and label.x + label.width < room.x + room.width
+    expect room.y < label.y and label.y + label.height < room.y + room.height
   }
 }
 

@@ -1,10 +1,10 @@
+import ../readings { leaders }
 import ../scenes { mixed_grass, old_save_of_34_zebras }
 import ../staging { Family, Setting, sized }
 import ./herd { Herd }
 import ./save
 
 fn sizes(family: Herd) -> List<Int> { family.bands().map(band => Int(band.adults.size)) }
-fn leaders(family: Herd) -> List<Int> { family.bands().map(band => Int(band.leader())) }
 fn ids(band: Band) -> List<Int> { band.adults.map(adult => Int(adult.id)) }
 
 // With no water and no grass, every band stays where it is.

@@ -1,9 +1,9 @@
-fn strengths(herd: Herd) -> List<Int> { herd.adults.map(adult => Int(adult.strength)) }
+import ../readings { strengths }
 
 test "those at the back go hungry once the grass is taken" {
   var zebras = Herd(:zebra, 0), grass = Pasture { tall: 14, shoots: 46, moisture: 8 }
   zebras.graze(0, edit grass, 0, false)
-  expect strengths(zebras) == [10, 10, 10, 10, 6, 6, 6]
+  expect strengths(zebras.adults) == [10, 10, 10, 10, 6, 6, 6]
   expect grass == Pasture { tall: 2, stubble: 12, shoots: 46, moisture: 8 }
 }
 
@@ -11,17 +11,17 @@ test "green grass does for the others, but a nursing mother needs it lush" {
   var zebras = Herd(:zebra, 0)
   var green = Pasture { tall: 60, moisture: 4 }, lush = Pasture { tall: 60, moisture: 5 }
   zebras.graze(0, edit green, 4, false)
-  expect strengths(zebras) == [7, 7, 9, 7, 9, 9, 9]
+  expect strengths(zebras.adults) == [7, 7, 9, 7, 9, 9, 9]
   zebras.graze(0, edit lush, 7, false)
-  expect strengths(zebras) == [8, 8, 11, 8, 11, 11, 11]
+  expect strengths(zebras.adults) == [8, 8, 11, 8, 11, 11, 11]
   zebras.graze(0, edit green, 8, false)
-  expect strengths(zebras) == [9, 9, 12, 9, 12, 12, 12]
+  expect strengths(zebras.adults) == [9, 9, 12, 9, 12, 12, 12]
 }
 
 test "thirst costs more than the best meal gives" {
   var gazelles = Herd(:gazelle, 0), grass = Pasture { shoots: 60, moisture: 8 }
   gazelles.graze(0, edit grass, 0, true)
-  expect strengths(gazelles) == [7, 7, 7, 7, 7, 7, 7]
+  expect strengths(gazelles.adults) == [7, 7, 7, 7, 7, 7, 7]
 }
 
 // Feeds the first few gazelles well, and the rest not at all.
@@ -85,5 +85,5 @@ test "a female calves at a strength of 7, but not at 6" {
 }
 
 test "a yearling starts with its mother's strength, but never with less than 4" {
-  expect [0, 3, 4, 5].map(strength => strengths(calved_at(strength))[7]) == [4, 4, 4, 5]
+  expect [0, 3, 4, 5].map(strength => strengths(calved_at(strength).adults)[7]) == [4, 4, 4, 5]
 }

@@ -1,18 +1,16 @@
+import ../readings { leaders, strengths }
 import ../scenes { one_band_too_far, two_bands_on_a_bank }
 import ../staging { Family, Setting, sized }
 import ./register { Entry }
 import ./reserve { Reserve }
 
-fn strengths(now: Reserve) -> List<List<Int>> {
-  now.herd(:zebra).bands().map(band => band.adults.map(adult => Int(adult.strength)))
-}
-
+fn by_band(now: Reserve) -> List<List<Adult>> { now.herd(:zebra).bands().map(band => band.adults) }
 fn places(now: Reserve) -> List<Int> { now.herd(:zebra).bands().map(band => Int(band.place)) }
 
 test "a later band goes elsewhere if an earlier one will leave too little" {
   after = two_bands_on_a_bank(30).after_a_turn()
   expect places(after) == [18, 17]
-  expect strengths(after) == [List.filled(12, 10), List.filled(10, 9)]
+  expect by_band(after).map(strengths) == [List.filled(12, 10), List.filled(10, 9)]
 }
 
 test "bands that share a pasture eat in turn, and a later one's eldest get what's left" {
@@ -23,7 +21,7 @@ test "bands that share a pasture eat in turn, and a later one's eldest get what'
 
   after = two_bands_on_a_bank(9).after_a_turn()
   expect places(after) == [18, 18]
-  expect strengths(after) == [List.filled(12, 10), [10, 10, 10, 6, 6, 6, 6, 6, 6, 6]]
+  expect by_band(after).map(strengths) == [List.filled(12, 10), [10, 10, 10, 6, 6, 6, 6, 6, 6, 6]]
 }
 
 test "the band with the elder leader eats first, whatever its tag or the age of its others" {
@@ -33,8 +31,8 @@ test "the band with the elder leader eats first, whatever its tag or the age of 
   }.after_a_turn()
 
   // The lone eldest walks over for one of the nine meals, and the next band takes seven.
-  expect strengths(after).flat_map(band => band).count(strength => strength == 10) == 9
-  expect after.herd(:zebra).adults.map(adult => Int(adult.strength))
+  expect by_band(after).flat_map(strengths).count(strength => strength == 10) == 9
+  expect strengths(after.herd(:zebra).adults)
     == [10, 10, 10, 6, 6, 6, 6, 6, 6, 10, 10, 10, 10, 10, 10]
 }
 
@@ -51,7 +49,7 @@ test "thirst goes by each band's own pasture" {
   before = one_band_too_far.reserve()
   expect before.plans(:zebra).map(plan => before.prospect_at(plan.destination).walk else 8)
     == [1, 2]
-  expect strengths(one_band_too_far.after_a_turn()) == [[10, 10, 10, 10], [7, 7, 7, 7]]
+  expect by_band(one_band_too_far.after_a_turn()).map(strengths) == [[10, 10, 10, 10], [7, 7, 7, 7]]
 }
 
 fn gazelles_after_no_meal(bands: Str, weak: List<Int>, mothers: List<Int> = []) -> Herd {
@@ -68,8 +66,6 @@ test "each band loses the youngest of its adults who have no strength, with her 
     Entry { turn: 12, event: :departure, id: 11, mother: 7 },
   ]
 }
-
-fn leaders(family: Herd) -> List<Int> { family.bands().map(band => Int(band.leader())) }
 
 test "a band is gone with its last adult, unless that's one of the family's three eldest" {
   expect leaders(gazelles_after_no_meal("aaabaa", [3])) == [0]

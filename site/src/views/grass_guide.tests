@@ -1,6 +1,6 @@
 import test_tabs { BrowserTab, TestColor, css, wait }
 import ../art/stage
-import ../helpers { color_at, open_on, text_of }
+import ../helpers { color_at, in_pixels, open_on, text_of }
 import ../rules/pasture { Pasture }
 import ../rules/plain { Place }
 import ../rules/reserve { Reserve }
@@ -10,8 +10,8 @@ import ../staging { Setting }
 with test_tabs
 
 fn point_at(tab: BrowserTab, place: Place) {
-  scale = tab.bounding_box(css("#plain")).width / stage.width
-  tab.point_at(css("#plain"), stage.center_of(place).x * scale, stage.center_of(place).y * scale)
+  middle = in_pixels(stage.center_of(place), tab.bounding_box(css("#plain")))
+  tab.point_at(css("#plain"), middle.x, middle.y)
 }
 
 test "pointing at a pasture counts its grass" {

@@ -290,21 +290,16 @@ test "the arrow keys go along the bars band by band, from wherever a split has p
 
 test "at 1280 by 720, and on a larger screen, nine bands' lines fit without scrolling" {
   set_time_limit(120s)
-  tab = open_on(each(following_the_rain(200), with_the_most_news()))
-  (width, height) = each((1280, 720), (1920, 970))
-  tab.resize(width, height)
-  expect tab.count(css(".bands li")) == 9 and not tab.overflows_horizontally(css("html"))
-  page = tab.bounding_box(css("main"))
-  expect page.y + page.height <= F64(height)
-}
 
-test "nine bands' lines still fit when each band of zebras makes do and is thirsty" {
-  set_time_limit(120s)
-  tab = open_on(with_three_bands_making_do())
+  // The longest line is that of a band that both makes do and is thirsty.
+  (now, longest_lines) =
+    each((following_the_rain(200), 0), (with_the_most_news(), 0), (with_three_bands_making_do(), 3))
+  tab = open_on(now)
   (width, height) = each((1280, 720), (1920, 970))
   tab.resize(width, height)
   lines = tab.texts(css(".bands li"))
-  expect lines.count(line => line.ends_with("do with leafy grass. Too far from water.")) == 3
+  expect lines.count(line => line.ends_with("do with leafy grass. Too far from water."))
+    == longest_lines
   expect lines.size == 9 and not tab.overflows_horizontally(css("html"))
   page = tab.bounding_box(css("main"))
   expect page.y + page.height <= F64(height)

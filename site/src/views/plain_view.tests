@@ -1,5 +1,8 @@
 import test_tabs { BoundingBox, BrowserTab, TestColor, css, wait }
-import ../helpers { color_at, open_on, open_on_touch_screen, open_points, text_of }
+import ../art/room { Area }
+import ../helpers {
+  box_of, color_at, in_pixels, open_on, open_on_touch_screen, open_points, text_of,
+}
 import ../playing { doing_nothing }
 import ../rules/pasture { Pasture }
 import ../rules/plain { Place }
@@ -97,8 +100,8 @@ fn saved_water(tab: BrowserTab) -> List<WaterPoint> {
 }
 
 fn tap_middle(tab: BrowserTab, picture: BoundingBox, place: Place) {
-  (middle, scale) = (stage.center_of(place), picture.width / stage.width)
-  tab.finger_down(css(".stage"), middle.x * scale, middle.y * scale)
+  middle = in_pixels(stage.center_of(place), picture)
+  tab.finger_down(css(".stage"), middle.x, middle.y)
   tab.finger_up()
 }
 
@@ -106,11 +109,8 @@ fn tap_middle(tab: BrowserTab, picture: BoundingBox, place: Place) {
 fn under_names(tab: BrowserTab) -> List<Place> {
   if not tab.is_visible(css(".pool span")) { return [] }
   (picture, labels) = (tab.bounding_box(css("#plain")), tab.bounding_boxes(css(".pool span")))
-  scale = picture.width / stage.width
   plain.places.filter(place => {
-    corner = stage.center_of(place).plus(-20, -16)
-    (x, y) = (picture.x + corner.x * scale, picture.y + corner.y * scale)
-    oval = BoundingBox { x, y, width: 40.0 * scale, height: 32.0 * scale }
+    oval = box_of(Area { center: stage.center_of(place), across: 20, down: 16 }, picture)
     labels.any(label => label.overlaps(oval))
   })
 }
