@@ -105,74 +105,6 @@ test "whatever play leads to can be saved and read back" (seed: u32, moves: List
   check_each_turn(seed, moves, (_, after) => { expect save.read(json.encode(after)) == after })
 }
 
-// A turn as it was before zebras made do. They eat first, with the leaves hidden from them.
-fn Reserve.advance_without_making_do(edit self) {
-  for kind in Species.all {
-    plans = plan.make(@herd(kind), @pastures, @water)
-    for it in plans {
-      edit grass = @pastures[it.destination]
-      hidden = if kind == :zebra { Int(grass.leafy) } else { 0 }
-      grass = Pasture { ..grass, leafy: grass.leafy - hidden, lawn: grass.lawn + hidden }
-      @herds[Int(kind)].walk_to(it.band.tag, it.destination)
-      @herds[Int(kind)].graze(it.band.tag, edit grass, @turn, it.is_thirsty)
-      grass = Pasture { ..grass, leafy: grass.leafy + hidden, lawn: grass.lawn - hidden }
-    }
-  }
-
-  @see_off_the_weak()
-  @turn += 1
-  if @turn % 24 == 0 { @album.push(census.take_census(@herds, @turn / 24)) }
-  @grow_grass()
-  @welcome_calves()
-  @regroup()
-}
-
-test "making do changes nothing in a turn but the zebras who do it, and their pastures" (
-  seed: u32,
-  moves: List<Move>,
-) {
-  set_time_limit(120s)
-  check_each_turn(seed, moves, (before, after) => {
-    var without = copy before
-    without.advance_without_making_do()
-    places = before.plans(:zebra).filter(it => it.make_do_meals > 0).map(it => it.destination)
-    if places.is_empty() { expect after == without }
-    expect after.herds[1..] == without.herds[1..]
-    for place in plain.places {
-      expect places.has(place) or after.pastures[place] == without.pastures[place]
-    }
-  })
-}
-
-// A digest of each turn of a game, up to the one on which a family first has 16 adults.
-fn story(seed: u32, turns_between_moves: Int) -> (Int, Text) {
-  var now = Reserve(seed), told = ""
-  for turn in 0..96 {
-    now.play(if turn % turns_between_moves == 0 { :follow_rain } else { :wait })
-    now.advance_without_making_do()
-    told.add(json.encode(now.pastures) + json.encode(now.album))
-    for family in now.herds {
-      told.add("{family.bands()[0].place} {json.encode(family.entries)}")
-      for adult in family.adults {
-        told.add(" {adult.id}:{adult.strength}:{adult.calf else -1}")
-      }
-    }
-
-    if now.herds.any(family => family.adults.size >= 16) { break }
-  }
-
-  (now.turn, codec.hex(sha256.sha256(told)[..6]))
-}
-
-// The digests came from the last version without bands.
-test "but for making do, the game plays as it did before there were bands, until a family splits" {
-  expect story(1, 1) == (52, "d218b6628136")
-  expect story(2, 1) == (52, "07efb473fb35")
-  expect story(3, 5) == (52, "02abf80daf25")
-  expect story(4, 9) == (96, "b02d3e93e301")
-  expect story(5, 14) == (96, "636dff2bb30c")
-}
-
 test "with every point closed, the herds weaken on the best of grass" {
   expect without_water(1).herds.all(family => family.adults.all(adult => adult.strength == 7))
 }
@@ -240,4 +172,89 @@ test "in a real turn, green grass weakens a mother for just the two months after
   expect turns_spent_nursing(:zebra) == [4, 5, 6, 7, 28, 29, 30, 31]
   expect turns_spent_nursing(:wildebeest) == [8, 9, 10, 11, 32, 33, 34, 35]
   expect turns_spent_nursing(:gazelle) == [20, 21, 22, 23, 44, 45, 46, 47]
+}
+
+// The last two tests hold today's game to five games that were recorded before there were bands or
+// making do. Today's turn can't replay those, since zebras now make do. So the first test ties it
+// to a turn in which nobody does, and the second replays the recordings with that turn. They're in
+// this file because that turn is built from Reserve's private steps.
+
+// There's no switch for making do, so a band of zebras has its pasture's leaves counted as lawn
+// while it eats, and they're put back afterward.
+fn graze_without_making_do(edit family: Herd, it: Plan, edit grass: Pasture, turn: Turn) {
+  hidden = if family.species == :zebra { Int(grass.leafy) } else { 0 }
+  grass = Pasture { ..grass, leafy: grass.leafy - hidden, lawn: grass.lawn + hidden }
+  family.graze(it.band.tag, edit grass, turn, it.is_thirsty)
+  grass = Pasture { ..grass, leafy: grass.leafy + hidden, lawn: grass.lawn - hidden }
+}
+
+fn Reserve.advance_without_making_do(edit self) {
+  for edit family in @herds {
+    for it in plan.make(family, @pastures, @water) {
+      family.walk_to(it.band.tag, it.destination)
+      graze_without_making_do(edit family, it, edit @pastures[it.destination], @turn)
+    }
+  }
+
+  @see_off_the_weak()
+  @turn += 1
+  if @turn % 24 == 0 { @album.push(census.take_census(@herds, @turn / 24)) }
+  @grow_grass()
+  @welcome_calves()
+  @regroup()
+}
+
+test "making do changes nothing in a turn but the zebras who do it, and their pastures" (
+  seed: u32,
+  moves: List<Move>,
+) {
+  set_time_limit(120s)
+  check_each_turn(seed, moves, (before, after) => {
+    var without = copy before
+    without.advance_without_making_do()
+    places = before.plans(:zebra).filter(it => it.make_do_meals > 0).map(it => it.destination)
+    if places.is_empty() { expect after == without }
+    expect after.herds[1..] == without.herds[1..]
+    for place in plain.places {
+      expect places.has(place) or after.pastures[place] == without.pastures[place]
+    }
+  })
+}
+
+data Recording { turns: Int, digest: Text }
+
+// Plays a game in which the ranger follows the rain on every so many turns. It ends after four
+// years, or once a family has 16 adults, since that's when bands began to make a difference. The
+// digest is of the grass, the album, the register and every animal, after each turn.
+fn replay(seed: u32, turns_between_moves: Int) -> Recording {
+  var now = Reserve(seed), told = ""
+  for turn in 0..96 {
+    now.play(if turn % turns_between_moves == 0 { :follow_rain } else { :wait })
+    now.advance_without_making_do()
+    told.add(json.encode(now.pastures) + json.encode(now.album))
+    for family in now.herds {
+      told.add("{family.bands()[0].place} {json.encode(family.entries)}")
+      for adult in family.adults {
+        told.add(" {adult.id}:{adult.strength}:{adult.calf else -1}")
+      }
+    }
+
+    if now.herds.any(family => family.adults.size >= 16) { break }
+  }
+
+  Recording { turns: now.turn, digest: codec.hex(sha256.sha256(told)[..6]) }
+}
+
+// If this fails after a change that wasn't meant to alter any turn, the change has a bug.
+//
+// A change of balance, or of the weather or a new reserve, is bound to fail it. First make that
+// change in rulebook.stet and model.tests too, and get `stet prove` and every other test to pass.
+// Then replace each recording with the one that the failure prints, and say why in the commit. From
+// then on they're recordings of that version, so reword the title and the comment above to match.
+test "but for making do, the game plays as it did before there were bands, until a family splits" {
+  expect replay(1, 1) == Recording { turns: 52, digest: "d218b6628136" }
+  expect replay(2, 1) == Recording { turns: 52, digest: "07efb473fb35" }
+  expect replay(3, 5) == Recording { turns: 52, digest: "02abf80daf25" }
+  expect replay(4, 9) == Recording { turns: 96, digest: "b02d3e93e301" }
+  expect replay(5, 14) == Recording { turns: 96, digest: "636dff2bb30c" }
 }
