@@ -4,13 +4,13 @@ import ./rules/species { Species }
 
 pub var place: Place? = none
 
-// The family whose meals are counted out on every pasture.
-pub var lens: Species? = none
+// The family whose meals are mapped, which puts their number on every pasture.
+pub var mapped: Species? = none
 
 pub fn look_at(target: Place?) { @place = target }
 
-pub fn toggle_lens(kind: Species) {
-  @lens = if @lens == kind { none } else { kind }
+pub fn toggle_map(kind: Species) {
+  @mapped = if @mapped == kind { none } else { kind }
 }
 
 // Moves on by one pasture. It starts in the middle.

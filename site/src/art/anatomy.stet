@@ -3,13 +3,13 @@ import ../rules/species { Species }
 import ./stage { Point }
 
 // An SVG path, which is filled unless it has a line width.
-pub data Patch { outline: Text, color: Text, line_width: F64? }
+pub data Piece { outline: Text, color: Text, line_width: F64? }
 
 // The neck turns at the shoulder, and the head turns at the poll, which is between the ears.
 pub data Anatomy {
-  body: List<Patch>,
-  neck: List<Patch>,
-  head: List<Patch>,
+  body: List<Piece>,
+  neck: List<Piece>,
+  head: List<Piece>,
   shoulder: Point,
   poll: Point,
   hind_hip: Point,
@@ -18,10 +18,10 @@ pub data Anatomy {
   leg_width: F64,
 }
 
-fn fill(color: Str, outline: Str) -> Patch { Patch { outline, color, line_width: none } }
+fn fill(color: Str, outline: Str) -> Piece { Piece { outline, color, line_width: none } }
 
-fn line(color: Str, width: F64, outline: Str) -> Patch {
-  Patch { outline, color, line_width: width }
+fn line(color: Str, width: F64, outline: Str) -> Piece {
+  Piece { outline, color, line_width: width }
 }
 
 pub fn of(species: Species, is_calf: Bool) -> Anatomy {
@@ -75,7 +75,7 @@ fn zebra(is_calf: Bool) -> Anatomy {
 fn wildebeest(is_calf: Bool) -> Anatomy {
   coat = if is_calf { "#a67c4e" } else { "#565863" }
   mane = if is_calf { "#4d3822" } else { "#1f1e23" }
-  var head: List<Patch> = [
+  var head: List<Piece> = [
     line(coat, 3.5, "M40-69 32-68"),
     fill(mane, "M38-68Q43-76 50-70Q57-60 60-49Q58-42 51-45L40-56Z"),
     line("#cfc8b8", 1.8, "M48-64h.1"),
@@ -111,7 +111,7 @@ fn wildebeest(is_calf: Bool) -> Anatomy {
 fn gazelle(is_calf: Bool) -> Anatomy {
   coat = if is_calf { "#dc9448" } else { "#cb7026" }
   (pale, dark) = ("#fff8ea", "#2e2118")
-  var head: List<Patch> = [
+  var head: List<Piece> = [
     fill(coat, "M23-72Q15-74 14-80Q22-80 26-74ZM22-71Q26-78 32-74L42-66Q42-62 38-63L26-65Z"),
     line(dark, 2.2, "M30-71h.1M41-65h.1"),
   ]

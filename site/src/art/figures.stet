@@ -2,7 +2,7 @@
 import browser
 import math { pi }
 import ../rules/species { Species }
-import ./anatomy { Anatomy, Patch }
+import ./anatomy { Anatomy, Piece }
 import ./brush { Pen }
 import ./stage { Point }
 
@@ -47,11 +47,11 @@ fn Figure.new(build: Anatomy) -> Figure {
   Figure { build, body: cut(build.body), neck: cut(build.neck), head: cut(build.head) }
 }
 
-fn cut(patches: [Patch]) -> List<Stencil> {
-  patches.map(patch => Stencil {
-    path: Path2D(patch.outline),
-    color: patch.color,
-    line_width: patch.line_width,
+fn cut(pieces: [Piece]) -> List<Stencil> {
+  pieces.map(piece => Stencil {
+    path: Path2D(piece.outline),
+    color: piece.color,
+    line_width: piece.line_width,
   })
 }
 

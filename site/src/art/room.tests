@@ -6,11 +6,11 @@ import ./storm { Forecast }
 
 test "no forecast cloud touches a pool, a label or another cloud, on any screen" {
   set_time_limit(120s)
-  (pixels_wide, has_lens) = (each(344.0, 780.0, 1400.0), each(false, true))
+  (pixels_wide, are_meals_mapped) = (each(344.0, 780.0, 1400.0), each(false, true))
   for seed in 0..8 {
     var now = Reserve(u32(seed))
     for _ in 0..48 {
-      var space = Room(pixels_wide, are_meals_mapped: has_lens)
+      var space = Room(pixels_wide, are_meals_mapped)
       var others = copy space.taken
       forecast = Forecast(now, edit space)
       for i, center in forecast.clouds {
@@ -21,7 +21,7 @@ test "no forecast cloud touches a pool, a label or another cloud, on any screen"
         // With nothing but the pools to avoid, a cloud is within half a pasture of its stop. On a
         // phone, where it and the labels are larger, it may be about a whole one away.
         furthest = if space.zoom == 1.0 { 72.0 } else { 160.0 }
-        expect has_lens or center.distance_to(forecast.trail[i + 1]) < furthest
+        expect are_meals_mapped or center.distance_to(forecast.trail[i + 1]) < furthest
       }
 
       now.advance()

@@ -56,8 +56,8 @@ pub fn Scene.renew(edit self) {
   @painted = none
 }
 
-// `elapsed` is the time since the last frame.
-pub fn Scene.draw(edit self, now: Reserve, highlight: Place?, lens: Species?, elapsed: F64) {
+// `mapped` is the family whose meals are mapped, and `elapsed` is the time since the last frame.
+pub fn Scene.draw(edit self, now: Reserve, highlight: Place?, mapped: Species?, elapsed: F64) {
   // For someone who has asked for less motion, everything arrives at once and then keeps still.
   seconds = if @is_still { 60.0 } else { elapsed }
   if not @is_still { @clock += seconds }
@@ -65,7 +65,7 @@ pub fn Scene.draw(edit self, now: Reserve, highlight: Place?, lens: Species?, el
   rain = drifted(@rain else now.rain(), now.rain(), seconds)
   @rain = rain
 
-  var space = Room(F64(@pen.canvas.client_width), are_meals_mapped: lens is not none)
+  var space = Room(F64(@pen.canvas.client_width), are_meals_mapped: mapped is not none)
   forecast = Forecast(now, edit space)
   marks = markings.marks_for(now, edit space)
 
@@ -83,7 +83,7 @@ pub fn Scene.draw(edit self, now: Reserve, highlight: Place?, lens: Species?, el
   storm.draw(@pen, rain, @clock)
   for mark in marks { mark.draw(@pen, space.zoom) }
   forecast.draw_clouds(@pen)
-  if lens is some(kind) { markings.draw_meals(@pen, now, kind) }
+  if mapped is some(kind) { markings.draw_meals(@pen, now, kind) }
 }
 
 fn drifted(from: Rain, to: Rain, seconds: F64) -> Rain {

@@ -39,7 +39,7 @@ pub view GrassGuide() {
         <small>
           "{walk_to_water(prospect)}, with {prospect.grass.grazed()} of {pasture.tufts_in_pasture} tufts grazed."
         </small>
-      } else if gaze.lens is some(kind) {
+      } else if gaze.mapped is some(kind) {
         <strong>"Meals for {kind.many}"</strong>
         whom = if game.now.herd(kind).bands().size > 1 {
           "the largest band"
@@ -61,8 +61,8 @@ view GrassButton(kind: Species, prospect: Prospect?) {
 
   <button
     class="plain grass {kind.name}"
-    aria-pressed={gaze.lens == kind}
-    on.click={gaze.toggle_lens(kind)}
+    aria-pressed={gaze.mapped == kind}
+    on.click={gaze.toggle_map(kind)}
   >
     <svg viewBox="0 0 32 40" aria-hidden="true">
       <path d={outline} stroke={color} stroke-width={thickness} stroke-linecap="round" fill="none"/>

@@ -13,7 +13,7 @@ var is_wiped = false
 fn animate(canvas: HTMLCanvasElement) {
   var picture = Scene.on(canvas) else return
   for layer in picture.canvases() { layer.on_contextrestored(_ => @is_wiped = true) }
-  picture.draw(game.now, gaze.place, gaze.lens, 0.0)
+  picture.draw(game.now, gaze.place, gaze.mapped, 0.0)
   var last_frame = await Window.next_frame()
   loop {
     frame = await Window.next_frame()
@@ -23,7 +23,7 @@ fn animate(canvas: HTMLCanvasElement) {
     }
 
     // A hidden tab gets no frames, so the gap can be long.
-    picture.draw(game.now, gaze.place, gaze.lens, min(frame - last_frame, 500.0) / 1000.0)
+    picture.draw(game.now, gaze.place, gaze.mapped, min(frame - last_frame, 500.0) / 1000.0)
     last_frame = frame
   }
 }
@@ -36,7 +36,7 @@ fn look_under(pointer: PointerEvent) {
 pub view PlainView() {
   live advised = advice.advise(game.now).point()
 
-  <div class="stage" class.mapped={gaze.lens is not none}>
+  <div class="stage" class.mapped={gaze.mapped is not none}>
     <canvas
       id="plain"
       role="img"
