@@ -111,8 +111,8 @@ pub fn draw_meals(pen: Pen, now: Reserve, species: Species) {
     meals = now.pastures[place].meals_for(species)
     if meals == 0 { continue }
     is_enough = bands.all(band => meals >= band.adults.size)
-    center = stage.center_of(place)
-    brush.oval(pen, center, 20, 16, if is_enough { "white" } else { "#5c4c33" })
+    Area { center, across, down } = room.mapped_number_on(place)
+    brush.oval(pen, center, across, down, if is_enough { "white" } else { "#5c4c33" })
     brush.label(pen, "{meals}", center.plus(0, 1), 18, if is_enough { "#24552c" } else { "white" })
   }
 }

@@ -53,8 +53,10 @@ test "the pools' labels are within the room that's left for them" with test_tabs
   tab.resize(each(360, 700, 1280), 720)
   picture = tab.bounding_box(css("#plain"))
   space = Room(picture.width)
-  for i, point in WaterPoint.all {
-    (label, area) = (tab.bounding_box(css(".pool span", text: point.title)), space.taken[2 * i + 1])
+  for point in WaterPoint.all {
+    area = label_below(stage.project(point.spot()), space.zoom)
+    expect space.taken.has(area)
+    label = tab.bounding_box(css(".pool span", text: point.title))
     room = box_of(Area { ..area, across: area.across + 1.0, down: area.down + 1.0 }, picture)
     expect room.x < label.x and label.x + label.width < room.x + room.width
     expect room.y < label.y and label.y + label.height < room.y + room.height

@@ -24,13 +24,19 @@ canvas { display: block; width: 100%; aspect-ratio: 3 / 2; }
 
 canvas:not(:focus-visible) + .hint { display: none; }
 
-/* art/room.stet keeps the marks on the canvas clear of a pool and its label, by these sizes. The
-   middle of a bank can be as near as 5.4cqw, so the button stops well short of that. */
+/* art/room.stet keeps the marks on the canvas clear of a pool's ring and its label, so it has the
+   first five of these too. The ring's are measured from the pool's center, as is the label's drop.
+   The middle of a bank can be as near as 5.4cqw, so the button stops well short of that. */
 .pool {
+  --ring-across: 3.5cqw;
+  --ring-down: 2.2cqw;
+  --label-drop: 1.3cqw;
+  --label-font-size: 1.25cqw;
+  --label-line-height: 1.5;
   --widest: max(8cqw, 24px);
   position: absolute;
-  width: clamp(7cqw, 40px, var(--widest));
-  height: clamp(4.4cqw, 32px, var(--widest));
+  width: clamp(2 * var(--ring-across), 40px, var(--widest));
+  height: clamp(2 * var(--ring-down), 32px, var(--widest));
   min-height: 0;
   padding: 0;
   translate: -50% -50%;
@@ -43,7 +49,7 @@ canvas:not(:focus-visible) + .hint { display: none; }
 .pool::before {
   content: "";
   position: absolute;
-  inset: calc(50% - 2.2cqw) calc(50% - 3.5cqw);
+  inset: calc(50% - var(--ring-down)) calc(50% - var(--ring-across));
   border-radius: 50%;
 }
 
@@ -62,15 +68,15 @@ canvas:not(:focus-visible) + .hint { display: none; }
 .pool span {
   position: absolute;
   left: 50%;
-  top: calc(50% + 1.3cqw);
+  top: calc(50% + var(--label-drop));
   translate: -50% 0;
   padding: 0 0.55em;
   border-radius: 1em;
   background: rgb(255 250 240 / 0.88);
   color: var(--ink);
-  font-size: max(1.25cqw, 8px);
+  font-size: max(var(--label-font-size), 8px);
   font-weight: 600;
-  line-height: 1.5;
+  line-height: var(--label-line-height);
   white-space: nowrap;
 }
 
