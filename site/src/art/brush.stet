@@ -17,14 +17,6 @@ pub fn pen_for(canvas: HTMLCanvasElement, height: F64 = stage.height) -> Pen? {
   pen
 }
 
-// When the browser's graphics restart, a canvas comes back blank and its pen forgets its settings.
-pub fn keep_painted(canvas: HTMLCanvasElement, paint: fn()) {
-  loop {
-    paint()
-    _ = await canvas.next_contextrestored()
-  }
-}
-
 pub fn oval(pen: Pen, center: Point, across: F64, down: F64, color: Str) {
   pen.fill_style = color
   pen.begin_path()

@@ -12,6 +12,7 @@ import ./figures { Figures, Pose }
 import ./land
 import ./markings
 import ./pools
+import ./restarts { Watch }
 import ./room { Room }
 import ./stage
 import ./storm { Forecast }
@@ -24,6 +25,7 @@ pub type Scene {
   pen: Pen,
   new_land: Pen,
   old_land: Pen,
+  watch: Watch,
   painted: Pastures? = none,
   fade: F64 = 1.0,
   figures: Figures,
@@ -35,10 +37,12 @@ pub type Scene {
 }
 
 pub fn Scene.on(canvas: HTMLCanvasElement) -> Scene? {
+  (pen, new_land, old_land) = (try brush.pen_for(canvas), try hidden_pen(), try hidden_pen())
   Scene {
-    pen: try brush.pen_for(canvas),
-    new_land: try hidden_pen(),
-    old_land: try hidden_pen(),
+    pen,
+    new_land,
+    old_land,
+    watch: Watch([canvas, new_land.canvas, old_land.canvas]),
     figures: Figures(),
     is_still: window.match_media("(prefers-reduced-motion: reduce)").matches,
   }
@@ -46,18 +50,10 @@ pub fn Scene.on(canvas: HTMLCanvasElement) -> Scene? {
 
 fn hidden_pen() -> Pen? { brush.pen_for(document.create_element("canvas")) }
 
-pub fn Scene.canvases(self) -> List<HTMLCanvasElement> {
-  [@pen.canvas, @new_land.canvas, @old_land.canvas]
-}
-
-// Sets the canvases up again, and has the next frame paint the land.
-pub fn Scene.renew(edit self) {
-  for canvas in @canvases() { _ = brush.pen_for(canvas) }
-  @painted = none
-}
-
 // `mapped` is the family whose meals are mapped, and `elapsed` is the time since the last frame.
 pub fn Scene.draw(edit self, now: Reserve, highlight: Place?, mapped: Species?, elapsed: F64) {
+  if restarts.renew(edit @watch) { @painted = none }
+
   // For someone who has asked for less motion, everything arrives at once and then keeps still.
   seconds = if @is_still { 60.0 } else { elapsed }
   if not @is_still { @clock += seconds }

@@ -7,6 +7,7 @@ import widgets/dialog
 import widgets/tabs
 import ../art/brush
 import ../art/portrait
+import ../art/restarts
 import ../rules/census { Census }
 
 pub view Album(pages: List<Census>, on.close) {
@@ -93,7 +94,7 @@ view Portrait(count: Census) {
     id="portrait"
     role="img"
     aria-label="{count.rank().title}: {portrait.caption(count)}"
-    on.mount={await brush.keep_painted(element, () => paint(element, count))}
+    on.mount={await restarts.keep_painted(element, () => paint(element, count))}
   ></canvas>
   <div class="reckoning">
     <p id="verdict"><strong>"{count.head_count()} animals"</strong>{verdict(count)}</p>

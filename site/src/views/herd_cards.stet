@@ -1,8 +1,8 @@
 // A word of advice, and a card for each family.
 import browser
 import widgets/list_keys
-import ../art/brush
 import ../art/figures { Figures, Pose }
+import ../art/restarts
 import ../art/stage { Point }
 import ../game
 import ../names
@@ -38,7 +38,7 @@ view HerdCard(family: Herd) {
       width="150"
       height="144"
       aria-hidden="true"
-      on.mount={await brush.keep_painted(element, () => draw_likeness(element, kind))}
+      on.mount={await restarts.keep_painted(element, () => draw_likeness(element, kind))}
     ></canvas>
     <hgroup>
       <h2>{kind.title}</h2>

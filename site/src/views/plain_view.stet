@@ -7,20 +7,12 @@ import ../game
 import ../gaze
 import ../rules/water { WaterPoint }
 
-// After the browser's graphics restart, the scene's canvases come back blank, one by one.
-var is_wiped = false
-
 fn animate(canvas: HTMLCanvasElement) {
   var picture = Scene.on(canvas) else return
-  for layer in picture.canvases() { layer.on_contextrestored(_ => @is_wiped = true) }
   picture.draw(game.now, gaze.place, gaze.mapped, 0.0)
   var last_frame = await Window.next_frame()
   loop {
     frame = await Window.next_frame()
-    if @is_wiped {
-      @is_wiped = false
-      picture.renew()
-    }
 
     // A hidden tab gets no frames, so the gap can be long.
     picture.draw(game.now, gaze.place, gaze.mapped, min(frame - last_frame, 500.0) / 1000.0)
