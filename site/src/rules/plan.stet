@@ -33,23 +33,30 @@ pub fn make(family: Herd, pastures: Pastures, water: Water) -> List<Plan> {
     invariant plans.size == at and are_plans_so_far(plans, bands, pastures, water)
     invariant rulebook.is_left_by(plans, family.species, pastures, left)
 
-    destination = choice.choose(band, left, water)
-    prospect = choice.prospect_at(destination, left, water)
-    proof leaves_are_left(plans, band, pastures, left, destination)
-    plans.push(Plan {
-      band,
-      destination,
-      richness: prospect.grass.richness(),
-      meals: band.meals_on(prospect.grass),
-      make_do_meals: band.make_do_meals_on(prospect.grass),
-      is_thirsty: prospect.is_too_far_from_water(),
-    })
-
-    set_aside_meals(edit left[destination], band)
+    next = plan_for(band, left, water)
+    proof is_plan_after_the_others(next, plans, pastures, left, water)
+    set_aside_meals(edit left[next.destination], band)
+    plans.push(next)
   }
 
   prove plans.map(plan => plan.band) == bands
   plans
+}
+
+// What a band will do, if it has this grass to itself.
+fn plan_for(band: Band, grass: Pastures, water: Water) -> Plan {
+  claim result.band == band and rulebook.is_plan(result, [], grass, water)
+
+  destination = choice.choose(band, grass, water)
+  prospect = choice.prospect_at(destination, grass, water)
+  Plan {
+    band,
+    destination,
+    richness: prospect.grass.richness(),
+    meals: band.meals_on(prospect.grass),
+    make_do_meals: band.make_do_meals_on(prospect.grass),
+    is_thirsty: prospect.is_too_far_from_water(),
+  }
 }
 
 // The grass that will be left once a family has done as it plans.

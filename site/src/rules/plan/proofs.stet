@@ -23,18 +23,18 @@ spec fn are_plans_so_far(plans: [Plan], bands: [Band], pastures: Pastures, water
   }
 }
 
-// The grass that's left has just the make-do meals that the rulebook allows the next band.
-proof fn leaves_are_left(
-  plans: [Plan],
-  band: Band,
+// Planning on the grass that earlier bands leave is the same as allowing for their plans.
+proof fn is_plan_after_the_others(
+  next: Plan,
+  earlier: [Plan],
   pastures: Pastures,
   left: Pastures,
-  place: Place,
+  water: Water,
 ) {
-  require rulebook.is_left_by(plans, band.species, pastures, left)
-  require band.species == :zebra or every plan in plans { plan.make_do_meals == 0 }
-  claim left[place].make_do_meals_for(band.species)
-    == rulebook.make_do_meals_left(band, plans, pastures, place)
+  require rulebook.is_plan(next, [], left, water)
+  require rulebook.is_left_by(earlier, next.band.species, pastures, left)
+  require next.band.species == :zebra or every plan in earlier { plan.make_do_meals == 0 }
+  claim rulebook.is_plan(next, earlier, pastures, water)
 }
 
 // Whether the bands of the first so many plans have walked, and the rest haven't.
