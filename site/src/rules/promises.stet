@@ -203,6 +203,12 @@ pub proof fn mothers_need_lush_grass(step: Passage) {
   regrouping_changes_only_the_bands(step.settled, step.family)
   only_the_weak_leave(step.grazers(), step.turn)
   prove every adult in step.was.adults { step.plans.any(it => it.band.tag == adult.band) }
+
+  // A plan's richness is that of the pasture where its band ends the turn.
+  prove every it in step.plans {
+    it.richness == step.pastures[step.settled.places[it.band.tag]].richness()
+  }
+
   prove every i, adult in step.grazers() {
     adult.id == step.was.adults[i].id
       and (adult.calf is none
