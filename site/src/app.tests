@@ -100,3 +100,17 @@ test "random clicks and keys break nothing" {
   set_time_limit(120s)
   open_on(following_the_rain(22)).run_random_steps(40)
 }
+
+// With seed 1005, the advice has no pool to suggest.
+test "the first turn in README.md runs as shown, whatever the weather" {
+  tab = open_on(Reserve(each(1, 1005, 999_999)))
+  expect text_of(tab, ".zebra .reports")
+    .starts_with("Staying put: lush tall grass for 6 of 7. 1 makes do with leafy grass.")
+  tab.click("Fig Tree")
+  expect text_of(tab, ".zebra .reports")
+    .starts_with("Going north-west: lush tall grass for all. 5 of")
+  expect text_of(tab, ".strength .figure") == "8 of 12 | 8 of 12 | 8 of 12"
+  tab.click("Next turn")
+  expect text_of(tab, "#date") == "Late January, year 1"
+  expect text_of(tab, ".strength .figure") == "10 of 12 | 10 of 12 | 10 of 12"
+}
